@@ -1,5 +1,6 @@
 // Buildings that the tests share.
 import ./building { Building }
+import ./description { Conditions, Description, Pump }
 
 // Three floors on one thin riser. The pipes are out of order on purpose.
 pub const tower_json = """
@@ -21,4 +22,56 @@ pub fn tower_with(piece: Str, replacement: Str) -> Building {
   require tower_json.contains(piece)
 
   building.parse(tower_json.replace(piece, replacement))
+}
+
+pub type Dial = Int where 0 <= it <= 7
+
+// One pipe of a generated building, and one radiator, which may hang anywhere on the pipes so far.
+pub data Branch {
+  from: u8,
+  at: u8,
+  length: Dial,
+  bore: Dial,
+  power: Dial,
+  closed: Dial,
+  room: Dial,
+}
+
+pub type Branches = List<Branch> where 1 <= it.size <= 6
+
+fn junction_name(number: Int) -> Text {
+  if number == 0 { "boiler" } else { "j{number}" }
+}
+
+// A building of any shape, with dead ends and shared rooms. Its morning is short, to keep tests
+// quick, and mild enough that some rooms get comfortable and some don't.
+pub fn grown(branches: Branches) -> Building {
+  var pipes = List<description.Pipe>(), by_room = Map<Int, List<description.Radiator>>()
+  for p, branch in branches {
+    pipes.push(description.Pipe {
+      from: junction_name(p - Int(branch.from) % (p + 1)),
+      to: junction_name(p + 1),
+      length_m: F64(1 + 3 * branch.length),
+      bore_mm: F64(6 + 2 * branch.bore),
+    })
+
+    by_room.get_or_insert(branch.room, []).push(description.Radiator {
+      at: junction_name(p + 1 - Int(branch.at) % (p + 2)),
+      watts: F64(600 + 300 * branch.power),
+      notch: 8 - branch.closed,
+    })
+  }
+
+  Building.new(Description {
+    name: "Grown",
+    morning: Conditions { minutes: 30, comfortable_c: 17.0 },
+    pump: Pump { head_m: 1.0, max_litres_per_hour: 300.0 },
+    pipes: pipes.reversed(),
+    rooms: by_room.map((number, radiators) => description.Room {
+      name: "Room {number}",
+      floor: number / 2 - 1,
+      area_m2: F64(8 + number),
+      radiators,
+    }),
+  })
 }
