@@ -29,7 +29,7 @@ test refusal {
   `"at": "c"`, `"at": "c", "notch": 9` => "Top: the notch must be 1 to 8"
   `"Mid"`, `"Low"`                     => `two rooms are named "Low"`
   `"Mid"`, `"a\nb"`                    => `line 8: "rooms[1].name": must be one line of text`
-  `"bore_mm": 8`, `"bore_mm": 0.008`   => `line 3: "pipes[0].bore_mm": must be 1 to 1000`
+  `"bore_mm": 10`, `"bore_mm": 0.008`  => `line 3: "pipes[0].bore_mm": must be 1 to 1000`
 }
 
 test "other mistakes are named" {

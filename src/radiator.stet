@@ -19,6 +19,7 @@ pub type Sections = [Temperature; section_count]
 
 pub type Radiator {
   pub readonly sections: Sections,
+  pub readonly outlet: Temperature,  // This is the parcel that was last pushed out.
   mixing: Share,
   joules_per_k: F64,
   rated_watts_per_k: F64,
@@ -38,14 +39,13 @@ pub fn Radiator.new(
   parcel = watts_per_k(flow)
   Radiator {
     sections: [cold; section_count],
+    outlet: cold,
     mixing: share_of(parcel / (parcel + joules_per_k / F64(section_count))),
     joules_per_k,
     rated_watts_per_k: shape.watts / rated_difference,
     k_per_joule: 1.0 / joules_per_k + 1.0 / air_joules_per_k,
   }
 }
-
-pub fn Radiator.outlet(self) -> Temperature { @sections[section_count - 1] }
 
 // Mixes in one second's parcel.
 pub fn Radiator.take_in(edit self, parcel: Temperature) {
@@ -54,6 +54,8 @@ pub fn Radiator.take_in(edit self, parcel: Temperature) {
     @sections[s] = toward(@sections[s], upstream, @mixing)
     upstream = @sections[s]
   }
+
+  @outlet = upstream
 }
 
 // Warms the air for one second, and returns the joules given up. Air never warms a radiator.

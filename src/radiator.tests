@@ -29,14 +29,14 @@ test "a starved radiator is hot at one end only" {
   var radiator = kilowatt(2000)
   _ = radiator.run(7200)
   expect radiator.run(1) < 400.0
-  expect celsius(radiator.sections[0]) > 50.0 and celsius(radiator.outlet()) < 32.0
+  expect celsius(radiator.sections[0]) > 50.0 and celsius(radiator.outlet) < 32.0
 }
 
 test "the heat that the water leaves behind is in the room or in the radiator" (flow: u16) {
   var radiator = kilowatt(flow), brought = 0.0, given = 0.0
   for _ in 0..200 {
     radiator.take_in(hot)
-    brought += F64(flow) * 4186e-6 * celsius(hot - radiator.outlet())
+    brought += F64(flow) * 4186e-6 * celsius(hot - radiator.outlet)
     given += radiator.give_heat(air)
   }
 

@@ -6,9 +6,9 @@ import ./description { Conditions, Description, Pump }
 pub const tower_json = """
   \{"name": "Tower", "pump": \{"head_m": 0.6, "max_litres_per_hour": 500},
   "pipes": [
-    \{"from": "b", "to": "c", "length_m": 12, "bore_mm": 8},
-    \{"from": "boiler", "to": "a", "length_m": 8, "bore_mm": 10},
-    \{"from": "a", "to": "b", "length_m": 3, "bore_mm": 10}],
+    \{"from": "b", "to": "c", "length_m": 12, "bore_mm": 10},
+    \{"from": "boiler", "to": "a", "length_m": 8, "bore_mm": 16},
+    \{"from": "a", "to": "b", "length_m": 3, "bore_mm": 16}],
   "rooms": [
     \{"name": "Low", "floor": 0, "area_m2": 16, "radiators": [\{"at": "a", "watts": 1400}]},
     \{"name": "Mid", "floor": 1, "area_m2": 16, "radiators": [\{"at": "b", "watts": 1400}]},
@@ -45,7 +45,7 @@ fn junction_name(number: Int) -> Text {
 
 // A building of any shape, with dead ends and shared rooms. Its morning is short, to keep tests
 // quick, and mild enough that some rooms get comfortable and some don't.
-pub fn grown(branches: Branches) -> Building {
+pub fn grown(branches: Branches, loss_w_per_m_k: F64 = 0.3) -> Building {
   var pipes = List<description.Pipe>(), by_room = Map<Int, List<description.Radiator>>()
   for p, branch in branches {
     pipes.push(description.Pipe {
@@ -53,6 +53,7 @@ pub fn grown(branches: Branches) -> Building {
       to: junction_name(p + 1),
       length_m: F64(1 + 3 * branch.length),
       bore_mm: F64(6 + 2 * branch.bore),
+      loss_w_per_m_k,
     })
 
     by_room.get_or_insert(branch.room, []).push(description.Radiator {

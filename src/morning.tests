@@ -1,0 +1,102 @@
+import math { pi }
+import ./description
+import ./samples { Branches, grown, tower, tower_with }
+
+test "the heat climbs, and the top floor is last" {
+  morning = simulate(tower(), [8, 8, 8])
+  expect morning.minutes.size == 181
+  expect morning.arrivals.filter_map(second => second).is_sorted()
+  rooms_c = morning.minutes[60].rooms_c
+  expect rooms_c[0] > rooms_c[1] > 20.0 > rooms_c[2]
+  expect morning.minutes[60].radiators[2][0] > 40_000_000
+}
+
+test "hot water takes as long as the pipes take to empty, and no radiator warms sooner" (
+  branches: Branches,
+) {
+  pipe_loss = each(0.0, 0.3)  // In a bare pipe, a trickle can lose all its heat on the way.
+  block = grown(branches, pipe_loss)
+  morning = simulate(block, block.notches)
+  for r, shape in block.radiators {
+    var seconds = 0.0, junction = shape.junction
+    while junction > 0 {
+      leg = block.pipes[junction - 1]
+      cubic_mm = pi / 4.0 * leg.bore_mm * leg.bore_mm * leg.length_m * 1000.0
+      seconds += cubic_mm / F64(morning.flows.junctions[junction])
+      junction = leg.from
+    }
+
+    // Each of at most six pipes rounds up to a whole second.
+    expect morning.arrivals[shape.junction] is some(due) and seconds <= F64(due) < seconds + 6.0
+    for minute, snapshot in morning.minutes {
+      if F64(minute * 60) <= seconds {
+        expect snapshot.radiators[r].all(section => section <= 16_000_000)
+      } else if F64(minute * 60) > seconds + 6.0 and pipe_loss == 0.0 {
+        expect snapshot.supply[shape.junction] == 70_000_000
+      }
+    }
+  }
+}
+
+test "after a day, the rooms lose just what a weak boiler gives" {
+  source = samples.tower_json
+    .replace(`"pump"`, `"boiler": {"power_kw": 3}, "morning": {"minutes": 1440}, "pump"`)
+    .replace(`"bore_mm"`, `"loss_w_per_m_k": 0, "bore_mm"`)
+    .replace(`"area_m2": 16`, `"area_m2": 8, "loss_w_per_k": 40`)
+  end = simulate(building.parse(source), [8, 8, 8]).minutes[1440]
+  expect end.rooms_c.sum(degrees => 40.0 * (degrees + 5.0)).is_near(3000.0, 1.0)
+  expect end.returning[0] < end.supply[0] < 70_000_000
+}
+
+test "no water reaches the end of a pipe that feeds nothing" {
+  block = tower_with(`"at": "c"`, `"at": "b"`)
+  morning = simulate(block, block.notches)
+  expect morning.arrivals[3] is none and morning.minutes[180].supply[3] == 16_000_000
+}
+
+// Generated values lean toward the ends of their ranges.
+test "with any numbers that the file allows, rooms stay between the coldest and the hottest" (
+  pump: description.Pump,
+  boiler: description.Boiler,
+  air: (description.AirCelsius, description.AirCelsius),
+  sizes: [description.Amount; 4],
+  metres: [description.Metres; 2],
+  bore_mm: description.Millimetres,
+  losses: [description.Loss; 2],
+) {
+  (outside_c, start_c) = air
+  if boiler.flow_c <= start_c { return }  // The file is refused.
+  heater = description.Radiator { at: "a", watts: sizes[0], litres: sizes[1] }
+  block = Building.new(description.Description {
+    name: "Odd",
+    morning: description.Conditions { outside_c, start_c, minutes: 3 },
+    boiler,
+    pump,
+    valve_kv: [sizes[2]],
+    pipes: [
+      description.Pipe {
+        from: "boiler",
+        to: "a",
+        length_m: metres[0],
+        bore_mm,
+        loss_w_per_m_k: losses[0],
+      },
+    ],
+    rooms: [
+      description.Room {
+        name: "A",
+        floor: 0,
+        area_m2: sizes[3],
+        height_m: metres[1],
+        loss_w_per_k: losses[1],
+        radiators: [heater, heater, heater],
+      },
+    ],
+  })
+
+  for snapshot in simulate(block, block.notches).minutes {
+    expect min(outside_c, start_c) - 0.01
+      <= snapshot.rooms_c[0]
+      <= max(outside_c, boiler.flow_c) + 0.01
+  }
+}
