@@ -1,8 +1,8 @@
 // Runs one cold morning, a second at a time, from the moment that the boiler and the pump start.
 import ./building { Building }
 import ./flow { Flows }
-import ./pipe { Pipe, after, transit_seconds }
-import ./radiator { Radiator, Sections }
+import ./pipe { Pipe, after, is_before, transit_seconds }
+import ./radiator { Radiator, Sections, is_cold }
 import ./temperature { Temperature, celsius, from_celsius, watts_per_k }
 
 // The air of a room, along with its furniture and the surface of its walls.
@@ -22,8 +22,53 @@ pub data Morning {
   minutes: List<Snapshot>,  // These run from minute 0 to the last, with both included.
 }
 
+// Water leaves the boiler at second 0, and each pipe delays it by the time that it takes to empty.
+spec fn are_travel_times(block: Building, flows: Flows, arrivals: [Int?]) -> Bool {
+  arrivals.size == block.pipes.size + 1
+    and flows.junctions.size == arrivals.size
+    and arrivals[0] == 0
+    and every p, shape in block.pipes {
+      is_sum(arrivals[p + 1], arrivals[shape.from], transit_seconds(shape, flows.junctions[p + 1]))
+    }
+}
+
+spec fn is_sum(total: Int?, entry: Int?, transit: Int?) -> Bool {
+  if entry is some(a) and transit is some(b) {
+    total is some(sum) and sum == a + b
+  } else {
+    total is none
+  }
+}
+
+spec fn is_waiting(block: Building, arrivals: [Int?], radiator: Int, second: Int) -> Bool {
+  block.radiators.get(radiator) is some(shape)
+    and shape.junction < arrivals.size
+    and is_before(second, arrivals[shape.junction])
+}
+
+// No supply pipe holds heat that would come out before its junction's arrival time.
+spec fn are_on_time(block: Building, pipes: [Pipe], arrivals: [Int?], cold: Int) -> Bool {
+  pipes.size == block.pipes.size
+    and arrivals.size == pipes.size + 1
+    and every p, shape in block.pipes {
+      pipes[p].cold == cold
+        and is_sum(arrivals[p + 1], arrivals[shape.from], pipes[p].transit)
+        and pipes[p].is_cold_until(arrivals[p + 1])
+    }
+}
+
 pub fn simulate(block: Building, notches: [Int]) -> Morning {
   claim flow.is_conserved(block, result.flows)
+  claim are_travel_times(block, result.flows, result.arrivals)
+
+  // No radiator warms before hot water reaches it.
+  claim every minute, snapshot in result.minutes {
+    every r, sections in snapshot.radiators {
+      if is_waiting(block, result.arrivals, r, minute * 60) {
+        is_cold(sections, from_celsius(block.conditions.start_c))
+      }
+    }
+  }
 
   flows = flow.solve(block, notches)
   arrivals = find_arrivals(block, flows)
@@ -34,6 +79,18 @@ pub fn simulate(block: Building, notches: [Int]) -> Morning {
   var rooms_c = List.filled(block.rooms.size, F64(block.conditions.start_c))
   var minutes = List<Snapshot>()
   for second in 0..block.conditions.minutes * 60 + 1 {
+    invariant are_on_time(block, supply_pipes, arrivals, cold)
+    invariant every r, heater in radiators {
+      if is_waiting(block, arrivals, r, second) { is_cold(heater.sections, cold) }
+    }
+
+    invariant minutes.size == (second + 59) / 60
+    invariant every minute, snapshot in minutes {
+      every r, sections in snapshot.radiators {
+        if is_waiting(block, arrivals, r, minute * 60) { is_cold(sections, cold) }
+      }
+    }
+
     if second % 60 == 0 {
       minutes.push(Snapshot {
         supply,
@@ -44,8 +101,24 @@ pub fn simulate(block: Building, notches: [Int]) -> Morning {
     }
 
     supply[0] = reheat(block, flows.junctions[0], returning[0])
-    carry_out(block, second, edit supply_pipes, edit supply)
-    heat_rooms(block, supply, edit radiators, edit rooms_c)
+    for p, shape in block.pipes {
+      invariant are_on_time(block, supply_pipes, arrivals, cold)
+      invariant every j in 0..p + 1 {
+        if is_before(second, arrivals[j]) { supply[j] <= cold }
+      }
+
+      supply[p + 1] = supply_pipes[p].carry(second, supply[shape.from])
+    }
+
+    for r, shape in block.radiators {
+      invariant every other, heater in radiators {
+        if is_waiting(block, arrivals, other, second) { is_cold(heater.sections, cold) }
+      }
+
+      radiators[r].take_in(supply[shape.junction])
+    }
+
+    heat_rooms(block, edit radiators, edit rooms_c)
     carry_back(block, flows, second, radiators, edit return_pipes, edit returning)
   }
 
@@ -53,6 +126,9 @@ pub fn simulate(block: Building, notches: [Int]) -> Morning {
 }
 
 fn find_arrivals(block: Building, flows: Flows) -> List<Int?> {
+  require flows.junctions.size == block.pipes.size + 1
+  claim are_travel_times(block, flows, result)
+
   var arrivals: List<Int?> = [0]
   for p, shape in block.pipes {
     arrivals.push(after(arrivals[shape.from], transit_seconds(shape, flows.junctions[p + 1])))
@@ -84,19 +160,13 @@ fn reheat(block: Building, pump_flow: Int, returning: Temperature) -> Temperatur
   from_celsius(min(celsius(returning) + rise, block.boiler.flow_c))
 }
 
-fn carry_out(block: Building, second: Int, edit pipes: [Pipe], edit supply: [Temperature]) {
-  for p, shape in block.pipes { supply[p + 1] = pipes[p].carry(second, supply[shape.from]) }
-}
+fn heat_rooms(block: Building, edit radiators: [Radiator], edit rooms_c: [F64]) {
+  claim every r, heater in radiators {
+    every s, section in heater.sections { section <= (old radiators)[r].sections[s] }
+  }
 
-fn heat_rooms(
-  block: Building,
-  supply: [Temperature],
-  edit radiators: [Radiator],
-  edit rooms_c: [F64],
-) {
   var gains = List.filled(rooms_c.size, 0.0)
   for r, shape in block.radiators {
-    radiators[r].take_in(supply[shape.junction])
     gains[shape.room] += radiators[r].give_heat(from_celsius(rooms_c[shape.room]))
   }
 

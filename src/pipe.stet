@@ -48,6 +48,17 @@ pub spec fn Pipe.is_cold_until(self, arrival: Int?) -> Bool {
 
 // Takes in this second's parcel, and returns the temperature of the water that it pushes out.
 pub fn Pipe.carry(edit self, second: Int, entering: Temperature) -> Temperature {
+  claim @cold == old @cold, @transit == old @transit
+
+  // The outlet stays cold until a parcel that entered warm has had time to get there.
+  claim every arrival: Int? {
+    if (old self).is_cold_until(arrival)
+        and (entering <= @cold
+          or not (@transit is some(seconds) and is_before(second + seconds, arrival))) {
+      @is_cold_until(arrival) and if is_before(second, arrival) { result <= @cold }
+    }
+  }
+
   leaves_at = after(second, @transit) else return @cold
   @parcels.push_back(Parcel { leaves_at, leaves_with: toward(entering, @cold, @cooling) })
   front = @parcels[0]

@@ -33,7 +33,7 @@ pub fn Radiator.new(
   air_joules_per_k: F64,
   cold: Temperature,
 ) -> Radiator {
-  claim every section in result.sections { section == cold }
+  claim is_cold(result.sections, cold)
 
   joules_per_k = shape.litres * water_joules_per_litre_k + shape.watts * steel_joules_per_watt_k
   parcel = watts_per_k(flow)
@@ -47,8 +47,16 @@ pub fn Radiator.new(
   }
 }
 
+pub spec fn is_cold(sections: Sections, cold: Int) -> Bool {
+  every s in 0..section_count { sections[s] <= cold }
+}
+
 // Mixes in one second's parcel.
 pub fn Radiator.take_in(edit self, parcel: Temperature) {
+  claim every cold: Int {
+    if is_cold(old @sections, cold) and parcel <= cold { is_cold(@sections, cold) }
+  }
+
   var upstream = parcel
   for s in 0..section_count {
     @sections[s] = toward(@sections[s], upstream, @mixing)
