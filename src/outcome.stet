@@ -1,0 +1,63 @@
+// How a morning turns out for one room, and which of two outcomes is better.
+import ./building { Building }
+import ./morning { Morning }
+
+pub type Outcome =
+  | comfortable(minute: Int)  // It's comfortable from this minute to the end of the morning.
+  | cold(tenths_c: Int)       // It ends the morning too cold, at this temperature.
+
+pub fn of_rooms(block: Building, run: Morning) -> List<Outcome> {
+  claim result.size == block.rooms.size
+
+  List.filled_by(block.rooms.size, room => {
+    judge(run.minutes.map(snapshot => snapshot.rooms_c[room]), block.conditions.comfortable_c)
+  })
+}
+
+// `readings` has the room's temperature at each minute.
+fn judge(readings: [F64], comfortable_c: F64) -> Outcome {
+  require readings.size > 0
+  claim (result is :cold(_)) == (readings[readings.size - 1] < comfortable_c)
+  claim if result is :comfortable(minute) {
+    0 <= minute < readings.size
+      and (minute == 0 or readings[minute - 1] < comfortable_c)
+      and every later in minute..readings.size { not (readings[later] < comfortable_c) }
+  }
+
+  last_cold =
+    readings.find_last_where(reading => reading < comfortable_c) else return :comfortable(0)
+  if last_cold < readings.size - 1 { return :comfortable(last_cold + 1) }
+
+  // This rounds down, so that a room that just misses 20 degrees isn't said to be cold at 20.0.
+  :cold((readings[last_cold] * 10.0).floor().to_int() else panic("a temperature is finite"))
+}
+
+pub fn Outcome.beats(self, other: Outcome) -> Bool {
+  match (self, other) {
+    (:comfortable(minute), :comfortable(other_minute)) => minute < other_minute
+    (:comfortable(_), :cold(_)) => true
+    (:cold(_), :comfortable(_)) => false
+    (:cold(tenths), :cold(other_tenths)) => tenths > other_tenths
+  }
+}
+
+// Returns the position of the slowest room, or the first of those that tie.
+pub fn slowest(outcomes: [Outcome]) -> Int {
+  require outcomes.size > 0
+  claim 0 <= result < outcomes.size
+  claim every other in outcomes { not outcomes[result].beats(other) }
+
+  var found = 0
+  for room, candidate in outcomes {
+    if outcomes[found].beats(candidate) { found = room }
+  }
+
+  found
+}
+
+pub fn Outcome.label(self) -> Text {
+  match self {
+    :comfortable(minute) => "{minute} min"
+    :cold(tenths) => "only {(F64(tenths) / 10.0).to_fixed(1)} °C"
+  }
+}
