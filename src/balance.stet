@@ -1,0 +1,135 @@
+// Tightens the greediest radiators' valves in steps, and decides whether to recommend the result.
+import ./building { Building }
+import ./morning { Morning }
+import ./outcome { Outcome, slowest }
+
+// A step tightens every radiator that's at least this greedy, as a share of the greediest. That
+// keeps the steps few in a large building.
+const greedy_share = 0.8
+
+// A morning with the valves at some settings.
+pub type Trial {
+  pub readonly notches: List<Int>,
+  pub readonly morning: Morning,
+  pub readonly outcomes: List<Outcome>,
+} where outcomes.size > 0
+
+pub type Advice { pub readonly today: Trial, pub readonly balanced: Trial? }
+  claim if @balanced is some(advised) {
+    only_tightens(@today.notches, advised.notches)
+      and improves_the_slowest(@today.outcomes, advised.outcomes)
+      and leaves_nobody_cold(@today.outcomes, advised.outcomes)
+  }
+
+spec fn only_tightens(before: [Int], after: [Int]) -> Bool {
+  after.size == before.size
+    and every r, notch in after { notch == before[r] or 1 <= notch < before[r] }
+}
+
+// Some room used to do worse than any room does now.
+spec fn improves_the_slowest(before: [Outcome], after: [Outcome]) -> Bool {
+  any was in before {
+    every now in after {
+      match was {
+        :comfortable(minute) => now is :comfortable(sooner) and sooner < minute
+        :cold(tenths) => if now is :cold(warmer) { warmer > tenths } else { true }
+      }
+    }
+  }
+}
+
+spec fn leaves_nobody_cold(before: [Outcome], after: [Outcome]) -> Bool {
+  after.size == before.size
+    and every room, was in before { was is :cold(_) or after[room] is :comfortable(_) }
+}
+
+pub fn Trial.new(block: Building, take notches: List<Int>) -> Trial {
+  claim result.notches == old notches, result.outcomes.size == block.rooms.size
+
+  run = morning.simulate(block, notches)
+  Trial { notches, outcomes: outcome.of_rooms(block, run), morning: run }
+}
+
+pub fn Trial.worst(self) -> Outcome { @outcomes[slowest(@outcomes)] }
+
+pub fn advise(block: Building) -> Advice {
+  claim result.today.notches == block.notches
+
+  today = Trial.new(block, block.notches)
+  to_beat = today.worst()
+  var current = today, best: Trial? = none, record = to_beat
+  var is_settled = List.filled(block.radiators.size, false)
+  loop {
+    invariant not to_beat.beats(record)
+    invariant only_tightens(today.notches, current.notches)
+    invariant if best is some(advised) {
+      only_tightens(today.notches, advised.notches)
+        and leaves_nobody_cold(today.outcomes, advised.outcomes)
+        and every now in advised.outcomes { now.beats(to_beat) }
+    }
+
+    chosen = greediest(block, current, is_settled)
+    if chosen.is_empty() { break }
+    next = Trial.new(block, tighten(current.notches, chosen))
+
+    // A step that goes too far for a room is taken back, and that room's valves go no further.
+    starved = chosen.filter(r => goes_too_far(current, next, block.radiators[r].room))
+    for r in starved { is_settled[r] = true }
+    if not starved.is_empty() { continue }
+
+    // A step may gain nothing until later ones join it, so the search carries on either way.
+    current = next
+    if current.worst().beats(record) and keeps_comfort(today.outcomes, current.outcomes) {
+      record = current.worst()
+      best = current
+    }
+  }
+
+  Advice { today, balanced: best }
+}
+
+// Of the radiators that can still be tightened, returns those that take the most water for their
+// size. The slowest room's are spared.
+fn greediest(block: Building, trial: Trial, is_settled: [Bool]) -> List<Int> {
+  claim every r in result { 0 <= r < trial.notches.size and trial.notches[r] > 1 }
+
+  spared = slowest(trial.outcomes)
+  var candidates = List<(Int, F64)>(), most = 0.0
+  for r, radiator in block.radiators {
+    invariant every found in candidates {
+      0 <= found.0 < trial.notches.size and trial.notches[found.0] > 1
+    }
+
+    if is_settled[r] or trial.notches[r] <= 1 or radiator.room == spared { continue }
+    greed = F64(trial.morning.flows.radiators[r]) / radiator.watts
+    candidates.push((r, greed))
+    most = max(most, greed)
+  }
+
+  candidates.filter(((_, greed)) => greed >= most * greedy_share).map(((r, _)) => r)
+}
+
+fn tighten(notches: [Int], chosen: [Int]) -> List<Int> {
+  proved require every r in chosen { 0 <= r < notches.size and notches[r] > 1 }
+  claim only_tightens(notches, result)
+
+  var tighter = copy notches
+  for r in chosen { tighter[r] = notches[r] - 1 }
+  tighter
+}
+
+fn goes_too_far(before: Trial, after: Trial, room: Int) -> Bool {
+  before.worst().beats(after.outcomes[room])
+    or loses_comfort(before.outcomes[room], after.outcomes[room])
+}
+
+fn loses_comfort(before: Outcome, after: Outcome) -> Bool {
+  before is :comfortable(_) and after is :cold(_)
+}
+
+fn keeps_comfort(before: [Outcome], after: [Outcome]) -> Bool {
+  require after.size == before.size
+  claim if result { leaves_nobody_cold(before, after) }
+
+  every room, was in before { not loses_comfort(was, after[room]) }
+}

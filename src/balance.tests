@@ -1,0 +1,48 @@
+import ./samples { Branches, grown, tower, tower_with }
+
+test "the tower's lower valves are tightened, and its top floor gets comfortable" {
+  advice = advise(tower())
+  advised = advice.balanced else panic("no advice")
+  expect advice.today.outcomes[2] is :cold(_)
+  expect advised.outcomes.all(room => room is :comfortable(_))
+  expect advised.notches[0] < 8 and advised.notches[1] < 8 and advised.notches[2] == 8
+}
+
+test "on the tower, the search does as well as trying every setting of the lower valves" {
+  block = tower()
+  found = (advise(block).balanced else panic("no advice")).worst()
+  for low in 1..=8 {
+    for mid in 1..=8 {
+      expect not Trial.new(block, [low, mid, 8]).worst().beats(found)
+    }
+  }
+}
+
+test "nothing is recommended for rooms that are alike" {
+  source = samples.tower_json.replace(`"at": "b"`, `"at": "a"`).replace(`"at": "c"`, `"at": "a"`)
+  expect advise(building.parse(source)).balanced is none
+}
+
+test "nothing is recommended for valves that have one notch" {
+  expect advise(tower_with(`"pump"`, `"valve_kv": [1.5], "pump"`)).balanced is none
+}
+
+// Lower is better.
+fn score(room: Outcome) -> Int {
+  match room {
+    :comfortable(minute) => minute
+    :cold(tenths) => 10_000 - tenths
+  }
+}
+
+test "a caretaker who follows the advice gets the better morning that it promised" (
+  branches: Branches,
+) {
+  block = grown(branches)
+  advised = advise(block).balanced else return
+  before = outcome.of_rooms(block, morning.simulate(block, block.notches))
+  after = outcome.of_rooms(block, morning.simulate(block, advised.notches))
+  expect after == advised.outcomes
+  expect before.any(was => after.all(now => score(now) < score(was)))
+  for r, notch in advised.notches { expect 1 <= notch <= block.notches[r] }
+}
