@@ -52,6 +52,20 @@ pub fn Trial.new(block: Building, take notches: List<Int>) -> Trial {
 
 pub fn Trial.worst(self) -> Outcome { @outcomes[slowest(@outcomes)] }
 
+pub data Turn { radiator: Int, from: Int, to: Int }
+
+// The valves that the caretaker should turn.
+pub fn Advice.turns(self) -> List<Turn> {
+  advised = @balanced else return []
+  List
+    .filled_by(advised.notches.size, r => Turn {
+      radiator: r,
+      from: @today.notches[r],
+      to: advised.notches[r],
+    })
+    .filter(turn => turn.to != turn.from)
+}
+
 pub fn advise(block: Building) -> Advice {
   claim result.today.notches == block.notches
 

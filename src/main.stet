@@ -1,8 +1,10 @@
 import cli
 import io
 import system
+import ./balance
 import ./building
 import ./description { Invalid }
+import ./report
 
 // Shows hot water spreading through a building's radiators, before and after balancing its valves.
 data Options {
@@ -20,6 +22,6 @@ fn main() -> u8 {
     }
   }
 
-  Console.print("{block.name}: {block.rooms.size.with_noun("room", "rooms")}")
+  Console.print(report.write(block, balance.advise(block)))
   0
 }

@@ -27,10 +27,15 @@ fn judge(readings: [F64], comfortable_c: F64) -> Outcome {
   last_cold =
     readings.find_last_where(reading => reading < comfortable_c) else return :comfortable(0)
   if last_cold < readings.size - 1 { return :comfortable(last_cold + 1) }
-
-  // This rounds down, so that a room that just misses 20 degrees isn't said to be cold at 20.0.
-  :cold((readings[last_cold] * 10.0).floor().to_int() else panic("a temperature is finite"))
+  :cold(to_tenths(readings[last_cold]))
 }
+
+// This rounds down, so that a room that just misses 20 degrees isn't said to be cold at 20.0.
+pub fn to_tenths(celsius: F64) -> Int {
+  (celsius * 10.0).floor().to_int() else panic("a temperature is finite")
+}
+
+pub fn degrees(tenths: Int) -> Text { (F64(tenths) / 10.0).to_fixed(1) }
 
 pub fn Outcome.beats(self, other: Outcome) -> Bool {
   match (self, other) {
@@ -58,6 +63,6 @@ pub fn slowest(outcomes: [Outcome]) -> Int {
 pub fn Outcome.label(self) -> Text {
   match self {
     :comfortable(minute) => "{minute} min"
-    :cold(tenths) => "only {(F64(tenths) / 10.0).to_fixed(1)} °C"
+    :cold(tenths) => "only {degrees(tenths)} °C"
   }
 }

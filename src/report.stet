@@ -1,0 +1,84 @@
+// Puts the advice into words.
+import unicode
+import ./balance { Advice, Trial }
+import ./building { Building }
+import ./flow
+import ./outcome { slowest }
+
+pub fn write(block: Building, advice: Advice) -> Text {
+  [
+    "{block.name}: {weather(block)}\n",
+    room_table(block, advice),
+    radiator_table(block, advice),
+    verdict(block, advice).join("\n"),
+  ].join("\n")
+}
+
+pub fn weather(block: Building) -> Text {
+  day = block.conditions
+  "{day.outside_c} °C outside. Rooms start at {day.start_c} °C and are comfortable at {day.comfortable_c} °C."
+}
+
+// Returns the conclusion, a sentence at a time.
+fn verdict(block: Building, advice: Advice) -> List<Text> {
+  today = "Slowest room today: {slowest_room(block, advice.today)}."
+  balanced = advice.balanced else return [today, "Leave the valves as they are. {no_gain}"]
+  turned = advice.turns().size
+  [
+    today,
+    "Slowest room once balanced: {slowest_room(block, balanced)}.",
+    "Recommended: tighten {turned.with_noun("valve", "valves")}, as shown under Notch.",
+  ]
+}
+
+pub const no_gain = "No step helped the slowest room without leaving another one cold."
+
+pub fn slowest_room(block: Building, trial: Trial) -> Text {
+  "{block.rooms[slowest(trial.outcomes)].name}, {trial.worst().label()}"
+}
+
+fn room_table(block: Building, advice: Advice) -> Text {
+  last = block.conditions.minutes
+  var rows: List<List<Text>> = [["Room", "Floor", "Comfortable after", "°C at {last} min"]]
+  for index, room in block.rooms {
+    rows.push([
+      room.name,
+      "{room.floor}",
+      compare(advice, trial => trial.outcomes[index].label()),
+      compare(
+        advice,
+        trial => outcome.degrees(outcome.to_tenths(trial.morning.minutes[last].rooms_c[index])),
+      ),
+    ])
+  }
+
+  unicode.format_table(rows, [:left, :right, :left, :left])
+}
+
+fn radiator_table(block: Building, advice: Advice) -> Text {
+  var rows: List<List<Text>> = [["Radiator", "Notch", "Litres an hour", "Water arrives (min:s)"]]
+  for r, radiator in block.radiators {
+    rows.push([
+      radiator.name,
+      compare(advice, trial => "{trial.notches[r]}"),
+      compare(advice, trial => flow.litres_per_hour(trial.morning.flows.radiators[r]).to_fixed(1)),
+      compare(advice, trial => clock(trial.morning.arrivals[radiator.junction])),
+    ])
+  }
+
+  unicode.format_table(rows, [:left, :left, :left, :left])
+}
+
+// Shows today's value, followed by the balanced one if that differs.
+fn compare(advice: Advice, show: fn(Trial) -> Text) -> Text {
+  today = show(advice.today)
+  balanced = show(advice.balanced else return today)
+  if balanced == today { today } else { "{today} → {balanced}" }
+}
+
+fn clock(second: Int?) -> Text {
+  total = second else return "never"
+  "{total / 60}:{(total % 60).zero_pad(2)}"
+}
+
+expect clock(65) == "1:05" and clock(none) == "never"
