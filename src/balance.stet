@@ -69,21 +69,29 @@ pub fn Advice.turns(self) -> List<Turn> {
 pub fn advise(block: Building) -> Advice {
   claim result.today.notches == block.notches
 
-  today = Trial.new(block, block.notches)
-  to_beat = today.worst()
-  var current = today, best: Trial? = none, record = to_beat
-  var is_settled = List.filled(block.radiators.size, false)
+  var advice = Advice { today: Trial.new(block, block.notches), balanced: none }
+  advice.tighten_in_steps(block)
+  advice.ease_back(block)
+  advice
+}
+
+// Recommends these settings if they're the best so far. Nothing else changes the recommendation.
+fn Advice.consider(edit self, trial: Trial) {
+  proved require only_tightens(@today.notches, trial.notches)
+
+  if @balanced is some(best) and not trial.worst().beats(best.worst()) { return }
+  if trial.worst().beats(@today.worst()) and keeps_comfort(@today.outcomes, trial.outcomes) {
+    @balanced = trial
+  }
+}
+
+fn Advice.tighten_in_steps(edit self, block: Building) {
+  var current = @today, is_settled = List.filled(block.radiators.size, false)
   loop {
-    invariant not to_beat.beats(record)
-    invariant only_tightens(today.notches, current.notches)
-    invariant if best is some(advised) {
-      only_tightens(today.notches, advised.notches)
-        and leaves_nobody_cold(today.outcomes, advised.outcomes)
-        and every now in advised.outcomes { now.beats(to_beat) }
-    }
+    invariant only_tightens(@today.notches, current.notches)
 
     chosen = greediest(block, current, is_settled)
-    if chosen.is_empty() { break }
+    if chosen.is_empty() { return }
     next = Trial.new(block, tighten(current.notches, chosen))
 
     // A step that goes too far for a room is taken back, and that room's valves go no further.
@@ -92,14 +100,29 @@ pub fn advise(block: Building) -> Advice {
     if not starved.is_empty() { continue }
 
     // A step may gain nothing until later ones join it, so the search carries on either way.
+    @consider(next)
     current = next
-    if current.worst().beats(record) and keeps_comfort(today.outcomes, current.outcomes) {
-      record = current.worst()
-      best = current
-    }
   }
+}
 
-  Advice { today, balanced: best }
+// An early step can turn out to be one too many, once the rooms that were behind have caught up. So
+// this gives the slowest room a notch back, for as long as it has lost any.
+fn Advice.ease_back(edit self, block: Building) {
+  var current = @balanced else return
+  loop {
+    invariant only_tightens(@today.notches, current.notches)
+
+    worst = current.worst()
+    eased = List.filled_by(current.notches.size, r => {
+      is_slowest = current.outcomes[block.radiators[r].room] == worst
+      notch = current.notches[r]
+      if is_slowest and notch < @today.notches[r] { notch + 1 } else { notch }
+    })
+
+    if eased == current.notches { return }
+    current = Trial.new(block, eased)
+    @consider(current)
+  }
 }
 
 // Of the radiators that can still be tightened, returns those that take the most water for their

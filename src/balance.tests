@@ -46,3 +46,12 @@ test "a caretaker who follows the advice gets the better morning that it promise
   expect before.any(was => after.all(now => score(now) < score(was)))
   for r, notch in advised.notches { expect 1 <= notch <= block.notches[r] }
 }
+
+test "easing back gains on what tightening alone finds" {
+  block = samples.linden_court()
+  var advice = Advice { today: Trial.new(block, block.notches), balanced: none }
+  advice.tighten_in_steps(block)
+  expect advice.balanced?.worst() == :comfortable(79)
+  advice.ease_back(block)
+  expect advice.balanced?.worst() == :comfortable(76)
+}

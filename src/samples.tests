@@ -76,3 +76,8 @@ pub fn grown(branches: Branches, loss_w_per_m_k: F64 = 0.3) -> Building {
     }),
   })
 }
+
+const linden_court_json: [u8] = embed "../examples/linden-court.json"
+
+// Six floors of four flats, on two risers.
+pub fn linden_court() -> Building { building.parse(linden_court_json.utf8_lossy()) }
