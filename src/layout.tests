@@ -1,0 +1,31 @@
+import ./samples { Branches, grown, linden_court }
+
+test "risers run straight up from the cellar, between the flats that they feed" {
+  block = linden_court()
+  plan = Layout.new(block)
+  expect plan.floors == [5, 4, 3, 2, 1, 0]
+  places = plan.junctions[1..].filter_map(place => place)
+  expect places.size == 14 and places.count(place => place.y > plan.height) == 2
+  expect Set.of(places.map(place => place.x)).size == 2
+  expect plan.radiators[..4].map(mount => mount.direction) == [-1, 1, -1, 1]
+}
+
+test "rooms don't overlap, higher floors are higher, and valves are in their rooms" (
+  branches: Branches,
+) {
+  block = grown(branches)
+  plan = Layout.new(block)
+  for a, here in plan.rooms {
+    expect here.x + plan.room_width < plan.width and here.y + room_height < plan.height
+    for b, there in plan.rooms[..a] {
+      expect (here.x - there.x).abs() > plan.room_width or (here.y - there.y).abs() > room_height
+      expect (here.y < there.y) == (block.rooms[a].floor > block.rooms[b].floor)
+    }
+  }
+
+  for r, mount in plan.radiators {
+    room = plan.rooms[block.radiators[r].room]
+    expect room.x < mount.valve.x < room.x + plan.room_width
+    expect plan.radiators.count(other => other.valve == mount.valve) == 1
+  }
+}
