@@ -1,5 +1,5 @@
 // These tests run the real main on a simulated machine.
-import server/scenarios { CommandResult, run_command, write_file }
+import server/scenarios { CommandResult, read_file, run_command, write_file }
 import ./samples { tower_json }
 
 fn with_tool(scene: fn()) {
@@ -8,10 +8,10 @@ fn with_tool(scene: fn()) {
 
 test "a missing or wrong description is refused with a reason" with scenarios {
   with_tool(() => {
-    expect run_command("x")
+    expect run_command("x out.svg")
       == CommandResult { exit_code: 2, stderr: "heat-climbs: \"x\": no such file or folder\n" }
     write_file("bad.json", tower_json.replace("Mid", "Low"))
-    expect run_command("bad.json")
+    expect run_command("bad.json out.svg")
       == CommandResult { exit_code: 1, stderr: "heat-climbs: two rooms are named \"Low\"\n" }
   })
 }
@@ -37,7 +37,7 @@ const tower_report = """
 
 test "the report compares both mornings" with scenarios {
   with_tool(() => {
-    expect run_command("tower.json") == CommandResult { stdout: tower_report }
+    expect run_command("tower.json out.svg") == CommandResult { stdout: tower_report }
   })
 }
 
@@ -49,8 +49,23 @@ test "once the advice has been followed, the valves are left alone" with scenari
         .replace(`"at": "a"`, `"at": "a", "notch": 5`)
         .replace(`"at": "b"`, `"at": "b", "notch": 5`),
     )
-    printed = run_command("done.json").stdout
+    printed = run_command("done.json out.svg").stdout
     expect printed.contains("Slowest room today: Top, 92 min.\nLeave the valves as they are.")
     expect not printed.contains("→")
+  })
+}
+
+test "the picture is saved, but never over the description" with scenarios {
+  with_tool(() => {
+    expect run_command("tower.json out.svg").exit_code == 0
+    expect read_file("out.svg")?.starts_with("<svg ") == true
+    expect run_command("tower.json ./tower.json") == CommandResult {
+      exit_code: 2,
+      stderr: "heat-climbs: the picture would overwrite the description\n",
+    }
+
+    expect run_command("out.svg tower.json").exit_code == 1
+    expect read_file("tower.json") == tower_json
+    expect run_command("tower.json nowhere/out.svg").exit_code == 2
   })
 }

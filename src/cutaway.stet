@@ -1,0 +1,70 @@
+// Draws a building's walls and rooms through one morning.
+import markup
+import unicode
+import ./animation { Timeline, final_value, tint }
+import ./balance { Trial }
+import ./building { Building }
+import ./layout { Layout, cellar_height, room_height }
+import ./outcome { slowest }
+import ./palette
+
+pub const roof_height = 34
+
+// The cellar reaches this far to the left of the walls, to hold the boiler.
+pub const boiler_room = 110
+
+pub data Scene { block: read Building, plan: read Layout, trial: read Trial, timeline: Timeline }
+
+pub fn draw(scene: Scene) -> Html {
+  (width, height) = (scene.plan.width, scene.plan.height)
+  floors = List<Html>.filled_by(scene.plan.floors.size, row => """
+    <text class="soft end" x="-12" y="{layout.row_top(row) + 45}">Floor {scene.plan.floors[row]}</text>
+    """)
+  rooms = List.filled_by(scene.block.rooms.size, room => draw_room(scene, room))
+  eaves = "M-12 1L36 {-roof_height}H{width - 36}L{width + 12} 1"
+  """
+    <rect x="{-boiler_room}" y="{height}" width="{width + boiler_room}" height="{cellar_height}" rx="6" fill="#232a3d"/>
+    <path d="{eaves}" fill="#5b3f4a"/>
+    <path d="{eaves}" fill="none" stroke="#e8f0fb" stroke-width="5" stroke-linejoin="round" stroke-linecap="round"/>
+    <rect width="{width}" height="{height}" fill="#363e55"/>
+    {floors}{rooms}
+    """
+}
+
+fn draw_room(scene: Scene, room: Int) -> Html {
+  (corner, width) = (scene.plan.rooms[room], scene.plan.room_width)
+  name = scene.block.rooms[room].name
+  readings = scene.trial.morning.minutes.map(snapshot => snapshot.rooms_c[room])
+  air = tint(readings, 0, degrees => palette.air(scene.block, degrees))
+  thermometer = scene.timeline.caption(width - 7, 18, readings.map(degrees => "{degrees.floor()}°"))
+  """
+
+    <g class="room" transform="translate({corner.x} {corner.y})"><title>{name}</title>
+    <rect width="{width}" height="{room_height}" rx="3" fill="{final_value(air)}">{scene.timeline.animate("fill", :smooth, air)}</rect>
+    <text x="8" y="17">{unicode.truncate(name, (width - 44) / 7)}</text>
+    <g class="reading end">{thermometer}</g>
+    <g transform="translate({width / 2} 35)">{draw_resident(scene, room)}</g></g>
+    """
+}
+
+// The resident frowns until the room is comfortable, and then holds up the minute.
+fn draw_resident(scene: Scene, room: Int) -> Html {
+  ending = scene.trial.outcomes[room]
+  frown: Html = """
+    <circle cx="-50" r="10" fill="#dcebff" class="face"/><path d="M-54 -3v1M-46 -3v1M-54 5q4 -4 8 0" fill="none" class="face"/>
+    """
+  smile: Html = """
+    <circle cx="-50" r="10" fill="#ffd23f" class="face"/><path d="M-54 -3v1M-46 -3v1M-55 2q5 6 10 0" fill="none" class="face"/>
+    """
+  (second, color, face) = match ending {
+    :comfortable(minute) => (minute * 60, "#1d7a4f", smile)
+    :cold(_) => (scene.timeline.seconds, "#23479b", frown)
+  }
+
+  edge = if room == slowest(scene.trial.outcomes) { "#c2102f" } else { "none" }
+  badge: Html = """
+    {face}<rect x="-35" y="-10" width="96" height="20" rx="10" fill="{color}" stroke="{edge}" stroke-width="3"/>
+    <text class="badge middle" x="13" y="4">{ending.label()}</text>
+    """
+  "{frown}{scene.timeline.show(second, none, badge)}"
+}

@@ -1,0 +1,30 @@
+import ./samples { Branches, grown, tower, tower_with }
+
+fn drawn(block: Building) -> Text { draw(block, balance.advise(block)) }
+
+// The words on each room's badge, in the order that they're drawn.
+fn badges(svg: Str) -> List<Text> {
+  svg.split_text(`class="badge middle" x="13" y="4">`).list()[1..].map(rest => "{rest.cut('<').0}")
+}
+
+test "both mornings show the minute for each room" {
+  svg = drawn(tower())
+  expect badges(svg) == ["51 min", "57 min", "only 17.4 °C", "76 min", "80 min", "92 min"]
+  expect svg.contains("After tightening 2 valves")
+}
+
+test "with nothing to recommend, both mornings are today's" {
+  svg = drawn(tower_with(`"pump"`, `"valve_kv": [1.5], "pump"`))
+  expect svg.contains("No change is recommended") and badges(svg)[..3] == badges(svg)[3..]
+}
+
+test "a name can't add markup" {
+  svg = drawn(tower_with(each("Top", "Tower", "Low"), "<script>&"))
+  expect svg.contains("&lt;script&gt;&amp;") and not svg.contains("<script")
+}
+
+test "a building of any shape can be drawn" (branches: Branches) {
+  block = grown(branches)
+  svg = drawn(block)
+  expect badges(svg).size == 2 * block.rooms.size and not svg.lower_ascii().contains("nan")
+}
