@@ -13,7 +13,13 @@ pub const roof_height = 34
 // The cellar reaches this far to the left of the walls, to hold the boiler.
 pub const boiler_room = 110
 
-pub data Scene { block: read Building, plan: read Layout, trial: read Trial, timeline: Timeline }
+pub data Scene {
+  block: read Building,
+  plan: read Layout,
+  trial: read Trial,
+  timeline: Timeline,
+  widest_flow: Int,  // Both mornings' pipes are drawn to this one scale.
+}
 
 pub fn draw(scene: Scene) -> Html {
   (width, height) = (scene.plan.width, scene.plan.height)

@@ -6,6 +6,7 @@ import ./balance { Advice }
 import ./building { Building }
 import ./cutaway { Scene, boiler_room, roof_height }
 import ./layout { Layout, cellar_height }
+import ./plumbing
 import ./report
 
 const style: Html = embed "style.html"
@@ -22,11 +23,12 @@ fn panel_height(plan: Layout) -> Int { heading_height + roof_height + plan.heigh
 pub fn draw(block: Building, advice: Advice) -> Text {
   plan = Layout.new(block)
   timeline = Timeline { seconds: block.conditions.minutes * 60 }
-  before = Scene { block, plan, trial: advice.today, timeline }
+  widest_flow = advice.today.morning.flows.junctions[0]
+  before = Scene { block, plan, trial: advice.today, timeline, widest_flow }
   left = draw_panel(before, "Before balancing")
   right = if advice.balanced is some(trial) {
     draw_panel(
-      Scene { block, plan, trial, timeline },
+      Scene { block, plan, trial, timeline, widest_flow },
       "After tightening {advice.turns().size.with_noun("valve", "valves")}",
     )
   } else {
@@ -62,6 +64,6 @@ fn draw_panel(scene: Scene, heading: Str) -> Html {
   """
     <text class="heading">{heading}</text>
     <text class="soft" y="24">Slowest room: {unicode.truncate_start(report.slowest_room(scene.block, scene.trial), 60)}</text>
-    <g transform="translate({walls_x} {heading_height + roof_height})">{cutaway.draw(scene)}</g>
+    <g transform="translate({walls_x} {heading_height + roof_height})">{cutaway.draw(scene)}{plumbing.draw(scene)}</g>
     """
 }

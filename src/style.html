@@ -7,6 +7,12 @@ svg { font: 13px "Helvetica Neue", Arial, sans-serif; fill: #eef2fa }
 .reading { font-size: 15px; font-weight: bold }
 .badge { font-size: 12px; font-weight: bold; fill: #fff }
 .face { stroke: #1d2438; stroke-width: 1.5; stroke-linecap: round }
+.notch { font-size: 11px; font-weight: bold; fill: #1d2438 }
+.section { stroke: #1d2438; stroke-width: 0.8 }
+.parcels { stroke: #fff; stroke-opacity: 0.8; stroke-width: 2.2; stroke-linecap: round; stroke-dasharray: 0 14; animation: drift linear infinite }
+@keyframes drift { to { stroke-dashoffset: -14 } }
+.flame { animation: flicker 0.4s alternate infinite }
+@keyframes flicker { to { fill: #ff6a1c } }
 .middle { text-anchor: middle }
 .end { text-anchor: end }
 </style>

@@ -1,0 +1,128 @@
+// Draws the boiler, pipes and radiators over a cutaway, with the hot water spreading through them.
+import markup
+import ./animation { Keyframe, Value, final_value, tint }
+import ./cutaway { Scene }
+import ./layout { Point }
+import ./morning { Snapshot }
+import ./palette
+import ./radiator { section_count }
+import ./temperature { Temperature, celsius }
+
+// A return pipe is drawn this far below and to the right of its supply pipe.
+const return_offset = 7
+const section_pitch = 12
+
+pub fn draw(scene: Scene) -> Html {
+  var returns = List<Html>(), branches = List<Html>(), mains = List<Html>(), fittings = List<Html>()
+  run = scene.trial.morning
+  for r, shape in scene.block.radiators {
+    (start, mount) = (place(scene, shape.junction), scene.plan.radiators[r])
+    route = "M{start.x} {start.y}V{mount.slab_y}H{mount.valve.x}V{mount.valve.y}"
+    branches.push(draw_supply(scene, route, run.flows.radiators[r], shape.junction, shape.junction))
+
+    outlet_x = mount.valve.x + mount.direction * section_x(section_count - 1) - return_offset
+    back = "M{start.x} {start.y}V{mount.slab_y}H{outlet_x}V{mount.valve.y}"
+    outlet = water(scene, shape.junction, now => now.radiators[r][section_count - 1])
+    returns.push(draw_return(scene, back, outlet))
+    fittings.push(draw_radiator(scene, r))
+  }
+
+  for p, pipe in scene.block.pipes {
+    end = scene.plan.junctions[p + 1] else continue
+    start = place(scene, pipe.from)
+    route = "M{start.x} {start.y}H{end.x}V{end.y}"
+    mains.push(draw_supply(scene, route, run.flows.junctions[p + 1], pipe.from, p + 1))
+    returns.push(draw_return(scene, route, water(scene, p + 1, now => now.returning[p + 1])))
+  }
+
+  """
+    <g fill="none" stroke-linejoin="round">{returns}{branches}{mains}</g>{fittings}{draw_boiler(scene)}
+    """
+}
+
+fn place(scene: Scene, junction: Int) -> Point {
+  scene.plan.junctions[junction] else panic("a junction that leads to a radiator has a place")
+}
+
+// The second at which the boiler's water reaches a junction, if it does before the morning ends.
+fn arrival(scene: Scene, junction: Int) -> Int? {
+  second = try scene.trial.morning.arrivals[junction]
+  if second < scene.timeline.seconds { second } else { none }
+}
+
+// The color of some water at or beyond a junction.
+fn water(scene: Scene, junction: Int, probe: fn(Snapshot) -> Temperature) -> List<Keyframe> {
+  readings = scene.trial.morning.minutes.map(snapshot => celsius(probe(snapshot)))
+  from = arrival(scene, junction) else scene.timeline.seconds
+  tint(readings, from, degrees => palette.water(scene.block, degrees))
+}
+
+// A pipe with more flow is drawn thicker, and its parcels move faster.
+fn draw_supply(scene: Scene, route: Str, carried: Int, from: Int, to: Int) -> Html {
+  strength = if carried == 0 { 0.0 } else { (F64(carried) / F64(scene.widest_flow)).cbrt() }
+  width = (1.5 + 6.5 * strength).to_fixed(1)
+  night = Value.color(palette.water(scene.block, scene.block.conditions.start_c)).svg()
+  standing: Html = "<path d=\"{route}\" stroke=\"{night}\" stroke-width=\"{width}\"/>"
+  enters = arrival(scene, from) else return standing
+  leaves = scene.trial.morning.arrivals[to] else return standing
+  if carried == 0 { return standing }
+
+  // The hot water is one long dash, which slides in along the pipe. It may not get to the end.
+  stops = min(leaves, scene.timeline.seconds)
+  unfilled = if stops < leaves { F64(leaves - stops) / F64(leaves - enters) } else { 0.0 }
+  front = [
+    Keyframe { second: enters, value: :number(1.0) },
+    Keyframe { second: stops, value: :number(unfilled) },
+  ]
+  heat = water(scene, from, now => now.supply[from])
+  parcel_ms = (250.0 / strength).to_int_clamped(1, 60_000)
+  """
+
+    {standing}<path d="{route}" stroke="{final_value(heat)}" stroke-width="{width}" pathLength="1" stroke-dasharray="1 2" stroke-dashoffset="{final_value(front)}">
+    {scene.timeline.animate("stroke-dashoffset", :smooth, front)}{scene.timeline.animate("stroke", :smooth, heat[1..])}</path>
+    <path d="{route}" class="parcels" style="animation-duration: {parcel_ms}ms"/>
+    """
+}
+
+fn draw_return(scene: Scene, route: Str, heat: [Keyframe]) -> Html {
+  """
+
+    <path d="{route}" transform="translate({return_offset} {return_offset})" stroke="{final_value(heat)}" stroke-width="1.5">{scene.timeline.animate("stroke", :smooth, heat)}</path>
+    """
+}
+
+// How far the middle of a section is from the valve.
+fn section_x(section: Int) -> Int { 16 + section * section_pitch }
+
+// The valve shows its notch, and is yellow if it has been turned.
+fn draw_radiator(scene: Scene, r: Int) -> Html {
+  (mount, notch) = (scene.plan.radiators[r], scene.trial.notches[r])
+  sections = List<Html>.filled_by(section_count, s => {
+    heat = water(scene, scene.block.radiators[r].junction, now => now.radiators[r][s])
+    """
+      <rect class="section" x="{mount.direction * section_x(s) - 5}" y="-13" width="10" height="25" rx="4" fill="{final_value(heat)}">{scene.timeline.animate("fill", :smooth, heat)}</rect>
+      """
+  })
+
+  bars = "M0 0H{mount.direction * section_x(section_count - 1)}"
+  knob = if notch == scene.block.notches[r] { "#f4f6fb" } else { "#ffe600" }
+  """
+
+    <g transform="translate({mount.valve.x} {mount.valve.y})"><path d="{bars}" stroke="#363e55" stroke-width="5"/>{sections}
+    <circle r="8" fill="{knob}" class="face"/><text class="notch middle" y="4">{notch}</text></g>
+    """
+}
+
+fn draw_boiler(scene: Scene) -> Html {
+  outlet = place(scene, 0)
+  """
+
+    <g transform="translate({outlet.x} {outlet.y})">
+    <rect x="-50" y="-27" width="50" height="56" rx="7" fill="#c9d1e2"/>
+    <text class="notch middle" x="-25" y="-14">Boiler</text>
+    <rect x="-40" y="-8" width="30" height="31" rx="5" fill="#1d2438"/>
+    <path class="flame" d="M-25 -4c2 8 9 10 9 17a9 8 0 0 1 -18 0c0 -7 7 -9 9 -17" fill="#ffa62b"/>
+    <circle cx="22" r="12" fill="#c9d1e2"/><path d="M17 -7L30 0L17 7z" fill="#1d2438"/>
+    <text class="badge middle" x="22" y="-17">Pump</text></g>
+    """
+}
