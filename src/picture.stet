@@ -4,6 +4,7 @@ import unicode
 import ./animation { Timeline }
 import ./balance { Advice }
 import ./building { Building }
+import ./chart { Scale }
 import ./cutaway { Scene, boiler_room, roof_height }
 import ./layout { Layout, cellar_height }
 import ./plumbing
@@ -18,25 +19,32 @@ const narrowest_panel = 560
 
 fn panel_width(plan: Layout) -> Int { max(boiler_room + plan.width, narrowest_panel) }
 
-fn panel_height(plan: Layout) -> Int { heading_height + roof_height + plan.height + cellar_height }
+fn chart_top(plan: Layout) -> Int {
+  heading_height + roof_height + plan.height + cellar_height + 24
+}
 
 pub fn draw(block: Building, advice: Advice) -> Text {
   plan = Layout.new(block)
   timeline = Timeline { seconds: block.conditions.minutes * 60 }
+  var scale = Scale.around(block.conditions.comfortable_c)
+  scale.include(advice.today)
+  if advice.balanced is some(trial) { scale.include(trial) }
+
   widest_flow = advice.today.morning.flows.junctions[0]
   before = Scene { block, plan, trial: advice.today, timeline, widest_flow }
-  left = draw_panel(before, "Before balancing")
+  left = draw_panel(before, scale, "Before balancing")
   right = if advice.balanced is some(trial) {
     draw_panel(
       Scene { block, plan, trial, timeline, widest_flow },
+      scale,
       "After tightening {advice.turns().size.with_noun("valve", "valves")}",
     )
   } else {
-    draw_panel(before, "No change is recommended")
+    draw_panel(before, scale, "No change is recommended")
   }
 
   width = 2 * panel_width(plan) + 3 * margin
-  height = header_height + panel_height(plan) + margin
+  height = header_height + chart_top(plan) + chart.height + margin
   title = "Heat climbs {unicode.truncate(block.name, 36)}"
   clock = timeline.caption(
     width - margin,
@@ -59,11 +67,12 @@ pub fn draw(block: Building, advice: Advice) -> Text {
   page.xml()
 }
 
-fn draw_panel(scene: Scene, heading: Str) -> Html {
+fn draw_panel(scene: Scene, scale: Scale, heading: Str) -> Html {
   walls_x = (panel_width(scene.plan) + boiler_room - scene.plan.width) / 2
   """
     <text class="heading">{heading}</text>
     <text class="soft" y="24">Slowest room: {unicode.truncate_start(report.slowest_room(scene.block, scene.trial), 60)}</text>
     <g transform="translate({walls_x} {heading_height + roof_height})">{cutaway.draw(scene)}{plumbing.draw(scene)}</g>
+    <g transform="translate(0 {chart_top(scene.plan)})">{chart.draw(scene, scale, panel_width(scene.plan))}</g>
     """
 }

@@ -10,6 +10,7 @@ fn badges(svg: Str) -> List<Text> {
 test "both mornings show the minute for each room" {
   svg = drawn(tower())
   expect badges(svg) == ["51 min", "57 min", "only 17.4 °C", "76 min", "80 min", "92 min"]
+  expect svg.count("<polyline") == 6
   expect svg.contains("After tightening 2 valves")
 }
 
