@@ -23,9 +23,7 @@ pub data Scene {
 
 pub fn draw(scene: Scene) -> Html {
   (width, height) = (scene.plan.width, scene.plan.height)
-  floors = List<Html>.filled_by(scene.plan.floors.size, row => """
-    <text class="soft end" x="-12" y="{layout.row_top(row) + 45}">Floor {scene.plan.floors[row]}</text>
-    """)
+  floors = List.filled_by(scene.plan.floors.size, row => label_floor(scene, row))
   rooms = List.filled_by(scene.block.rooms.size, room => draw_room(scene, room))
   eaves = "M-12 1L36 {-roof_height}H{width - 36}L{width + 12} 1"
   """
@@ -37,12 +35,47 @@ pub fn draw(scene: Scene) -> Html {
     """
 }
 
+// Each floor's share of the water shows why some floors warm last.
+fn label_floor(scene: Scene, row: Int) -> Html {
+  (floor, flows) = (scene.plan.floors[row], scene.trial.morning.flows)
+  var taken = 0
+  for r, radiator in scene.block.radiators {
+    if scene.block.rooms[radiator.room].floor == floor { taken += flows.radiators[r] }
+  }
+
+  percent = if taken == 0 { 0.0 } else { (100.0 * F64(taken) / F64(flows.junctions[0])).round() }
+  """
+
+    <g transform="translate(-10 {layout.row_top(row)})"><text class="reading end" y="28">Floor {floor}</text>
+    <rect x="-100" y="37" width="100" height="8" fill="#2a3350"/><rect x="{-percent}" y="37" width="{percent}" height="8" fill="#ff6a3c"/>
+    <text class="soft end" y="62">{percent}% of water</text></g>
+    """
+}
+
+// This is the nearest degree, except that a room that's too cold never reads as comfortable.
+fn reading(degrees: F64, comfortable_c: F64) -> Text {
+  nearest = degrees.round()
+  shown = if degrees < comfortable_c <= nearest { nearest - 1.0 } else { nearest }
+  "{shown.to_int() else panic("a temperature is finite")}°"
+}
+
+test reading {
+  15.9, 20.0 => "16°"
+  19.9, 20.0 => "19°"
+  20.0, 20.0 => "20°"
+  -0.2, 20.0 => "0°"
+}
+
 fn draw_room(scene: Scene, room: Int) -> Html {
   (corner, width) = (scene.plan.rooms[room], scene.plan.room_width)
   name = scene.block.rooms[room].name
   readings = scene.trial.morning.minutes.map(snapshot => snapshot.rooms_c[room])
   air = tint(readings, 0, degrees => palette.air(scene.block, degrees))
-  thermometer = scene.timeline.caption(width - 7, 18, readings.map(degrees => "{degrees.floor()}°"))
+  thermometer = scene.timeline.caption(
+    width - 7,
+    18,
+    readings.map(degrees => reading(degrees, scene.block.conditions.comfortable_c)),
+  )
   """
 
     <g class="room" transform="translate({corner.x} {corner.y})"><title>{name}</title>

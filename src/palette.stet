@@ -2,7 +2,7 @@
 import colors { Color, rgb }
 import ./building { Building }
 
-const water_ramp = [rgb(56, 132, 235), rgb(150, 96, 205), rgb(232, 66, 110), rgb(255, 72, 28)]
+const water_ramp = [rgb(56, 132, 235), rgb(214, 92, 190), rgb(244, 62, 98), rgb(255, 72, 28)]
 
 const air_ramp = [
   rgb(132, 178, 232),

@@ -1,12 +1,14 @@
 // Puts both mornings side by side in one SVG, under one clock.
+import colors { Color }
 import markup
 import unicode
-import ./animation { Timeline }
+import ./animation { Timeline, Value }
 import ./balance { Advice }
 import ./building { Building }
 import ./chart { Scale }
 import ./cutaway { Scene, boiler_room, roof_height }
 import ./layout { Layout, cellar_height }
+import ./palette
 import ./plumbing
 import ./report
 
@@ -15,6 +17,7 @@ const style: Html = embed "style.html"
 const margin = 40
 const header_height = 130
 const heading_height = 48
+const legend_height = 80
 const narrowest_panel = 560
 
 fn panel_width(plan: Layout) -> Int { max(boiler_room + plan.width, narrowest_panel) }
@@ -44,7 +47,8 @@ pub fn draw(block: Building, advice: Advice) -> Text {
   }
 
   width = 2 * panel_width(plan) + 3 * margin
-  height = header_height + chart_top(plan) + chart.height + margin
+  legend_y = header_height + chart_top(plan) + chart.height + margin
+  height = legend_y + legend_height
   title = "Heat climbs {unicode.truncate(block.name, 36)}"
   clock = timeline.caption(
     width - margin,
@@ -61,6 +65,7 @@ pub fn draw(block: Building, advice: Advice) -> Text {
     <text class="soft end" x="{width - margin}" y="82">The clock starts slowly, then speeds up.</text>
     <g transform="translate({margin} {header_height})">{left}</g>
     <g transform="translate({panel_width(plan) + 2 * margin} {header_height})">{right}</g>
+    <g transform="translate({margin} {legend_y})">{draw_legend(block)}</g>
     </svg>
 
     """
@@ -74,5 +79,39 @@ fn draw_panel(scene: Scene, scale: Scale, heading: Str) -> Html {
     <text class="soft" y="24">Slowest room: {unicode.truncate_start(report.slowest_room(scene.block, scene.trial), 60)}</text>
     <g transform="translate({walls_x} {heading_height + roof_height})">{cutaway.draw(scene)}{plumbing.draw(scene)}</g>
     <g transform="translate(0 {chart_top(scene.plan)})">{chart.draw(scene, scale, panel_width(scene.plan))}</g>
+    """
+}
+
+fn draw_legend(block: Building) -> Html {
+  comfortable_c = block.conditions.comfortable_c
+  water = draw_key(
+    "Water",
+    block.conditions.start_c,
+    block.boiler.flow_c,
+    degrees => palette.water(block, degrees),
+  )
+  air = draw_key(
+    "Rooms",
+    comfortable_c - 8.0,
+    comfortable_c + 8.0,
+    degrees => palette.air(block, degrees),
+  )
+  """
+    {water}<g transform="translate(0 32)">{air}</g>
+    <g class="soft" transform="translate(380 0)">
+    <text>Water takes the easiest way round, so radiators near the pump get the most. Tightening them leaves more for the rest.</text>
+    <text y="22">The number on a valve is its notch. Lower is tighter, and a yellow valve has been turned.</text>
+    <text y="44">A green badge gives the minute that a room gets comfortable. Each line is a room, and the slowest is red.</text></g>
+    """
+}
+
+fn draw_key(label: Str, low: F64, high: F64, paint: fn(F64) -> Color) -> Html {
+  swatches = List<Html>.filled_by(17, step => {
+    shade = Value.color(paint(low + (high - low) * F64(step) / 16.0)).svg()
+    "<rect x=\"{100 + step * 10}\" y=\"-7\" width=\"11\" height=\"16\" fill=\"{shade}\"/>"
+  })
+
+  """
+    <g class="soft"><text y="6">{label}</text><text class="end" x="94" y="6">{low.to_fixed(0)}°</text>{swatches}<text x="278" y="6">{high.to_fixed(0)}°</text></g>
     """
 }

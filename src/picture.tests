@@ -29,3 +29,9 @@ test "a building of any shape can be drawn" (branches: Branches) {
   svg = drawn(block)
   expect badges(svg).size == 2 * block.rooms.size and not svg.lower_ascii().contains("nan")
 }
+
+test "each floor shows its share of the water" {
+  // From the top down, the floors take 25.2, 106.4 and 135.2 litres, and then 62.9, 60.3 and 62.9.
+  labels = drawn(tower()).split_text("% of water").map(piece => "{piece.cut_last('>').1 else ""}")
+  expect labels[..6] == ["9", "40", "51", "34", "32", "34"]
+}
