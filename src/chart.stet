@@ -1,6 +1,6 @@
 // Charts every room's temperature through one morning. The lines grow as the clock runs.
 import markup
-import ./animation { Keyframe }
+import ./animation { Keyframe, Timeline }
 import ./balance { Trial }
 import ./cutaway { Scene }
 import ./outcome { slowest }
@@ -34,6 +34,18 @@ fn minutes_between_ticks(minutes: Int) -> Int {
   [1, 2, 5, 10, 15, 30, 60, 120].first_where(step => minutes <= 8 * step) else 240
 }
 
+// Hides the part of the lines that the clock hasn't reached. A page's charts share one of these.
+pub fn clip(timeline: Timeline, full_width: Int) -> Html {
+  (width, last) = (full_width - left_gutter, timeline.seconds / 60)
+  growth = List.filled_by(last + 1, minute => {
+    Keyframe { second: minute * 60, value: :number((F64(minute * width) / F64(last)).round_to(1)) }
+  })
+
+  """
+    <clipPath id="so-far"><rect y="-2" width="{width}" height="{plot_height + 4}">{timeline.animate("width", :smooth, growth)}</rect></clipPath>
+    """
+}
+
 pub fn draw(scene: Scene, scale: Scale, full_width: Int) -> Html {
   (width, last) = (full_width - left_gutter, scene.block.conditions.minutes)
   per_minute = F64(width) / F64(last)
@@ -52,18 +64,11 @@ pub fn draw(scene: Scene, scale: Scale, full_width: Int) -> Html {
       """)
   }
 
-  // A cover of the plot's own color slides off the lines, and the inner svg clips it.
-  cover = List.filled_by(last + 1, minute => Keyframe {
-    second: minute * 60,
-    value: :number((F64(minute) * per_minute).round_to(1)),
-  })
-
   comfort_y = scale.y(scene.block.conditions.comfortable_c)
   """
 
-    <g transform="translate({left_gutter} 0)"><svg width="{width}" height="{plot_height}">
-    <rect class="plot" width="{width}" height="{plot_height}"/>{lines}
-    <rect class="plot" x="{width}" width="{width}" height="{plot_height}">{scene.timeline.animate("x", :smooth, cover)}</rect></svg>
+    <g transform="translate({left_gutter} 0)">
+    <rect fill="#1b2440" width="{width}" height="{plot_height}"/><g clip-path="url(#so-far)">{lines}</g>
     <g transform="translate(0 {comfort_y})"><path d="M0 0H{width}" stroke="#5fd6a0" stroke-dasharray="5 4"/>
     <text class="end" x="{width - 6}" y="-6" fill="#5fd6a0" stroke="#1b2440" stroke-width="4" paint-order="stroke">Comfortable, {scene.block.conditions.comfortable_c}°</text></g>
     <text class="soft end" x="-8" y="11">{scale.high}°</text>

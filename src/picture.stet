@@ -58,7 +58,8 @@ pub fn draw(block: Building, advice: Advice) -> Text {
   page: Html = """
     <svg xmlns="http://www.w3.org/2000/svg" viewBox="0 0 {width} {height}">
     <title>{title}</title>
-    {style}<rect width="{width}" height="{height}" fill="#121a30"/>
+    {style}{chart.clip(timeline, panel_width(plan))}
+    <rect width="{width}" height="{height}" fill="#121a30"/>
     <text class="title" x="{margin}" y="56">{title}</text>
     <text class="soft" x="{margin}" y="82">{report.weather(block)}</text>
     <g class="title end">{clock}</g>

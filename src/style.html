@@ -13,7 +13,6 @@ svg { font: 13px "Helvetica Neue", Arial, sans-serif; fill: #eef2fa }
 @keyframes drift { to { stroke-dashoffset: -14 } }
 .flame { animation: flicker 0.4s alternate infinite }
 @keyframes flicker { to { fill: #ff6a1c } }
-.plot { fill: #1b2440 }
 .room-line { fill: none; stroke: #ffd48c; stroke-opacity: 0.5; stroke-width: 1.2 }
 .slowest-line { fill: none; stroke: #ff4d6a; stroke-width: 3 }
 .middle { text-anchor: middle }
