@@ -1,0 +1,43 @@
+#!/usr/bin/env python3
+"""Runs the built program on a tower of 20 floors and 240 rooms, and checks the SVG as XML.
+
+For other sizes, pass the floors, the risers and the minutes.
+"""
+import json
+import os
+import subprocess
+import sys
+from xml.etree import ElementTree
+
+SVG = "{http://www.w3.org/2000/svg}"
+floors, risers, minutes = map(int, sys.argv[1:] or (20, 6, 180))
+
+pipes, rooms = [], []
+for riser in range(risers):
+    below = f"cellar {riser}"
+    feed = f"cellar {riser - 1}" if riser else "boiler"
+    pipes.append({"from": feed, "to": below, "length_m": 9, "bore_mm": 40 * (risers - riser) ** 0.5})
+    for floor in range(floors):
+        here = f"{riser}/{floor}"
+        pipes.append({"from": below, "to": here, "length_m": 3, "bore_mm": 14 * (floors - floor) ** 0.35})
+        below = here
+        for side, area in (("A", 16), ("B", 24)):
+            radiators = [{"at": here, "watts": 100 * area}]
+            rooms.append({"name": here + side, "floor": floor, "area_m2": area, "radiators": radiators})
+
+pump = {"head_m": 8, "max_litres_per_hour": 200 * len(rooms)}
+with open("large.json", "w") as file:
+    json.dump({"name": "Large", "morning": {"minutes": minutes}, "pump": pump, "pipes": pipes, "rooms": rooms}, file)
+
+report = subprocess.check_output([os.environ["PROGRAM"], "large.json", "large.svg"], encoding="utf-8")
+print("\n".join(report.splitlines()[-3:]))
+assert "Recommended: tighten" in report
+
+picture = ElementTree.parse("large.svg").getroot()
+assert len(picture.findall(f".//{SVG}g[@class='room']")) == 2 * len(rooms)
+
+# A browser silently drops an animation whose times are out of order or don't match its values.
+for animation in picture.iter(f"{SVG}animate"):
+    times = [float(time) for time in animation.get("keyTimes").split(";")]
+    assert times[0] == 0 and times[-1] == 1 and times == sorted(times), times
+    assert len(times) == len(animation.get("values").split(";"))
