@@ -1,6 +1,5 @@
 import math { pi }
-import ./description
-import ./samples { Branches, grown, tower, tower_with }
+import ./samples { Branches, Numbers, extreme, grown, tower, tower_with }
 
 test "the heat climbs, and the top floor is last" {
   morning = simulate(tower(), [8, 8, 8])
@@ -54,49 +53,14 @@ test "no water reaches the end of a pipe that feeds nothing" {
   expect morning.arrivals[3] is none and morning.minutes[180].supply[3] == 16_000_000
 }
 
-// Generated values lean toward the ends of their ranges.
 test "with any numbers that the file allows, rooms stay between the coldest and the hottest" (
-  pump: description.Pump,
-  boiler: description.Boiler,
-  air: (description.AirCelsius, description.AirCelsius),
-  sizes: [description.Amount; 4],
-  metres: [description.Metres; 2],
-  bore_mm: description.Millimetres,
-  losses: [description.Loss; 2],
+  numbers: Numbers,
 ) {
-  (outside_c, start_c) = air
-  if boiler.flow_c <= start_c { return }  // The file is refused.
-  heater = description.Radiator { at: "a", watts: sizes[0], litres: sizes[1] }
-  block = Building.new(description.Description {
-    name: "Odd",
-    morning: description.Conditions { outside_c, start_c, minutes: 3 },
-    boiler,
-    pump,
-    valve_kv: [sizes[2]],
-    pipes: [
-      description.Pipe {
-        from: "boiler",
-        to: "a",
-        length_m: metres[0],
-        bore_mm,
-        loss_w_per_m_k: losses[0],
-      },
-    ],
-    rooms: [
-      description.Room {
-        name: "A",
-        floor: 0,
-        area_m2: sizes[3],
-        height_m: metres[1],
-        loss_w_per_k: losses[1],
-        radiators: [heater, heater, heater],
-      },
-    ],
-  })
-
+  block = extreme(numbers)
+  (outside_c, start_c) = (numbers.outside_c, numbers.start_c)
   for snapshot in simulate(block, block.notches).minutes {
-    expect min(outside_c, start_c) - 0.01
-      <= snapshot.rooms_c[0]
-      <= max(outside_c, boiler.flow_c) + 0.01
+    for degrees in snapshot.rooms_c {
+      expect min(outside_c, start_c) - 0.01 <= degrees <= max(outside_c, block.boiler.flow_c) + 0.01
+    }
   }
 }

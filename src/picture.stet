@@ -31,9 +31,12 @@ pub fn draw(block: Building, advice: Advice) -> Text {
   timeline = Timeline { seconds: block.conditions.minutes * 60 }
   var scale = Scale.around(block.conditions.comfortable_c)
   scale.include(advice.today)
-  if advice.balanced is some(trial) { scale.include(trial) }
+  var widest_flow = advice.today.morning.flows.junctions[0]
+  if advice.balanced is some(trial) {
+    scale.include(trial)
+    widest_flow = max(widest_flow, trial.morning.flows.junctions[0])
+  }
 
-  widest_flow = advice.today.morning.flows.junctions[0]
   before = Scene { block, plan, trial: advice.today, timeline, widest_flow }
   left = draw_panel(before, scale, "Before balancing")
   right = if advice.balanced is some(trial) {

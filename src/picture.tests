@@ -35,3 +35,13 @@ test "each floor shows its share of the water" {
   labels = drawn(tower()).split_text("% of water").map(piece => "{piece.cut_last('>').1 else ""}")
   expect labels[..6] == ["9", "40", "51", "34", "32", "34"]
 }
+
+test "any numbers that the file allows can be balanced, drawn and reported" (
+  numbers: samples.Numbers,
+) {
+  block = samples.extreme(numbers)
+  advice = balance.advise(block)
+  written =
+    (draw(block, advice) + report.write(block, advice)).lower_ascii().replace("infinite", "")
+  expect not written.contains("nan") and not written.contains("inf")
+}

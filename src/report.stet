@@ -31,7 +31,7 @@ fn verdict(block: Building, advice: Advice) -> List<Text> {
   ]
 }
 
-pub const no_gain = "No step helped the slowest room without leaving another one cold."
+const no_gain = "No step helped the slowest room without leaving another one cold."
 
 pub fn slowest_room(block: Building, trial: Trial) -> Text {
   "{block.rooms[slowest(trial.outcomes)].name}, {trial.worst().label()}"

@@ -1,6 +1,6 @@
 // Buildings that the tests share.
 import ./building { Building }
-import ./description { Conditions, Description, Pump }
+import ./description { AirCelsius, Amount, Boiler, Conditions, Description, Loss, Metres, Pump }
 
 // Three floors on one thin riser. The pipes are out of order on purpose.
 pub const tower_json = """
@@ -81,3 +81,39 @@ const linden_court_json: [u8] = embed "../examples/linden-court.json"
 
 // Six floors of four flats, on two risers.
 pub fn linden_court() -> Building { building.parse(linden_court_json.utf8_lossy()) }
+
+// Any numbers that the file allows. Generated values lean toward the ends of their ranges.
+pub data Numbers {
+  pump: Pump,
+  boiler: Boiler,
+  outside_c: AirCelsius,
+  start_c: AirCelsius,
+  comfortable_c: AirCelsius,
+  valve_kv: description.ValveScale,
+  length_m: Metres,
+  bore_mm: description.Millimetres,
+  loss_w_per_m_k: Loss,
+  area_m2: Amount,
+  height_m: Metres,
+  loss_w_per_k: Loss,
+  watts: Amount,
+  litres: Amount?,
+} where boiler.flow_c > start_c
+
+// Two rooms with three radiators each. One is at the boiler, and the other at the end of a pipe.
+pub fn extreme(numbers: Numbers) -> Building {
+  Numbers { pump, boiler, outside_c, start_c, comfortable_c, valve_kv, watts, litres, .. } = numbers
+  Numbers { length_m, bore_mm, loss_w_per_m_k, area_m2, height_m, loss_w_per_k, .. } = numbers
+  Building.new(Description {
+    name: "Extreme",
+    morning: Conditions { outside_c, start_c, comfortable_c, minutes: 3 },
+    boiler,
+    pump,
+    valve_kv,
+    pipes: [description.Pipe { from: "boiler", to: "end", length_m, bore_mm, loss_w_per_m_k }],
+    rooms: ["boiler", "end"].map(at => {
+      radiators = List.filled(3, description.Radiator { at, watts, litres })
+      description.Room { name: at, floor: 0, area_m2, height_m, loss_w_per_k, radiators }
+    }),
+  })
+}
