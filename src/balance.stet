@@ -68,6 +68,9 @@ pub fn Advice.turns(self) -> List<Turn> {
 
 pub fn advise(block: Building) -> Advice {
   claim result.today.notches == block.notches
+  claim if result.balanced is some(advised) {
+    every notch in advised.notches { 1 <= notch <= block.valve_kv.size }
+  }
 
   var advice = Advice { today: Trial.new(block, block.notches), balanced: none }
   advice.tighten_in_steps(block)

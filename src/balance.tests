@@ -55,3 +55,12 @@ test "easing back gains on what tightening alone finds" {
   advice.ease_back(block)
   expect advice.balanced?.worst() == :comfortable(76)
 }
+
+test "a weak boiler's heat isn't spread so evenly that everyone is cold" {
+  block = tower_with(`"pump"`, `"boiler": {"power_kw": 3}, "pump"`)
+  even = Trial.new(block, [5, 5, 8])
+  advice = advise(block)
+  expect even.worst().beats(advice.today.worst()) and even.outcomes.all(room => room is :cold(_))
+  expect advice.today.outcomes[..2].all(room => room is :comfortable(_))
+  expect (advice.balanced else advice.today).outcomes[..2].all(room => room is :comfortable(_))
+}

@@ -26,6 +26,7 @@ pub type Building {
   pub readonly notches: List<Int>,  // This is where each radiator's valve stands today.
 }
   claim every p, pipe in @pipes { pipe.from <= p }
+  claim every notch in @notches { 1 <= notch <= @valve_kv.size }
 
 pub fn parse(source: Str) -> Building { Building.new(description.parse(source)) }
 
