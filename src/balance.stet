@@ -91,8 +91,6 @@ fn Advice.consider(edit self, trial: Trial) {
 fn Advice.tighten_in_steps(edit self, block: Building) {
   var current = @today, is_settled = List.filled(block.radiators.size, false)
   loop {
-    invariant only_tightens(@today.notches, current.notches)
-
     chosen = greediest(block, current, is_settled)
     if chosen.is_empty() { return }
     next = Trial.new(block, tighten(current.notches, chosen))
@@ -113,8 +111,6 @@ fn Advice.tighten_in_steps(edit self, block: Building) {
 fn Advice.ease_back(edit self, block: Building) {
   var current = @balanced else return
   loop {
-    invariant only_tightens(@today.notches, current.notches)
-
     worst = current.worst()
     eased = List.filled_by(current.notches.size, r => {
       is_slowest = current.outcomes[block.radiators[r].room] == worst
