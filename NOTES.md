@@ -15,3 +15,19 @@
 4. Settings are recommended only if they improve the slowest room's result.
 5. Nobody whose room got comfortable is left cold by the advice.
 6. The minute given for a room is the one from which it really stays comfortable.
+
+## Other rules
+- A room's result is counted in whole minutes, so a gain of a few seconds may not be recommended.
+- If several rooms tie for slowest, the first in the file is named, and all of them have to gain.
+- A radiator's greed is its flow for each rated watt. A step tightens by one notch all that are
+  within a fifth of the greediest, and spares the slowest room's.
+- After tightening, the search tries giving the slowest room its notches back. Of equally good
+  settings, it recommends the first that it found.
+- With nothing to recommend, the picture shows today's morning on both sides, and says so.
+- The heat that pipes lose warms no room, and a warm room doesn't warm a cold radiator.
+- Rooms need different names and at least one radiator each. An unknown field is refused, and so is
+  a number far outside what a building could have, or a boiler no hotter than the night's water.
+- A pipe that leads to no radiator is allowed. It carries nothing and isn't drawn.
+- The picture isn't to scale. A floor's rooms go from left to right in the file's order, floors with
+  no rooms are left out, and long names are cut short.
+- The picture replaces a file of the same name, unless that file is the description.
