@@ -1,4 +1,4 @@
-import ./samples { tower, tower_json, tower_with }
+import ./samples { Branches, tower, tower_json, tower_with }
 
 fn refusal(piece: Str, replacement: Str) -> Text {
   _ = tower_with(piece, replacement) catch e { return e.message }
@@ -18,6 +18,45 @@ test "a room's radiators are numbered if it has several" {
   expect block.radiators[2..].map(radiator => radiator.name)
     == ["Top, radiator 1", "Top, radiator 2"]
   expect block.notches == [8, 8, 2, 8]
+}
+
+test "stated sizes are used in place of the usual ones" {
+  block = tower_with(
+    `"radiators": [{"at": "c",`,
+    `"height_m": 3, "loss_w_per_k": 11, "radiators": [{"litres": 2, "at": "c",`,
+  )
+  expect block.rooms[2] == Room { name: "Top", floor: 2, volume_m3: 48.0, loss_w_per_k: 11.0 }
+  expect block.radiators.map(radiator => radiator.litres.to_fixed(1)) == ["8.4", "8.4", "2.0"]
+}
+
+test "each radiator is in the room, and at the end of the pipes, that it was described with" (
+  branches: Branches,
+) {
+  described = samples.describe(branches, 0.7)
+  block = Building.new(described)
+  var r = 0
+  for room in described.rooms {
+    for fitted in room.radiators {
+      radiator = block.radiators[r]
+      expect block.rooms[radiator.room].name == room.name
+      expect radiator.watts == fitted.watts and block.notches[r] == fitted.notch
+
+      // Walk back to the boiler, by name and by number together.
+      var name = fitted.at, junction = radiator.junction
+      while described.pipes.first_where(pipe => pipe.to == name) is some(listed) {
+        pipe = block.pipes[junction - 1]
+        expect (pipe.length_m, pipe.bore_mm) == (listed.length_m, listed.bore_mm)
+        expect pipe.loss_w_per_m_k == 0.7
+        name = listed.from
+        junction = pipe.from
+      }
+
+      expect junction == 0
+      r += 1
+    }
+  }
+
+  expect r == block.radiators.size
 }
 
 test refusal {

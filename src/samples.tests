@@ -24,6 +24,27 @@ pub fn tower_with(piece: Str, replacement: Str) -> Building {
   building.parse(tower_json.replace(piece, replacement))
 }
 
+// Rooms, radiators and junctions come in different numbers and orders here, so that taking one for
+// another shows. There's also a dead end, a radiator at the boiler, and valves that are part shut.
+pub const mews_json = """
+  \{"name": "Mews", "morning": \{"minutes": 90}, "pump": \{"head_m": 1, "max_litres_per_hour": 700},
+  "pipes": [
+    \{"from": "stair", "to": "eaves", "length_m": 14, "bore_mm": 10},
+    \{"from": "boiler", "to": "shed", "length_m": 5, "bore_mm": 12},
+    \{"from": "hall", "to": "stair", "length_m": 4, "bore_mm": 16},
+    \{"from": "boiler", "to": "hall", "length_m": 7, "bore_mm": 20},
+    \{"from": "hall", "to": "yard", "length_m": 9, "bore_mm": 12}],
+  "rooms": [
+    \{"name": "Study", "floor": 1, "area_m2": 12, "radiators": [\{"at": "stair", "watts": 1300}]},
+    \{"name": "Loft", "floor": 3, "area_m2": 15, "radiators": [\{"at": "eaves", "watts": 1700}]},
+    \{"name": "Kitchen", "floor": 0, "area_m2": 20, "radiators": [
+      \{"at": "yard", "watts": 900, "notch": 7}, \{"at": "boiler", "watts": 1500, "notch": 6}]},
+    \{"name": "Bath", "floor": 1, "area_m2": 6, "radiators": [
+      \{"at": "stair", "watts": 400, "notch": 2}, \{"at": "hall", "watts": 500}]}]}
+  """
+
+pub fn mews() -> Building { building.parse(mews_json) }
+
 pub type Dial = Int where 0 <= it <= 7
 
 // One pipe of a generated building, and one radiator, which may hang anywhere on the pipes so far.
@@ -46,6 +67,10 @@ fn junction_name(number: Int) -> Text {
 // A building of any shape, with dead ends and shared rooms. Its morning is short, to keep tests
 // quick, and mild enough that some rooms get comfortable and some don't.
 pub fn grown(branches: Branches, loss_w_per_m_k: F64 = 0.3) -> Building {
+  Building.new(describe(branches, loss_w_per_m_k))
+}
+
+pub fn describe(branches: Branches, loss_w_per_m_k: F64 = 0.3) -> Description {
   var pipes = List<description.Pipe>(), by_room = Map<Int, List<description.Radiator>>()
   for p, branch in branches {
     pipes.push(description.Pipe {
@@ -63,7 +88,7 @@ pub fn grown(branches: Branches, loss_w_per_m_k: F64 = 0.3) -> Building {
     })
   }
 
-  Building.new(Description {
+  Description {
     name: "Grown",
     morning: Conditions { minutes: 30, comfortable_c: 17.0 },
     pump: Pump { head_m: 1.0, max_litres_per_hour: 300.0 },
@@ -74,7 +99,7 @@ pub fn grown(branches: Branches, loss_w_per_m_k: F64 = 0.3) -> Building {
       area_m2: F64(8 + number),
       radiators,
     }),
-  })
+  }
 }
 
 const linden_court_json: [u8] = embed "../examples/linden-court.json"
