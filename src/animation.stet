@@ -31,7 +31,7 @@ pub fn Value.svg(self) -> Text {
 }
 
 // How far through the loop this second of the morning is shown.
-fn Timeline.position(self, second: Int) -> F64 {
+pub fn Timeline.position(self, second: Int) -> F64 {
   require 0 <= second <= @seconds
 
   steady = F64(second) / F64(@seconds)

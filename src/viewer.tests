@@ -1,0 +1,114 @@
+// Reads a finished SVG back, and says what a browser would show at some point of its loop. Points
+// run from 0 to 1.
+import html
+
+pub data Key { point: F64, value: Text }
+pub data Track { attribute: Text, is_smooth: Bool, keys: List<Key> }
+
+pub data Element {
+  tag: html.Tag,
+  words: Text = "",
+  tracks: List<Track> = [],
+  children: List<Frozen<Element>> = [],
+}
+
+pub fn open(svg: Str) -> Element {
+  var unclosed: List<Element> = [Element { tag: html.Tag { name: "file" } }]
+  for token in html.tokens(svg) {
+    top = unclosed.size - 1
+    match token {
+      :start(tag) if tag.name == "animate" => unclosed[top].tracks.push(read_track(tag))
+      :start(tag) if tag.is_self_closing => unclosed[top].children.push(Frozen.of(Element { tag }))
+      :start(tag) => unclosed.push(Element { tag })
+      :end(name) => {
+        closed = unclosed.remove(top)
+        expect closed.tag.name == name
+        unclosed[top - 1].children.push(Frozen.of(closed))
+      }
+      :text(words) => unclosed[top].words.add(words)
+      :comment(_) => {}
+    }
+  }
+
+  expect unclosed.size == 1
+  unclosed.remove(0)
+}
+
+pub fn number(text: Str) -> F64 { text.to_float() else panic("{text} isn't a number") }
+
+fn read_track(tag: html.Tag) -> Track {
+  points = (tag.get("keytimes") else "").split(';').map(point => number(point))
+  values = (tag.get("values") else "").split(';').list()
+
+  // A browser drops an animation that breaks these rules, and one on another loop would drift.
+  expect points.size == values.size and points.is_sorted()
+  expect points.first() == 0.0 and points.last() == 1.0
+  expect tag.get("dur") == "36s" and tag.get("repeatcount") == "indefinite"
+  Track {
+    attribute: tag.get("attributename") else "",
+    is_smooth: tag.get("calcmode") == "linear",
+    keys: List.filled_by(points.size, k => Key { point: points[k], value: values[k] }),
+  }
+}
+
+// The attribute as it's written, which is what a viewer that can't animate shows.
+pub fn Element.still(self, attribute: Str) -> Text { @tag.get(attribute) else "" }
+
+// The keys that an attribute is between at this point. They're the same if it's holding still.
+pub fn Element.between(self, attribute: Str, point: F64) -> (Key, Key) {
+  track = @tracks.first_where(each => each.attribute == attribute) else {
+    fixed = Key { point, value: @still(attribute) }
+    return (fixed, fixed)
+  }
+
+  last = track.keys.partition_point(key => key.point <= point) - 1
+  is_moving = track.is_smooth and track.keys[last].point < point
+  (track.keys[last], track.keys[if is_moving { last + 1 } else { last }])
+}
+
+// Whether an attribute has this value all the way from the start of the loop to this point.
+pub fn Element.stays(self, attribute: Str, value: Str, until: F64) -> Bool {
+  (last, next) = @between(attribute, until)
+  last.value == value and next.value == value and @tracks.all(track => {
+    track.attribute != attribute or track.keys.all(key => key.point > until or key.value == value)
+  })
+}
+
+// The elements in this one that pass a test, in the order that they're painted.
+pub fn Element.find(self, is_wanted: fn(Element) -> Bool) -> List<Frozen<Element>> {
+  @children.flat_map(child => {
+    var found = child.find(is_wanted)
+    if is_wanted(child) { found.insert(0, child) }
+    found
+  })
+}
+
+pub fn Element.of_class(self, class: Str) -> List<Frozen<Element>> {
+  @find(element => element.still("class") == class)
+}
+
+// The elements in this one that aren't hidden at this point, or with no point, in a still.
+pub fn Element.visible(self, point: F64?) -> List<Frozen<Element>> {
+  @children.flat_map(child => {
+    (last, next) = child.between("opacity", point else 0.0)
+    expect last.value == next.value
+    opacity = if point is none { child.still("opacity") } else { last.value }
+    var shown = List<Frozen<Element>>()
+    if opacity != "0" {
+      shown.push(child)
+      shown.extend(child.visible(point))
+    }
+
+    shown
+  })
+}
+
+pub fn Element.visible_words(self, point: F64?) -> List<Text> {
+  @visible(point).filter(element => element.tag.name == "text").map(element => element.words)
+}
+
+// Where a group has been moved to, within its parent.
+pub fn Element.offset(self) -> (F64, F64) {
+  (x, y) = @still("transform").trim_prefix("translate(").trim_suffix(")").cut(' ')
+  (number(x), number(y else ""))
+}
