@@ -78,14 +78,14 @@ pub fn Timeline.caption(self, x: Int, y: Int, by_minute: [Text]) -> Html {
   Html.join(shown)
 }
 
-// Colors a temperature that was read at each minute. The color doesn't move before `from`, since
-// fading in from the reading before would show heat that hasn't arrived yet.
-pub fn tint(readings: [F64], from: Int, paint: fn(F64) -> Color) -> List<Keyframe> {
-  var last = paint(readings[0])
+// Fades through the colors that something has at each minute. The color doesn't move before `from`,
+// since fading in from the minute before would show heat that hasn't arrived yet.
+pub fn tint(by_minute: [Color], from: Int) -> List<Keyframe> {
+  var last = by_minute[0]
   var keyframes: List<Keyframe> = [Keyframe { second: from, value: :color(last) }]
-  for minute in from / 60 + 1..readings.size {
-    shade = paint(readings[minute])
-    if minute == readings.size - 1 or looks_different(shade, last) {
+  for minute in from / 60 + 1..by_minute.size {
+    shade = by_minute[minute]
+    if minute == by_minute.size - 1 or looks_different(shade, last) {
       keyframes.push(Keyframe { second: minute * 60, value: :color(shade) })
       last = shade
     }

@@ -70,7 +70,7 @@ fn draw_room(scene: Scene, room: Int) -> Html {
   (corner, width) = (scene.plan.rooms[room], scene.plan.room_width)
   name = scene.block.rooms[room].name
   readings = scene.trial.morning.minutes.map(snapshot => snapshot.rooms_c[room])
-  air = tint(readings, 0, degrees => palette.air(scene.block, degrees))
+  air = tint(readings.map(degrees => palette.air(scene.block, degrees)), 0)
   thermometer = scene.timeline.caption(
     width - 7,
     18,

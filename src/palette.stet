@@ -1,8 +1,11 @@
 // The colors that stand for temperatures.
 import colors { Color, rgb }
 import ./building { Building }
+import ./temperature { Temperature, from_celsius }
 
-const water_ramp = [rgb(56, 132, 235), rgb(214, 92, 190), rgb(244, 62, 98), rgb(255, 72, 28)]
+pub const night = rgb(56, 132, 235)
+
+const water_ramp = [night, rgb(214, 92, 190), rgb(244, 62, 98), rgb(255, 72, 28)]
 
 const air_ramp = [
   rgb(132, 178, 232),
@@ -14,10 +17,12 @@ const air_ramp = [
 
 const degrees_per_air_color = 4.0
 
-// Water is blue at the night's temperature, and red at the boiler's.
-pub fn water(block: Building, degrees: F64) -> Color {
-  cold = block.conditions.start_c
-  along(water_ramp, (degrees - cold) / (block.boiler.flow_c - cold))
+// Water is blue at the night's temperature, and red at the boiler's. Both are rounded as the
+// water's own temperature is, so that water which hasn't warmed can't look as if it had.
+pub fn water(block: Building, heat: Temperature) -> Color {
+  (cold, hot) = (from_celsius(block.conditions.start_c), from_celsius(block.boiler.flow_c))
+  if heat <= cold { return night }
+  along(water_ramp, F64(heat - cold) / F64(hot - cold))
 }
 
 // A room is cream when it's just comfortable, bluer below that, and more orange above.

@@ -11,6 +11,7 @@ import ./layout { Layout, cellar_height }
 import ./palette
 import ./plumbing
 import ./report
+import ./temperature { from_celsius }
 
 const style: Html = embed "style.html"
 
@@ -92,7 +93,7 @@ fn draw_legend(block: Building) -> Html {
     "Water",
     block.conditions.start_c,
     block.boiler.flow_c,
-    degrees => palette.water(block, degrees),
+    degrees => palette.water(block, from_celsius(degrees)),
   )
   air = draw_key(
     "Rooms",

@@ -6,7 +6,7 @@ import ./layout { Point }
 import ./morning { Snapshot }
 import ./palette
 import ./radiator { section_count }
-import ./temperature { Temperature, celsius }
+import ./temperature { Temperature }
 
 // A return pipe is drawn this far below and to the right of its supply pipe.
 const return_offset = 7
@@ -52,16 +52,15 @@ fn arrival(scene: Scene, junction: Int) -> Int? {
 
 // The color of some water at or beyond a junction.
 fn water(scene: Scene, junction: Int, probe: fn(Snapshot) -> Temperature) -> List<Keyframe> {
-  readings = scene.trial.morning.minutes.map(snapshot => celsius(probe(snapshot)))
-  from = arrival(scene, junction) else scene.timeline.seconds
-  tint(readings, from, degrees => palette.water(scene.block, degrees))
+  shades = scene.trial.morning.minutes.map(snapshot => palette.water(scene.block, probe(snapshot)))
+  tint(shades, arrival(scene, junction) else scene.timeline.seconds)
 }
 
 // A pipe with more flow is drawn thicker, and its parcels move faster.
 fn draw_supply(scene: Scene, route: Str, carried: Int, from: Int, to: Int) -> Html {
   strength = if carried == 0 { 0.0 } else { (F64(carried) / F64(scene.widest_flow)).cbrt() }
   width = (1.5 + 6.5 * strength).to_fixed(1)
-  night = Value.color(palette.water(scene.block, scene.block.conditions.start_c)).svg()
+  night = Value.color(palette.night).svg()
   standing: Html = "<path d=\"{route}\" stroke=\"{night}\" stroke-width=\"{width}\"/>"
   enters = arrival(scene, from) else return standing
   leaves = scene.trial.morning.arrivals[to] else return standing

@@ -35,3 +35,10 @@ test "pipes that carry nothing show no hot water" {
     expect not draw(scene).text().lower_ascii().contains("nan")
   })
 }
+
+test "cold water is blue, even if the boiler is less than a millionth of a degree warmer" {
+  weather = `"morning": {"start_c": -1e-9, "minutes": 5}, "boiler": {"flow_c": 0}, "pump"`
+  with_scene(tower_with(`"pump"`, weather), scene => {
+    expect water(scene, 3, now => now.radiators[2][0]).all(frame => frame.value.svg() == night_blue)
+  })
+}
