@@ -1,6 +1,6 @@
 // These tests run the real main on a simulated machine.
 import server/scenarios { CommandResult, read_file, run_command, write_file }
-import ./samples { tower_json }
+import ./samples { tower, tower_json }
 
 fn with_tool(scene: fn()) {
   scenarios.run(main, autostart: false, files: [("tower.json", tower_json)], scene)
@@ -59,6 +59,7 @@ test "the picture is saved, but never over the description" with scenarios {
   with_tool(() => {
     expect run_command("tower.json out.svg").exit_code == 0
     expect read_file("out.svg")?.starts_with("<svg ") == true
+    expect read_file("out.svg") == picture.draw(tower(), balance.advise(tower()))
     expect run_command("tower.json ./tower.json") == CommandResult {
       exit_code: 2,
       stderr: "heat-climbs: the picture would overwrite the description\n",

@@ -1,6 +1,8 @@
 import ./balance { Trial }
+import ./morning { Snapshot }
 import ./outcome
 import ./samples { Branches, grown, mews, tower, tower_with }
+import ./temperature { Temperature }
 import ./viewer { Element, number }
 
 fn drawn(block: Building) -> Text { draw(block, balance.advise(block)) }
@@ -125,7 +127,7 @@ fn Side.check_rooms(self) {
         expect words[2..] == if has_badge { [@trial.outcomes[index].label()] } else { [] }
 
         thermometer = number(words[1].trim_suffix("°"))
-        expect degrees - 1.0 < thermometer <= degrees + 0.5
+        expect thermometer - 0.5 <= degrees < thermometer + 1.0
         expect degrees >= day.comfortable_c or thermometer < day.comfortable_c
       }
     }
@@ -135,8 +137,151 @@ fn Side.check_rooms(self) {
   }
 }
 
+const night_blue = "#3884eb"
+
+// The point at which water reaches a junction, or the end of the loop if it doesn't in time.
+fn Side.arrival(self, junction: Int) -> F64 {
+  second = @trial.morning.arrivals[junction] else return 1.0
+  if second < @block.conditions.minutes * 60 { point_of(@block, second) } else { 1.0 }
+}
+
+fn Side.water_at(self, minute: Int, probe: fn(Snapshot) -> Temperature) -> Color {
+  palette.water(@block, probe(@trial.morning.minutes[minute]))
+}
+
+fn Side.check_radiators(self) {
+  rooms = @panel.of_class("room")
+  drawings = @panel.find(group => group.children.any(child => child.still("class") == "section"))
+  expect drawings.size == @block.radiators.size
+  for r, radiator in @block.radiators {
+    (drawing, room) = (drawings[r], rooms[radiator.room])
+    walls = room.children[1]
+    expect 0.0 < drawing.offset().0 - room.offset().0 < number(walls.still("width"))
+    expect 0.0 < drawing.offset().1 - room.offset().1 < number(walls.still("height"))
+
+    expect drawing.visible_words(none) == ["{@trial.notches[r]}"]
+    is_yellow = drawing.of_class("face")[0].still("fill") == "#ffe600"
+    expect is_yellow == (@trial.notches[r] != @block.notches[r])
+
+    sections = drawing.of_class("section").sorted_by(part => (number(part.still("x")) + 5.0).abs())
+    expect sections.size == 4
+    for s, section in sections {
+      expect section.stays("fill", night_blue, until: @arrival(radiator.junction))
+      @check_color(section, "fill", minute => @water_at(minute, now => now.radiators[r][s]))
+    }
+  }
+}
+
+// A stretch of supply pipe. A radiator's branch starts and ends at the same junction.
+data Leg { from: Int, to: Int, flow: Int, end: layout.Point, radiator: Int? = none }
+
+// The legs in the order that they're drawn, which leaves out those that lead to no radiator.
+fn Side.legs(self, plan: Layout) -> List<Leg> {
+  flows = @trial.morning.flows
+  var legs = List<Leg>()
+  for r, radiator in @block.radiators {
+    (at, end) = (radiator.junction, plan.radiators[r].valve)
+    legs.push(Leg { from: at, to: at, flow: flows.radiators[r], end, radiator: r })
+  }
+
+  for p, pipe in @block.pipes {
+    end = plan.junctions[p + 1] else continue
+    legs.push(Leg { from: pipe.from, to: p + 1, flow: flows.junctions[p + 1], end })
+  }
+
+  legs
+}
+
+fn Side.check_pipes(self) {
+  plan = Layout.new(@block)
+  legs = @legs(plan)
+  paths = @panel.find(group => group.tag.name == "g" and group.still("fill") == "none")[0].children
+  for l, leg in legs {
+    back = paths[l]
+    expect back.stays("stroke", night_blue, until: @arrival(leg.to))
+    @check_color(back, "stroke", minute => @water_at(minute, now => {
+      if leg.radiator is some(r) { now.radiators[r][3] } else { now.returning[leg.to] }
+    }))
+  }
+
+  var next = legs.size
+  for leg in legs {
+    start = plan.junctions[leg.from] else panic("a leg starts somewhere")
+    route = paths[next].still("d")
+    expect route.starts_with("M{start.x} {start.y}") and route.ends_with("H{leg.end.x}V{leg.end.y}")
+    expect paths[next].stays("stroke", night_blue, until: 1.0)
+    next += 1
+    if leg.flow > 0 and @arrival(leg.from) < 1.0 {
+      expect paths[next].still("d") == route
+      @check_front(leg, paths[next])
+      next += 2  // The drifting parcels come after the hot water.
+    }
+  }
+
+  expect next == paths.size
+}
+
+// The dash's offset is the share of the pipe that the hot water has yet to fill.
+fn Side.check_front(self, leg: Leg, hot: Element) {
+  due = @trial.morning.arrivals[leg.to] else panic("moving water arrives")
+  end = @block.conditions.minutes * 60
+  stops = point_of(@block, min(due, end))
+  expect hot.stays("stroke-dashoffset", "1", until: @arrival(leg.from) - 1e-9)
+  expect hot.between("stroke-dashoffset", stops - 1e-9).0.value == "1"
+  expect (hot.between("stroke-dashoffset", stops).0.value == "0") == (due <= end)
+  expect colors.parse(hot.still("stroke"))
+    == @water_at(@block.conditions.minutes, now => now.supply[leg.from])
+}
+
+fn Side.check_floors(self) {
+  flows = @trial.morning.flows.radiators
+  for label in @panel.find(
+    group => group.children.any(child => child.words.ends_with("of water"))
+  ) {
+    [floor, share] = label.visible_words(none) else { panic("a floor's label has two lines") }
+    taken = List.filled_by(flows.size, r => {
+      if floor == "Floor {@block.rooms[@block.radiators[r].room].floor}" { flows[r] } else { 0 }
+    })
+
+    percent = 100.0 * F64(taken.sum()) / F64(max(flows.sum(), 1))
+    expect number(share.trim_suffix("% of water")).is_near(percent, 0.5)
+  }
+}
+
+// Reads each line off the chart, by the degrees that are written beside it.
+fn Side.check_chart(self) {
+  plot = @panel.children[3].children[0]
+  [high, low] = plot.of_class("soft end").map(label => number(label.words.trim_suffix("°"))) else {
+    panic("a chart's scale has two ends")
+  }
+
+  (width, height) = (plot.children[0].still("width"), plot.children[0].still("height"))
+  lines = plot.find(line => line.tag.name == "polyline")
+  expect lines.size == @block.rooms.size
+  for index, room in @block.rooms {
+    line = lines.first_where(each => each.children[0].words == room.name) else panic("no line")
+    expect (line.still("class") == "slowest-line") == (index == outcome.slowest(@trial.outcomes))
+
+    points = line.still("points").split(' ').list()
+    expect points.size == @trial.morning.minutes.size
+    for minute, snapshot in @trial.morning.minutes {
+      (x, y) = points[minute].cut(',')
+      below_top = (high - snapshot.rooms_c[index]) / (high - low)
+      expect number(x).is_near(number(width) * F64(minute) / F64(points.size - 1), 0.0501)
+      expect 0.0 <= below_top <= 1.0
+        and number(y else "").is_near(number(height) * below_top, 0.0501)
+    }
+  }
+}
+
 fn check_picture(block: Building) {
-  for side in sides(block) { side.check_rooms() }
+  for side in sides(block) {
+    side.check_rooms()
+    side.check_radiators()
+    side.check_pipes()
+    side.check_floors()
+    side.check_chart()
+  }
 }
 
 test "the picture of the mews shows what happens on each morning" { check_picture(mews()) }
@@ -150,4 +295,17 @@ test "nobody smiles in a room that starts comfortable and then cools" {
   outcomes = balance.advise(block).today.outcomes
   expect outcomes[0] == :comfortable(0) and outcomes[2] is :cold(_)
   check_picture(block)
+}
+
+test "a morning may end before the water arrives, or a pipe may carry none" {
+  check_picture(
+    each(
+      tower_with(`"pump"`, `"morning": {"minutes": 2}, "pump"`),
+      tower_with(`"bore_mm": 16`, `"bore_mm": 1`),
+    )
+  )
+}
+
+test "the picture is right for any numbers that the file allows" (numbers: samples.Numbers) {
+  check_picture(samples.extreme(numbers))
 }
