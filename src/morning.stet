@@ -20,6 +20,9 @@ pub data Morning {
   flows: Flows,
   arrivals: List<Int?>,     // This is the second at which the boiler's water reaches each junction.
   minutes: List<Snapshot>,  // These run from minute 0 to the last, with both included.
+
+  // The radiators at the start of each second. Only claims read this, so it takes no memory.
+  seconds: ProofOnly<List<List<Sections>>>,
 }
 
 // Water leaves the boiler at second 0, and each pipe delays it by the time that it takes to empty.
@@ -46,6 +49,20 @@ spec fn is_waiting(block: Building, arrivals: [Int?], radiator: Int, second: Int
     and is_before(second, arrivals[shape.junction])
 }
 
+// At the start of this second, all the radiators that no hot water has entered yet are cold.
+spec fn none_is_early(
+  block: Building,
+  arrivals: [Int?],
+  second: Int,
+  radiators: [Sections],
+) -> Bool {
+  radiators.size == block.radiators.size and every r, sections in radiators {
+    if second == 0 or is_waiting(block, arrivals, r, second - 1) {
+      is_cold(sections, from_celsius(block.conditions.start_c))
+    }
+  }
+}
+
 // No supply pipe holds heat that would come out before its junction's arrival time.
 spec fn are_on_time(block: Building, pipes: [Pipe], arrivals: [Int?], cold: Int) -> Bool {
   pipes.size == block.pipes.size
@@ -62,12 +79,15 @@ pub fn simulate(block: Building, notches: [Int]) -> Morning {
   claim are_travel_times(block, result.flows, result.arrivals)
 
   // No radiator warms before hot water reaches it.
+  claim result.seconds.size == block.conditions.minutes * 60 + 1
+  claim every second, radiators in result.seconds {
+    none_is_early(block, result.arrivals, second, radiators)
+  }
+
+  // The snapshots are of that same morning.
+  claim result.minutes.size == block.conditions.minutes + 1
   claim every minute, snapshot in result.minutes {
-    every r, sections in snapshot.radiators {
-      if is_waiting(block, result.arrivals, r, minute * 60) {
-        is_cold(sections, from_celsius(block.conditions.start_c))
-      }
-    }
+    snapshot.radiators == result.seconds[minute * 60]
   }
 
   flows = flow.solve(block, notches)
@@ -77,20 +97,23 @@ pub fn simulate(block: Building, notches: [Int]) -> Morning {
   var radiators = fill_radiators(block, flows, cold)
   var supply = List.filled(arrivals.size, cold), returning = List.filled(arrivals.size, cold)
   var rooms_c = List.filled(block.rooms.size, F64(block.conditions.start_c))
-  var minutes = List<Snapshot>()
+  var minutes = List<Snapshot>(), seconds: ProofOnly<List<List<Sections>>> = proof_only([])
   for second in 0..block.conditions.minutes * 60 + 1 {
     invariant are_on_time(block, supply_pipes, arrivals, cold)
     invariant every r, heater in radiators {
-      if is_waiting(block, arrivals, r, second) { is_cold(heater.sections, cold) }
-    }
-
-    invariant minutes.size == (second + 59) / 60
-    invariant every minute, snapshot in minutes {
-      every r, sections in snapshot.radiators {
-        if is_waiting(block, arrivals, r, minute * 60) { is_cold(sections, cold) }
+      if second == 0 or is_waiting(block, arrivals, r, second - 1) {
+        is_cold(heater.sections, cold)
       }
     }
 
+    invariant seconds.size == second and minutes.size == (second + 59) / 60
+    invariant every earlier, sections in seconds {
+      none_is_early(block, arrivals, earlier, sections)
+    }
+
+    invariant every minute, snapshot in minutes { snapshot.radiators == seconds[minute * 60] }
+
+    seconds = proof_only(seconds + [radiators.map(r => r.sections)])
     if second % 60 == 0 {
       minutes.push(Snapshot {
         supply,
@@ -122,7 +145,7 @@ pub fn simulate(block: Building, notches: [Int]) -> Morning {
     carry_back(block, flows, second, radiators, edit return_pipes, edit returning)
   }
 
-  Morning { flows, arrivals, minutes }
+  Morning { flows, arrivals, minutes, seconds }
 }
 
 fn find_arrivals(block: Building, flows: Flows) -> List<Int?> {
