@@ -2,7 +2,9 @@
 //
 // The pipes form a tree. Junction 0 is the boiler, and pipe p ends at junction p + 1. A pipe comes
 // after the one that feeds it, so a loop over the pipes follows the water outward.
-import ./description { Boiler, Conditions, Description, Invalid, Pump, ValveScale }
+import ./description {
+  Boiler, Conditions, Description, Invalid, Metres, Millimetres, Pump, ValveScale,
+}
 
 const boiler_name = "boiler"
 
@@ -10,7 +12,7 @@ const boiler_name = "boiler"
 const usual_loss_w_per_m3_k = 0.7
 const usual_litres_per_watt = 0.006
 
-pub data Pipe { from: Size, length_m: F64, bore_mm: F64, loss_w_per_m_k: F64 }
+pub data Pipe { from: Size, length_m: Metres, bore_mm: Millimetres, loss_w_per_m_k: F64 }
 pub data Room { name: Text, floor: Int, volume_m3: F64, loss_w_per_k: F64 }
 pub data Radiator { name: Text, room: Size, junction: Size, watts: F64, litres: F64 }
 

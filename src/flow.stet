@@ -21,7 +21,10 @@ pub data Flows {
 
 pub fn litres_per_hour(flow: Int) -> F64 { F64(flow) * 3600.0 / 1e6 }
 
-pub fn cross_section_m2(pipe: building.Pipe) -> F64 { pi * (pipe.bore_mm / 2000.0).powi(2) }
+pub fn cross_section_m2(pipe: building.Pipe) -> F64 {
+  radius_m = pipe.bore_mm / 2000.0
+  pi * (radius_m * radius_m)
+}
 
 // What a junction gives to the first `count` radiators.
 spec fn to_radiators(block: Building, flows: [Int], junction: Int, count: Int) -> Int {

@@ -1,5 +1,6 @@
 // Carries parcels of water along one pipe. A parcel is one second's flow. Parcels don't mix or
 // overtake each other, and each gives up some heat to the walls around the pipe on its way.
+import math { pi }
 import ./building
 import ./flow
 import ./temperature { Share, Temperature, share_of, toward, watts_per_k }
@@ -14,9 +15,23 @@ pub type Pipe {
   parcels: Deque<Parcel> = Deque(),
 }
 
+// A cubic millimetre is a microlitre.
+spec fn volume_mm3(shape: building.Pipe) -> F64 {
+  pi / 4.0 * shape.bore_mm * shape.bore_mm * shape.length_m * 1000.0
+}
+
 // The seconds that water takes from one end to the other, or none if it stands still. This rounds
 // up, so that heat never arrives early.
 pub fn transit_seconds(shape: building.Pipe, microlitres_per_second: Int) -> Int? {
+  claim (result is none) == (microlitres_per_second == 0)
+
+  // It's the first whole second by which the flow has filled the pipe, to a part in a billion.
+  claim if result is some(seconds) and microlitres_per_second > 0 {
+    seconds >= 1
+      and F64(seconds) * F64(microlitres_per_second) >= volume_mm3(shape) * 0.999_999_999
+      and (F64(seconds) - 1.0) * F64(microlitres_per_second) <= volume_mm3(shape) * 1.000_000_001
+  }
+
   if microlitres_per_second == 0 { return none }
   microlitres = flow.cross_section_m2(shape) * shape.length_m * 1e9
   (microlitres / F64(microlitres_per_second)).ceil().to_int() else panic("a pipe's size is bounded")
