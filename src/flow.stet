@@ -4,7 +4,7 @@
 // combine in series and in parallel, and the answer needs no iteration.
 import math { pi }
 import ./building { Building }
-import ./description { Pump }
+import ./description { Amount, Pump }
 
 const water_kg_per_m3 = 1000.0
 const pascals_per_metre_of_head = 9810.0
@@ -27,14 +27,14 @@ pub fn cross_section_m2(pipe: building.Pipe) -> F64 {
 }
 
 // What a junction gives to the first `count` radiators.
-spec fn to_radiators(block: Building, flows: [Int], junction: Int, count: Int) -> Int {
+pub spec fn to_radiators(block: Building, flows: [Int], junction: Int, count: Int) -> Int {
   range_list(0, count).sum(r => {
     if block.radiators.get(r)?.junction == junction { flows.get(r) else 0 } else { 0 }
   })
 }
 
 // What a junction gives to the pipes from `first` on.
-spec fn to_pipes(block: Building, entering: [Int], junction: Int, first: Int) -> Int {
+pub spec fn to_pipes(block: Building, entering: [Int], junction: Int, first: Int) -> Int {
   range_list(first, block.pipes.size).sum(p => {
     if block.pipes.get(p)?.from == junction { entering.get(p + 1) else 0 } else { 0 }
   })
@@ -51,22 +51,42 @@ pub spec fn is_conserved(block: Building, flows: Flows) -> Bool {
     }
 }
 
+// No water runs backward.
+pub spec fn runs_outward(flows: Flows) -> Bool {
+  (every flow in flows.radiators { flow >= 0 }) and every flow in flows.junctions { flow >= 0 }
+}
+
 pub fn solve(block: Building, notches: [Int]) -> Flows {
   require notches.size == block.radiators.size
-  claim is_conserved(block, result)
+  claim is_conserved(block, result), runs_outward(result)
 
-  valves = notches.map(notch => block.valve_kv[notch - 1] / 3600.0 / pascals_per_bar.sqrt())
-  pressures = find_pressures(block, valves)
-  radiators = List.filled_by(valves.size, r => {
-    m3_per_second = valves[r] * pressures[block.radiators[r].junction].sqrt()
-    (m3_per_second * 1e9).round().to_int() else panic("no flow is more than the pump's largest")
+  // Each radiator gets what its own valve passes, so the water can't be conserved by stopping it.
+  claim every r, radiator in block.radiators {
+    result.radiators[r] == valve_flow(
+      block.valve_kv[notches[r] - 1],
+      find_pressures(block, notches)[radiator.junction],
+    )
+  }
+
+  pressures = find_pressures(block, notches)
+  radiators = List<Int>.filled_by(notches.size, r => {
+    valve_flow(block.valve_kv[notches[r] - 1], pressures[block.radiators[r].junction])
   })
 
   Flows { junctions: gather(block, radiators), radiators }
 }
 
+fn valve_flow(kv: Amount, pascals: F64) -> Int {
+  claim result >= 0
+  claim if pascals >= 1.0 { result > 0 }
+
+  m3_per_second = valve_conductance(kv) * pascals.sqrt()
+  (m3_per_second * 1e9).round().to_int() else panic("no flow is more than the pump's largest")
+}
+
 // Returns the difference in pressure between supply and return at each junction, in pascals.
-fn find_pressures(block: Building, valves: [F64]) -> List<F64> {
+fn find_pressures(block: Building, notches: [Int]) -> List<F64> {
+  valves = notches.map(notch => valve_conductance(block.valve_kv[notch - 1]))
   pipes = block.pipes.map(pipe_conductance)
 
   // Work inward, to find the conductance of all that lies beyond each junction.
@@ -88,6 +108,8 @@ fn in_series(first: F64, second: F64) -> F64 { first * second / first.hypot(seco
 // The share of the pressure across two parts in series that is left for the second.
 fn share_left(first: F64, second: F64) -> F64 { (first / first.hypot(second)).powi(2) }
 
+fn valve_conductance(kv: Amount) -> F64 { kv / 3600.0 / pascals_per_bar.sqrt() }
+
 fn pipe_conductance(pipe: building.Pipe) -> F64 {
   bores_out_and_back = 2.0 * pipe.length_m / (pipe.bore_mm / 1000.0)
   cross_section_m2(pipe) / (friction_factor * bores_out_and_back * water_kg_per_m3 / 2.0).sqrt()
@@ -104,6 +126,10 @@ fn gather(block: Building, radiators: [Int]) -> List<Int> {
   claim result.size == block.pipes.size + 1
   claim every j, flow in result {
     flow == to_radiators(block, radiators, j, radiators.size) + to_pipes(block, result, j, 0)
+  }
+
+  claim if every flow in radiators { flow >= 0 } {
+    every flow in result { flow >= 0 }
   }
 
   var entering = List.filled(block.pipes.size + 1, 0)

@@ -1,4 +1,5 @@
 // Runs one cold morning, a second at a time, from the moment that the boiler and the pump start.
+import ./blend { Blend }
 import ./building { Building }
 import ./flow { Flows }
 import ./pipe { Pipe, after, is_before, transit_seconds }
@@ -74,8 +75,18 @@ spec fn are_on_time(block: Building, pipes: [Pipe], arrivals: [Int?], cold: Int)
     }
 }
 
+// Each pipe carries the flow that its junction takes.
+spec fn are_sized_for(block: Building, flows: Flows, pipes: [Pipe]) -> Bool {
+  pipes.size == block.pipes.size
+    and flows.junctions.size == pipes.size + 1
+    and every p, shape in block.pipes {
+      pipes[p].transit == transit_seconds(shape, flows.junctions[p + 1])
+    }
+}
+
 pub fn simulate(block: Building, notches: [Int]) -> Morning {
-  claim flow.is_conserved(block, result.flows)
+  claim result.flows == flow.solve(block, notches)
+  claim flow.is_conserved(block, result.flows), flow.runs_outward(result.flows)
   claim are_travel_times(block, result.flows, result.arrivals)
 
   // No radiator warms before hot water reaches it.
@@ -106,6 +117,7 @@ pub fn simulate(block: Building, notches: [Int]) -> Morning {
       }
     }
 
+    invariant are_sized_for(block, flows, return_pipes)
     invariant seconds.size == second and minutes.size == (second + 59) / 60
     invariant every earlier, sections in seconds {
       none_is_early(block, arrivals, earlier, sections)
@@ -210,17 +222,30 @@ fn carry_back(
   edit pipes: [Pipe],
   edit returning: [Temperature],
 ) {
-  var weighted = List.filled(returning.size, 0)
+  proved require flow.is_conserved(block, flows), flow.runs_outward(flows)
+  proved require are_sized_for(block, flows, pipes)
+  claim are_sized_for(block, flows, pipes)
+
+  var blends = List.filled(flows.junctions.size, Blend.new())
   for r, shape in block.radiators {
-    weighted[shape.junction] += flows.radiators[r] * radiators[r].outlet
+    invariant every j, blend in blends {
+      blend.flow == flow.to_radiators(block, flows.radiators, j, r)
+    }
+
+    blends[shape.junction].pour_in(flows.radiators[r], radiators[r].outlet)
   }
 
-  for junction, through in reverse flows.junctions {
-    if through == 0 { continue }
-    returning[junction] = weighted[junction] / through
-    if junction > 0 {
-      p = junction - 1
-      weighted[block.pipes[p].from] += through * pipes[p].carry(second, returning[junction])
+  for p, shape in reverse block.pipes {
+    invariant every j, blend in blends {
+      blend.flow
+        == flow.to_radiators(block, flows.radiators, j, block.radiators.size)
+          + flow.to_pipes(block, flows.junctions, j, p)
     }
+
+    through = flows.junctions[p + 1]
+    returning[p + 1] = blends[p + 1].pour_out(through) else continue
+    blends[shape.from].pour_in(through, pipes[p].carry(second, returning[p + 1]))
   }
+
+  returning[0] = blends[0].pour_out(flows.junctions[0]) else return
 }
