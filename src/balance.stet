@@ -12,11 +12,15 @@ pub type Trial {
   pub readonly notches: List<Int>,
   pub readonly morning: Morning,
   pub readonly outcomes: List<Outcome>,
+  pub readonly block: ProofOnly<Building>,
 } where outcomes.size > 0
+  claim identical(@morning, morning.simulate(@block, @notches))
+  claim outcome.are_outcomes_of(@block, @morning, @outcomes)
 
 pub type Advice { pub readonly today: Trial, pub readonly balanced: Trial? }
   claim if @balanced is some(advised) {
-    only_tightens(@today.notches, advised.notches)
+    identical(advised.block, @today.block)
+      and only_tightens(@today.notches, advised.notches)
       and improves_the_slowest(@today.outcomes, advised.outcomes)
       and leaves_nobody_cold(@today.outcomes, advised.outcomes)
   }
@@ -44,10 +48,12 @@ spec fn leaves_nobody_cold(before: [Outcome], after: [Outcome]) -> Bool {
 }
 
 pub fn Trial.new(block: Building, take notches: List<Int>) -> Trial {
-  claim result.notches == old notches, result.outcomes.size == block.rooms.size
+  claim identical(result.block, block),
+    result.notches == old notches,
+    result.outcomes.size == block.rooms.size
 
   run = morning.simulate(block, notches)
-  Trial { notches, outcomes: outcome.of_rooms(block, run), morning: run }
+  Trial { notches, outcomes: outcome.of_rooms(block, run), morning: run, block: proof_only(block) }
 }
 
 pub fn Trial.worst(self) -> Outcome { @outcomes[slowest(@outcomes)] }
@@ -67,7 +73,7 @@ pub fn Advice.turns(self) -> List<Turn> {
 }
 
 pub fn advise(block: Building) -> Advice {
-  claim result.today.notches == block.notches
+  claim identical(result.today.block, block), result.today.notches == block.notches
   claim if result.balanced is some(advised) {
     every notch in advised.notches { 1 <= notch <= block.valve_kv.size }
   }
@@ -80,7 +86,7 @@ pub fn advise(block: Building) -> Advice {
 
 // Recommends these settings if they're the best so far. Nothing else changes the recommendation.
 fn Advice.consider(edit self, trial: Trial) {
-  proved require only_tightens(@today.notches, trial.notches)
+  proved require identical(trial.block, @today.block), only_tightens(@today.notches, trial.notches)
 
   if @balanced is some(best) and not trial.worst().beats(best.worst()) { return }
   if trial.worst().beats(@today.worst()) and keeps_comfort(@today.outcomes, trial.outcomes) {
@@ -89,6 +95,8 @@ fn Advice.consider(edit self, trial: Trial) {
 }
 
 fn Advice.tighten_in_steps(edit self, block: Building) {
+  proved require identical(block, @today.block)
+
   var current = @today, is_settled = List.filled(block.radiators.size, false)
   loop {
     chosen = greediest(block, current, is_settled)
@@ -109,6 +117,8 @@ fn Advice.tighten_in_steps(edit self, block: Building) {
 // An early step can turn out to be one too many, once the rooms that were behind have caught up. So
 // this gives the slowest room a notch back, for as long as it has lost any.
 fn Advice.ease_back(edit self, block: Building) {
+  proved require identical(block, @today.block)
+
   var current = @balanced else return
   loop {
     worst = current.worst()
