@@ -14,6 +14,7 @@ pub type Trial {
   pub readonly outcomes: List<Outcome>,
   pub readonly block: ProofOnly<Building>,
 } where outcomes.size > 0
+  claim every notch in @notches { 1 <= notch <= @block.valve_kv.size }
   claim identical(@morning, morning.simulate(@block, @notches))
   claim outcome.are_outcomes_of(@block, @morning, @outcomes)
 
@@ -48,6 +49,7 @@ spec fn leaves_nobody_cold(before: [Outcome], after: [Outcome]) -> Bool {
 }
 
 pub fn Trial.new(block: Building, take notches: List<Int>) -> Trial {
+  proved require every notch in notches { 1 <= notch <= block.valve_kv.size }
   claim identical(result.block, block),
     result.notches == old notches,
     result.outcomes.size == block.rooms.size
@@ -62,6 +64,12 @@ pub data Turn { radiator: Int, from: Int, to: Int }
 
 // The valves that the caretaker should turn.
 pub fn Advice.turns(self) -> List<Turn> {
+  claim result.is_empty() == (@balanced is none)
+  claim if @balanced is some(advised) {
+    result.size
+      == range_list(0, advised.notches.size).count(r => advised.notches[r] != @today.notches[r])
+  }
+
   advised = @balanced else return []
   List
     .filled_by(advised.notches.size, r => Turn {
@@ -73,6 +81,7 @@ pub fn Advice.turns(self) -> List<Turn> {
 }
 
 pub fn advise(block: Building) -> Advice {
+  claim terminates
   claim identical(result.today.block, block), result.today.notches == block.notches
   claim if result.balanced is some(advised) {
     every notch in advised.notches { 1 <= notch <= block.valve_kv.size }
@@ -88,6 +97,16 @@ pub fn advise(block: Building) -> Advice {
 fn Advice.consider(edit self, trial: Trial) {
   proved require identical(trial.block, @today.block), only_tightens(@today.notches, trial.notches)
 
+  // Settings that help are never passed over, except for ones that help at least as much.
+  claim if improves_the_slowest(@today.outcomes, trial.outcomes)
+      and leaves_nobody_cold(@today.outcomes, trial.outcomes) {
+    @balanced is some(best) and not trial.worst().beats(best.worst())
+  }
+
+  claim if old @balanced is some(earlier) {
+    @balanced is some(best) and not earlier.worst().beats(best.worst())
+  }
+
   if @balanced is some(best) and not trial.worst().beats(best.worst()) { return }
   if trial.worst().beats(@today.worst()) and keeps_comfort(@today.outcomes, trial.outcomes) {
     @balanced = trial
@@ -99,13 +118,22 @@ fn Advice.tighten_in_steps(edit self, block: Building) {
 
   var current = @today, is_settled = List.filled(block.radiators.size, false)
   loop {
+    decreases (is_settled.count(done => not done), current.notches.sum())
+
     chosen = greediest(block, current, is_settled)
     if chosen.is_empty() { return }
     next = Trial.new(block, tighten(current.notches, chosen))
 
     // A step that goes too far for a room is taken back, and that room's valves go no further.
     starved = chosen.filter(r => goes_too_far(current, next, block.radiators[r].room))
-    for r in starved { is_settled[r] = true }
+    spec before = is_settled
+    for done, r in starved {
+      invariant done == 0 or is_settled.count(flag => not flag) < before.count(flag => not flag)
+      invariant done > 0 or is_settled == before
+
+      is_settled[r] = true
+    }
+
     if not starved.is_empty() { continue }
 
     // A step may gain nothing until later ones join it, so the search carries on either way.
@@ -121,6 +149,8 @@ fn Advice.ease_back(edit self, block: Building) {
 
   var current = @balanced else return
   loop {
+    decreases @today.notches.sum() - current.notches.sum()
+
     worst = current.worst()
     eased = List.filled_by(current.notches.size, r => {
       is_slowest = current.outcomes[block.radiators[r].room] == worst
@@ -138,6 +168,7 @@ fn Advice.ease_back(edit self, block: Building) {
 // size. The slowest room's are spared.
 fn greediest(block: Building, trial: Trial, is_settled: [Bool]) -> List<Int> {
   claim every r in result { 0 <= r < trial.notches.size and trial.notches[r] > 1 }
+  claim every r in result { r < is_settled.size and not is_settled[r] }
 
   spared = slowest(trial.outcomes)
   var candidates = List<(Int, F64)>(), most = 0.0
@@ -158,6 +189,8 @@ fn greediest(block: Building, trial: Trial, is_settled: [Bool]) -> List<Int> {
 fn tighten(notches: [Int], chosen: [Int]) -> List<Int> {
   proved require every r in chosen { 0 <= r < notches.size and notches[r] > 1 }
   claim only_tightens(notches, result)
+  claim every r in chosen { result[r] < notches[r] }
+  claim chosen.is_empty() or result.sum() < notches.sum()
 
   var tighter = copy notches
   for r in chosen { tighter[r] = notches[r] - 1 }
@@ -175,7 +208,7 @@ fn loses_comfort(before: Outcome, after: Outcome) -> Bool {
 
 fn keeps_comfort(before: [Outcome], after: [Outcome]) -> Bool {
   require after.size == before.size
-  claim if result { leaves_nobody_cold(before, after) }
+  claim result == leaves_nobody_cold(before, after)
 
   every room, was in before { not loses_comfort(was, after[room]) }
 }
