@@ -39,9 +39,10 @@ pub fn Timeline.position(self, second: Int) -> F64 {
   starts_at + (ends_at - starts_at) * (0.25 * steady + 0.75 * slow_at_first)
 }
 
-// Animates an attribute of the element that this is put in. The keyframes have to be in order.
+// Animates an attribute of the element that this is put in.
 pub fn Timeline.animate(self, attribute: Literal, pace: Pace, keyframes: [Keyframe]) -> Html {
   require keyframes.size > 0
+  require every k in 1..keyframes.size { keyframes[k - 1].second <= keyframes[k].second }
 
   times = keyframes.map(frame => @position(frame.second).to_fixed(4)).join(";")
   values = keyframes.map(frame => frame.value.svg())
@@ -81,6 +82,10 @@ pub fn Timeline.caption(self, x: Int, y: Int, by_minute: [Text]) -> Html {
 // Fades through the colors that something has at each minute. The color doesn't move before `from`,
 // since fading in from the minute before would show heat that hasn't arrived yet.
 pub fn tint(by_minute: [Color], from: Int) -> List<Keyframe> {
+  require from >= 0, by_minute.size > 0
+  claim result.size > 0 and result[0].second == from and result[0].value == :color(by_minute[0])
+  claim every k in 1..result.size { result[k].second > from }
+
   var last = by_minute[0]
   var keyframes: List<Keyframe> = [Keyframe { second: from, value: :color(last) }]
   for minute in from / 60 + 1..by_minute.size {

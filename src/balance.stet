@@ -16,6 +16,7 @@ pub type Trial {
 } where outcomes.size > 0
   claim every notch in @notches { 1 <= notch <= @block.valve_kv.size }
   claim identical(@morning, morning.simulate(@block, @notches))
+  claim morning.starts_cold(@block, @morning)
   claim outcome.are_outcomes_of(@block, @morning, @outcomes)
 
 pub type Advice { pub readonly today: Trial, pub readonly balanced: Trial? }

@@ -13,12 +13,25 @@ pub const roof_height = 34
 // The cellar reaches this far to the left of the walls, to hold the boiler.
 pub const boiler_room = 110
 
-pub data Scene {
-  block: read Building,
-  plan: read Layout,
-  trial: read Trial,
+pub type Scene {
+  pub readonly block: read Building,
+  pub readonly plan: read Layout,
+  pub readonly trial: read Trial,
+  pub readonly timeline: Timeline,
+  pub readonly widest_flow: Int,  // Both mornings' pipes are drawn to this one scale.
+}
+  claim identical(@trial.block, @block), @timeline.seconds == @block.conditions.minutes * 60
+
+pub fn Scene.new(
+  block: Building,
+  plan: Layout,
+  trial: Trial,
   timeline: Timeline,
-  widest_flow: Int,  // Both mornings' pipes are drawn to this one scale.
+  widest_flow: Int,
+) -> Scene {
+  proved require identical(trial.block, block), timeline.seconds == block.conditions.minutes * 60
+
+  Scene { block, plan, trial, timeline, widest_flow }
 }
 
 pub fn draw(scene: Scene) -> Html {

@@ -64,6 +64,10 @@ spec fn none_is_early(
   }
 }
 
+pub spec fn starts_cold(block: Building, run: Morning) -> Bool {
+  run.minutes.first() is some(dawn) and none_is_early(block, run.arrivals, 0, dawn.radiators)
+}
+
 // No supply pipe holds heat that would come out before its junction's arrival time.
 spec fn are_on_time(block: Building, pipes: [Pipe], arrivals: [Int?], cold: Int) -> Bool {
   pipes.size == block.pipes.size
@@ -96,7 +100,7 @@ pub fn simulate(block: Building, notches: [Int]) -> Morning {
   }
 
   // The snapshots are of that same morning.
-  claim result.minutes.size == block.conditions.minutes + 1
+  claim result.minutes.size == block.conditions.minutes + 1, starts_cold(block, result)
   claim every minute, snapshot in result.minutes {
     snapshot.radiators == result.seconds[minute * 60]
   }

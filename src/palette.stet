@@ -20,6 +20,8 @@ const degrees_per_air_color = 4.0
 // Water is blue at the night's temperature, and red at the boiler's. Both are rounded as the
 // water's own temperature is, so that water which hasn't warmed can't look as if it had.
 pub fn water(block: Building, heat: Temperature) -> Color {
+  claim if heat <= from_celsius(block.conditions.start_c) { result == night }
+
   (cold, hot) = (from_celsius(block.conditions.start_c), from_celsius(block.boiler.flow_c))
   if heat <= cold { return night }
   along(water_ramp, F64(heat - cold) / F64(hot - cold))

@@ -28,6 +28,8 @@ fn chart_top(plan: Layout) -> Int {
 }
 
 pub fn draw(block: Building, advice: Advice) -> Text {
+  proved require identical(advice.today.block, block)
+
   plan = Layout.new(block)
   timeline = Timeline { seconds: block.conditions.minutes * 60 }
   var scale = Scale.around(block.conditions.comfortable_c)
@@ -38,11 +40,11 @@ pub fn draw(block: Building, advice: Advice) -> Text {
     widest_flow = max(widest_flow, trial.morning.flows.junctions[0])
   }
 
-  before = Scene { block, plan, trial: advice.today, timeline, widest_flow }
+  before = Scene.new(block, plan, advice.today, timeline, widest_flow)
   left = draw_panel(before, scale, "Before balancing")
   right = if advice.balanced is some(trial) {
     draw_panel(
-      Scene { block, plan, trial, timeline, widest_flow },
+      Scene.new(block, plan, trial, timeline, widest_flow),
       scale,
       "After tightening {advice.turns().size.with_noun("valve", "valves")}",
     )

@@ -22,7 +22,7 @@ pub fn draw(scene: Scene) -> Html {
 
     outlet_x = mount.valve.x + mount.direction * section_x(section_count - 1) - return_offset
     back = "M{start.x} {start.y}V{mount.slab_y}H{outlet_x}V{mount.valve.y}"
-    outlet = water(scene, shape.junction, now => now.radiators[r][section_count - 1])
+    outlet = section_heat(scene, r, section_count - 1)
     returns.push(draw_return(scene, back, outlet))
     fittings.push(draw_radiator(scene, r))
   }
@@ -54,6 +54,19 @@ fn arrival(scene: Scene, junction: Int) -> Int? {
 fn water(scene: Scene, junction: Int, probe: fn(Snapshot) -> Temperature) -> List<Keyframe> {
   shades = scene.trial.morning.minutes.map(snapshot => palette.water(scene.block, probe(snapshot)))
   tint(shades, arrival(scene, junction) else scene.timeline.seconds)
+}
+
+// The color of one section of radiator r.
+fn section_heat(scene: Scene, r: Int, section: Int) -> List<Keyframe> {
+  // It starts in the night's color, and holds that until its own water arrives or the morning ends.
+  claim result.size > 0 and result[0].value == :color(palette.night)
+  claim every frame in result {
+    frame.second >= scene.timeline.seconds
+      or scene.trial.morning.arrivals[scene.block.radiators[r].junction] is some(due)
+        and frame.second >= due
+  }
+
+  water(scene, scene.block.radiators[r].junction, now => now.radiators[r][section])
 }
 
 // A pipe with more flow is drawn thicker, and its parcels move faster.
@@ -97,7 +110,7 @@ fn section_x(section: Int) -> Int { 16 + section * section_pitch }
 fn draw_radiator(scene: Scene, r: Int) -> Html {
   (mount, notch) = (scene.plan.radiators[r], scene.trial.notches[r])
   sections = List<Html>.filled_by(section_count, s => {
-    heat = water(scene, scene.block.radiators[r].junction, now => now.radiators[r][s])
+    heat = section_heat(scene, r, s)
     """
       <rect class="section" x="{mount.direction * section_x(s) - 5}" y="-13" width="10" height="25" rx="4" fill="{final_value(heat)}">{scene.timeline.animate("fill", :smooth, heat)}</rect>
       """

@@ -7,14 +7,14 @@ import ./samples { tower, tower_with }
 fn with_scene(block: Building, look: fn(Scene)) {
   (plan, trial) = (Layout.new(block), Trial.new(block, block.notches))
   timeline = Timeline { seconds: block.conditions.minutes * 60 }
-  look(Scene { block, plan, trial, timeline, widest_flow: trial.morning.flows.junctions[0] })
+  look(Scene.new(block, plan, trial, timeline, trial.morning.flows.junctions[0]))
 }
 
 const night_blue = "#3884eb"
 
 test "the top radiator is drawn cold until the second that its water arrives" {
   with_scene(tower(), scene => {
-    heat = water(scene, 3, now => now.radiators[2][0])
+    heat = section_heat(scene, 2, 0)
     expect heat[0].second == 174 and heat[0].value.svg() == night_blue
     expect final_value(heat) != night_blue
   })
@@ -24,7 +24,7 @@ test "in a short morning, the hot water stops partway up the last pipe" {
   with_scene(tower_with(`"pump"`, `"morning": {"minutes": 2}, "pump"`), scene => {
     // It enters at second 39 and would leave at 174, so 54 of its 135 seconds are left.
     expect draw(scene).text().contains(`stroke-dashoffset="0.4"`)
-    expect water(scene, 3, now => now.radiators[2][0]).all(frame => frame.value.svg() == night_blue)
+    expect section_heat(scene, 2, 0).all(frame => frame.value.svg() == night_blue)
   })
 }
 
@@ -39,6 +39,6 @@ test "pipes that carry nothing show no hot water" {
 test "cold water is blue, even if the boiler is less than a millionth of a degree warmer" {
   weather = `"morning": {"start_c": -1e-9, "minutes": 5}, "boiler": {"flow_c": 0}, "pump"`
   with_scene(tower_with(`"pump"`, weather), scene => {
-    expect water(scene, 3, now => now.radiators[2][0]).all(frame => frame.value.svg() == night_blue)
+    expect section_heat(scene, 2, 0).all(frame => frame.value.svg() == night_blue)
   })
 }
