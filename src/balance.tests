@@ -1,3 +1,4 @@
+import ./description
 import ./samples { Branches, grown, tower, tower_with }
 
 test "the tower's lower valves are tightened, and its top floor gets comfortable" {
@@ -63,4 +64,27 @@ test "a weak boiler's heat isn't spread so evenly that everyone is cold" {
   expect even.worst().beats(advice.today.worst()) and even.outcomes.all(room => room is :cold(_))
   expect advice.today.outcomes[..2].all(room => room is :comfortable(_))
   expect (advice.balanced else advice.today).outcomes[..2].all(room => room is :comfortable(_))
+}
+
+test "a step spares every radiator of the slowest room, however greedy it is" {
+  // The bath is now too big to warm, though its second radiator takes the most water for its size.
+  block = building.parse(samples.mews_json.replace(`"area_m2": 6`, `"area_m2": 60`))
+  today = Trial.new(block, block.notches)
+  expect block.rooms[slowest(today.outcomes)].name == "Bath"
+  expect greediest(block, today, List.filled(6, false)).map(r => block.radiators[r].name)
+    == ["Study"]
+}
+
+test "the order that the rooms are listed in doesn't change the advice" {
+  var described = description.parse(samples.mews_json)
+  described.boiler.power_kw = each(4.0, 6.0, 100.0)
+  listed = settings(Building.new(described))
+  described.rooms.reverse()
+  expect settings(Building.new(described)) == listed
+}
+
+fn settings(block: Building) -> Map<Text, Int> {
+  advice = advise(block)
+  notches = (advice.balanced else advice.today).notches
+  Map.of_pairs(List.filled_by(notches.size, r => (block.radiators[r].name, notches[r])))
 }

@@ -86,6 +86,15 @@ test "the clock says each minute for as long as it lasts" {
   expect clock.visible_words(none) == ["Minute 90"]
 }
 
+test "the charts' lines grow in step with the clock" {
+  block = mews()
+  window = viewer.open(drawn(block)).find(element => element.still("id") == "so-far")[0].children[0]
+  for minute in 0..=90 {
+    shown = number(window.between("width", point_of(block, minute * 60)).0.value)
+    expect shown.is_near(number(window.still("width")) * F64(minute) / 90.0, 0.0501)
+  }
+}
+
 // Checks that a color follows its readings. It may skip a change that's too small to see.
 fn Side.check_color(self, element: Element, attribute: Str, at_minute: fn(Int) -> Color) {
   last = @block.conditions.minutes
@@ -100,6 +109,8 @@ fn Side.check_color(self, element: Element, attribute: Str, at_minute: fn(Int) -
 
   expect colors.parse(element.still(attribute)) == at_minute(last)
 }
+
+const badge_green = "#1d7a4f"
 
 fn is_smiling(room: Element, point: F64?) -> Bool {
   room.visible(point).last_where(shape => shape.tag.name == "circle")?.still("fill") == "#ffd23f"
@@ -124,6 +135,7 @@ fn Side.check_rooms(self) {
       for point in ends_of(@block, minute) {
         words = room.visible_words(point)
         expect is_smiling(room, point) == is_warm
+        expect room.visible(point).any(shape => shape.still("fill") == badge_green) == is_warm
         expect words[2..] == if has_badge { [@trial.outcomes[index].label()] } else { [] }
 
         thermometer = number(words[1].trim_suffix("°"))
@@ -204,12 +216,13 @@ fn Side.check_pipes(self) {
     }))
   }
 
-  var next = legs.size
+  var next = legs.size, widths = List<(Int, F64)>()
   for leg in legs {
     start = plan.junctions[leg.from] else panic("a leg starts somewhere")
     route = paths[next].still("d")
     expect route.starts_with("M{start.x} {start.y}") and route.ends_with("H{leg.end.x}V{leg.end.y}")
     expect paths[next].stays("stroke", night_blue, until: 1.0)
+    widths.push((leg.flow, number(paths[next].still("stroke-width"))))
     next += 1
     if leg.flow > 0 and @arrival(leg.from) < 1.0 {
       expect paths[next].still("d") == route
@@ -219,6 +232,7 @@ fn Side.check_pipes(self) {
   }
 
   expect next == paths.size
+  expect widths.sorted_by(((flow, _)) => flow).map(((_, width)) => width).is_sorted()
 }
 
 // The dash's offset is the share of the pipe that the hot water has yet to fill.
@@ -256,6 +270,16 @@ fn Side.check_chart(self) {
   }
 
   (width, height) = (plot.children[0].still("width"), plot.children[0].still("height"))
+  for tick in plot.of_class("soft middle") {
+    share = number(tick.words.trim_suffix(" min")) / F64(@block.conditions.minutes)
+    expect number(tick.still("x")).is_near(number(width) * share, 1.0)
+  }
+
+  comfort = plot.children[2]
+  degrees = number(comfort.children[1].words.trim_prefix("Comfortable, ").trim_suffix("°"))
+  expect degrees == @block.conditions.comfortable_c
+  expect comfort.offset().1.is_near(number(height) * (high - degrees) / (high - low), 0.0501)
+
   lines = plot.find(line => line.tag.name == "polyline")
   expect lines.size == @block.rooms.size
   for index, room in @block.rooms {
@@ -294,6 +318,11 @@ test "nobody smiles in a room that starts comfortable and then cools" {
   block = tower_with(`"pump"`, `"morning": {"start_c": 21, "minutes": 40}, "pump"`)
   outcomes = balance.advise(block).today.outcomes
   expect outcomes[0] == :comfortable(0) and outcomes[2] is :cold(_)
+  check_picture(block)
+}
+
+test "the charts have room for a room that only gets warmest once balanced" {
+  block = tower_with(`"floor": 2, "area_m2": 16`, `"floor": 2, "area_m2": 16, "loss_w_per_k": 0`)
   check_picture(block)
 }
 
