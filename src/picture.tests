@@ -322,7 +322,9 @@ test "nobody smiles in a room that starts comfortable and then cools" {
 }
 
 test "the charts have room for a room that only gets warmest once balanced" {
-  block = tower_with(`"floor": 2, "area_m2": 16`, `"floor": 2, "area_m2": 16, "loss_w_per_k": 0`)
+  block = tower_with(`"floor": 2,`, `"floor": 2, "loss_w_per_k": 0, "height_m": 3,`)
+  warmest = sides(block).map(side => side.trial.morning.minutes[180].rooms_c[2].ceil())
+  expect warmest == [29.0, 30.0]
   check_picture(block)
 }
 
