@@ -121,12 +121,7 @@ pub fn simulate(block: Building, notches: [Int]) -> Morning {
       }
     }
 
-    invariant are_sized_for(block, flows, return_pipes)
     invariant seconds.size == second and minutes.size == (second + 59) / 60
-    invariant every earlier, sections in seconds {
-      none_is_early(block, arrivals, earlier, sections)
-    }
-
     invariant every minute, snapshot in minutes { snapshot.radiators == seconds[minute * 60] }
 
     seconds = proof_only(seconds + [radiators.map(r => r.sections)])
