@@ -7,14 +7,18 @@
   the morning, in tenths of a degree. Any comfortable room does better than any cold one.
 - **May the advice cost another room its comfort?** The spec only asks that the slowest room gains.
   The program is stricter: other rooms may take longer, but none that got comfortable is left cold.
+- **Does a dip between two whole minutes count against a room?** Rooms are read once a minute, so one
+  that starts just comfortable, cools a little and recovers before the next reading is given as
+  0 min. Any dip that a reading catches does count.
 
 ## Rules that must always hold
-1. The water that enters each junction equals the water that leaves it.
-2. No radiator warms before hot water reaches it.
+1. The water that enters each junction equals the water that leaves it, on its way out and back.
+2. No radiator warms before hot water reaches it, and none is drawn warming before then.
 3. Every suggested setting is a whole notch that the valve has, and no valve is shut or opened.
 4. Settings are recommended only if they improve the slowest room's result.
 5. Nobody whose room got comfortable is left cold by the advice.
 6. The minute given for a room is the one from which it really stays comfortable.
+7. The picture and the report show each side's own morning, and nobody smiles in a cold room.
 
 ## Other rules
 - A room's result is counted in whole minutes, so a gain of a few seconds may not be recommended.

@@ -62,21 +62,47 @@ factor for all pipes, and leaves out buoyancy, thermostats, sunshine and heat be
 
 ## What's proved
 
+These hold for any building, on every run that doesn't stop at one of the run-time checks below.
+
+**The water**
 - The flow that enters each junction exactly equals the flow that leaves by its pipes and radiators.
-- At no minute before its water's arrival time is any part of a radiator warmer than it started.
-  That time is the sum of the times for the pipes on the way. Each pipe's own time is only tested.
+  On the way back, the streams that mix at a junction add up to exactly the flow that goes on.
+- No flow is negative, and a radiator with at least a pascal across it gets some water. The
+  pressures and the size of each flow are only tested. A flow under half a microlitre a second
+  counts as none.
+- At no second before its water arrives is any part of a radiator warmer than it started. The
+  arrival is the sum of the times for the pipes on the way. Each of those is the time that the flow
+  takes to fill the pipe, rounded up to a second. That radiators do warm afterward is only tested.
+
+**The advice**
 - Every suggested setting is a whole notch that the valve has, and none is wider than today's.
-- With recommended settings, every room's result is better than the slowest room's is today, and no
-  room that gets comfortable today is left cold.
-- Given a room's temperature at each minute, its result is the first minute from which it stays
-  comfortable, if there is one. Passing each room its own temperatures is only tested.
+- Today's results come from this building's morning at today's notches, and the balanced results
+  from its morning at the suggested ones.
+- Each room is judged by its own temperatures. Its minute is the first from which it's comfortable
+  at every whole minute to the end. If it ends the morning too cold, its result is that temperature.
+- With recommended settings, every room's result is better than the slowest room's is today, no room
+  that gets comfortable today is left cold, and at least one valve is turned.
+- The search ends. When it weighs settings that meet those terms, it keeps them or ones that are at
+  least as good. Which settings it weighs is only tested, and it can miss the best.
+
+**The picture**
+- The colors that are worked out for a radiator start with the night's blue, and don't move until
+  its own water arrives. Writing them into the SVG is only tested.
 
 ## What's only tested
 
-- The physics: the pressures around each loop, the mixing of the returning water and the balance of
-  heat.
-- That the search finds an improvement, and ends. It doesn't try every setting, so it can miss the
-  best.
-- Reading the description, and all that the report and the picture show.
+- The physics. The pressures around each loop are checked against the textbook's formulas, and whole
+  mornings against a slow, plain model. A radiator's output is checked against its rating and the
+  balance of heat.
+- That the search finds an improvement.
+- Reading the description, and joining each radiator to the room and the pipes that it names.
+- The report. Tests read its tables back, set the valves as it says, and compare the morning.
+- The rest of the picture. Tests play the finished SVG back, and compare both sides with their
+  mornings: the clock, radiators, notches, pipes, thermometers, smiles, badges and charts. They use
+  a small viewer of their own, and not a browser. The file rounds its times to about 4 ms of the
+  loop, and leaves out changes of color that are too small to see.
 
-Indexes, overflow and the range of each temperature are checked at run time.
+## What's checked at run time
+
+Indexes, overflow, the range of each temperature, that flows and temperatures are finite, and that
+each animation's keyframes are in order.
