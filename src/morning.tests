@@ -37,6 +37,23 @@ test "hot water takes as long as the pipes take to empty, and no radiator warms 
   }
 }
 
+test "a radiator that has cooled with its room doesn't warm again until hot water reaches it" {
+  block = building.parse("""
+    \{"name": "Hall", "morning": \{"outside_c": -15},
+    "pump": \{"head_m": 1, "max_litres_per_hour": 400},
+    "pipes": [
+      \{"from": "boiler", "to": "a", "length_m": 60, "bore_mm": 32},
+      \{"from": "a", "to": "b", "length_m": 40, "bore_mm": 25}],
+    "rooms": [\{"name": "Hall", "floor": 0, "area_m2": 16, "radiators": [
+      \{"at": "a", "watts": 1500}, \{"at": "b", "watts": 800, "notch": 1}]}]}
+    """)
+  morning = simulate(block, block.notches)
+  inlet = morning.minutes.map(snapshot => snapshot.radiators[1][0])
+  expect morning.arrivals[2] == 134 * 60 + 31
+  expect inlet[20] < inlet[0] < inlet[180]
+  for minute in 0..134 { expect inlet[minute + 1] <= inlet[minute] }
+}
+
 test "after a day, the rooms lose just what a weak boiler gives" {
   source = samples.tower_json
     .replace(`"pump"`, `"boiler": {"power_kw": 3}, "morning": {"minutes": 1440}, "pump"`)
