@@ -3,7 +3,7 @@ import ./blend { Blend }
 import ./building { Building }
 import ./flow { Flows }
 import ./pipe { Pipe, after, is_before, transit_seconds }
-import ./radiator { Radiator, Sections, is_cold }
+import ./radiator { Radiator, Sections, is_cold, is_no_warmer }
 import ./temperature { Temperature, celsius, from_celsius, watts_per_k }
 
 // The air of a room, along with its furniture and the surface of its walls.
@@ -64,6 +64,19 @@ spec fn none_is_early(
   }
 }
 
+// During this second, no part of a radiator that's still waiting for hot water gets any warmer.
+spec fn none_warms(
+  block: Building,
+  arrivals: [Int?],
+  second: Int,
+  before: [Sections],
+  later: [Sections],
+) -> Bool {
+  later.size == before.size and every r, sections in later {
+    if is_waiting(block, arrivals, r, second) { is_no_warmer(sections, before[r]) }
+  }
+}
+
 pub spec fn starts_cold(block: Building, run: Morning) -> Bool {
   run.minutes.first() is some(dawn) and none_is_early(block, run.arrivals, 0, dawn.radiators)
 }
@@ -97,6 +110,16 @@ pub fn simulate(block: Building, notches: [Int]) -> Morning {
   claim result.seconds.size == block.conditions.minutes * 60 + 1
   claim every second, radiators in result.seconds {
     none_is_early(block, result.arrivals, second, radiators)
+  }
+
+  claim every second in 1..result.seconds.size {
+    none_warms(
+      block,
+      result.arrivals,
+      second - 1,
+      result.seconds[second - 1],
+      result.seconds[second],
+    )
   }
 
   // The snapshots are of that same morning.

@@ -51,6 +51,10 @@ pub spec fn is_cold(sections: Sections, cold: Int) -> Bool {
   every s in 0..section_count { sections[s] <= cold }
 }
 
+pub spec fn is_no_warmer(sections: Sections, before: Sections) -> Bool {
+  every s in 0..section_count { sections[s] <= before[s] }
+}
+
 // Mixes in one second's parcel.
 pub fn Radiator.take_in(edit self, parcel: Temperature) {
   claim every cold: Int {
