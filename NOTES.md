@@ -28,7 +28,8 @@
 - After tightening, the search tries giving the slowest room its notches back. Of equally good
   settings, it recommends the first that it found.
 - With nothing to recommend, the picture shows today's morning on both sides, and says so.
-- The heat that pipes lose warms no room, and a warm room doesn't warm a cold radiator.
+- The heat that pipes lose warms no room. Neither a warm room nor the night's water warms a radiator
+  that's waiting for hot water.
 - Rooms need different names and at least one radiator each. An unknown field is refused, and so is
   a number far outside what a building could have, or a boiler no hotter than the night's water.
 - A pipe that leads to no radiator is allowed. It carries nothing and isn't drawn.

@@ -70,9 +70,10 @@ These hold for any building, on every run that doesn't stop at one of the run-ti
 - No flow is negative, and a radiator with at least a pascal across it gets some water. The
   pressures and the size of each flow are only tested. A flow under half a microlitre a second
   counts as none.
-- At no second before its water arrives is any part of a radiator warmer than it started. The
-  arrival is the sum of the times for the pipes on the way. Each of those is the time that the flow
-  takes to fill the pipe, rounded up to a second. That radiators do warm afterward is only tested.
+- At no second before its water arrives does any part of a radiator get warmer, though it may cool
+  with its room. The arrival is the sum of the times for the pipes on the way. Each of those is the
+  time that the flow takes to fill the pipe, rounded up to a second. That radiators do warm afterward
+  is only tested.
 
 **The advice**
 - Every suggested setting is a whole notch that the valve has, and none is wider than today's.

@@ -140,7 +140,13 @@ pub fn simulate(block: Building, notches: [Int]) -> Morning {
     invariant are_on_time(block, supply_pipes, arrivals, cold)
     invariant every r, heater in radiators {
       if second == 0 or is_waiting(block, arrivals, r, second - 1) {
-        is_cold(heater.sections, cold)
+        is_cold(heater.sections, cold) and heater.cold == cold and not heater.is_reached
+      }
+    }
+
+    invariant every r, heater in radiators {
+      if second > 0 and is_waiting(block, arrivals, r, second - 1) {
+        is_no_warmer(heater.sections, seconds[second - 1][r])
       }
     }
 
@@ -167,9 +173,14 @@ pub fn simulate(block: Building, notches: [Int]) -> Morning {
       supply[p + 1] = supply_pipes[p].carry(second, supply[shape.from])
     }
 
+    spec before = radiators
     for r, shape in block.radiators {
       invariant every other, heater in radiators {
-        if is_waiting(block, arrivals, other, second) { is_cold(heater.sections, cold) }
+        if is_waiting(block, arrivals, other, second) {
+          heater.sections == before[other].sections
+            and heater.cold == cold
+            and not heater.is_reached
+        }
       }
 
       radiators[r].take_in(supply[shape.junction])
@@ -219,7 +230,9 @@ fn reheat(block: Building, pump_flow: Int, returning: Temperature) -> Temperatur
 
 fn heat_rooms(block: Building, edit radiators: [Radiator], edit rooms_c: [F64]) {
   claim every r, heater in radiators {
-    every s, section in heater.sections { section <= (old radiators)[r].sections[s] }
+    is_no_warmer(heater.sections, (old radiators)[r].sections)
+      and heater.cold == (old radiators)[r].cold
+      and heater.is_reached == (old radiators)[r].is_reached
   }
 
   var gains = List.filled(rooms_c.size, 0.0)

@@ -20,6 +20,11 @@ pub type Sections = [Temperature; section_count]
 pub type Radiator {
   pub readonly sections: Sections,
   pub readonly outlet: Temperature,  // This is the parcel that was last pushed out.
+
+  // Hot water has reached it once any has come in that's warmer than the night's.
+  pub readonly cold: Temperature,
+  pub readonly is_reached: Bool = false,
+
   mixing: Share,
   joules_per_k: F64,
   rated_watts_per_k: F64,
@@ -33,13 +38,14 @@ pub fn Radiator.new(
   air_joules_per_k: F64,
   cold: Temperature,
 ) -> Radiator {
-  claim is_cold(result.sections, cold)
+  claim is_cold(result.sections, cold), result.cold == cold, not result.is_reached
 
   joules_per_k = shape.litres * water_joules_per_litre_k + shape.watts * steel_joules_per_watt_k
   parcel = watts_per_k(flow)
   Radiator {
     sections: [cold; section_count],
     outlet: cold,
+    cold,
     mixing: share_of(parcel / (parcel + joules_per_k / F64(section_count))),
     joules_per_k,
     rated_watts_per_k: shape.watts / rated_difference,
@@ -55,10 +61,16 @@ pub spec fn is_no_warmer(sections: Sections, before: Sections) -> Bool {
   every s in 0..section_count { sections[s] <= before[s] }
 }
 
-// Mixes in one second's parcel.
+// Mixes in one second's parcel. The night's water passes straight through, since it would warm a
+// radiator that has cooled with its room.
 pub fn Radiator.take_in(edit self, parcel: Temperature) {
-  claim every cold: Int {
-    if is_cold(old @sections, cold) and parcel <= cold { is_cold(@sections, cold) }
+  claim @cold == old @cold, @is_reached == (old @is_reached or parcel > @cold)
+  claim @is_reached or @sections == old @sections
+
+  if parcel > @cold { @is_reached = true }
+  if not @is_reached {
+    @outlet = parcel
+    return
   }
 
   var upstream = parcel
@@ -72,7 +84,8 @@ pub fn Radiator.take_in(edit self, parcel: Temperature) {
 
 // Warms the air for one second, and returns the joules given up. Air never warms a radiator.
 pub fn Radiator.give_heat(edit self, air: Temperature) -> F64 {
-  claim every s, section in @sections { section <= (old @sections)[s] }
+  claim is_no_warmer(@sections, old @sections)
+  claim @cold == old @cold, @is_reached == old @is_reached
 
   before = @sections.sum()
   difference = celsius(@sections.sum(section => max(section - air, 0))) / F64(section_count)
