@@ -88,3 +88,19 @@ fn settings(block: Building) -> Map<Text, Int> {
   notches = (advice.balanced else advice.today).notches
   Map.of_pairs(List.filled_by(notches.size, r => (block.radiators[r].name, notches[r])))
 }
+
+test "the greediest radiator is tightened even if it's in the slowest room" {
+  // The small radiator at the foot of the stairs takes three quarters of the water.
+  advice = advise(building.parse("""
+    \{"name": "Stairs", "pump": \{"head_m": 1, "max_litres_per_hour": 500},
+    "pipes": [
+      \{"from": "boiler", "to": "a", "length_m": 8, "bore_mm": 12},
+      \{"from": "a", "to": "b", "length_m": 20, "bore_mm": 12}],
+    "rooms": [
+      \{"name": "Flat", "floor": 1, "area_m2": 8, "radiators": [\{"at": "b", "watts": 800}]},
+      \{"name": "Stairs", "floor": 0, "area_m2": 30, "radiators": [
+        \{"at": "a", "watts": 400}, \{"at": "b", "watts": 3000}]}]}
+    """))
+  expect advice.today.outcomes[1] == advice.today.worst() and advice.today.worst() is :cold(_)
+  expect advice.balanced?.worst() == :comfortable(79)
+}
