@@ -104,3 +104,29 @@ test "the greediest radiator is tightened even if it's in the slowest room" {
   expect advice.today.outcomes[1] == advice.today.worst() and advice.today.worst() is :cold(_)
   expect advice.balanced?.worst() == :comfortable(79)
 }
+
+test "if a notch off the greediest radiators would help, the advice helps at least as much" (
+  branches: Branches,
+) {
+  block = grown(branches)
+  advice = advise(block)
+  greeds = List.filled_by(block.radiators.size, r => {
+    taken = F64(advice.today.morning.flows.radiators[r])
+    if block.notches[r] > 1 { taken / block.radiators[r].watts } else { 0.0 }
+  })
+
+  step = Trial.new(block, List.filled_by(greeds.size, r => {
+    is_greediest = greeds.all(other => greeds[r] >= 0.8 * other)
+    block.notches[r] - Int(is_greediest and block.notches[r] > 1)
+  }))
+
+  if keeps_comfort(advice.today.outcomes, step.outcomes) {
+    expect score((advice.balanced else advice.today).worst()) <= score(step.worst())
+  }
+}
+
+test "in any building, the order of the rooms doesn't change the advice" (branches: Branches) {
+  var described = samples.describe(branches)
+  described.rooms.reverse()
+  expect settings(Building.new(described)) == settings(grown(branches))
+}
