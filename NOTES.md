@@ -24,7 +24,7 @@
 - A room's result is counted in whole minutes, so a gain of a few seconds may not be recommended.
 - If several rooms tie for slowest, the first in the file is named, and all of them have to gain.
 - A radiator's greed is its flow for each rated watt. A step tightens by one notch all that are
-  within a fifth of the greediest, and spares the slowest room's.
+  within a fifth of the greediest, whichever rooms they're in.
 - After tightening, the search tries giving the slowest room its notches back. Of equally good
   settings, it recommends the first that it found.
 - With nothing to recommend, the picture shows today's morning on both sides, and says so.

@@ -166,19 +166,18 @@ fn Advice.ease_back(edit self, block: Building) {
 }
 
 // Of the radiators that can still be tightened, returns those that take the most water for their
-// size. The slowest room's are spared.
+// size. Even the slowest room may have one, which starves its others.
 fn greediest(block: Building, trial: Trial, is_settled: [Bool]) -> List<Int> {
   claim every r in result { 0 <= r < trial.notches.size and trial.notches[r] > 1 }
   claim every r in result { r < is_settled.size and not is_settled[r] }
 
-  spared = slowest(trial.outcomes)
   var candidates = List<(Int, F64)>(), most = 0.0
   for r, radiator in block.radiators {
     invariant every found in candidates {
       0 <= found.0 < trial.notches.size and trial.notches[found.0] > 1
     }
 
-    if is_settled[r] or trial.notches[r] <= 1 or radiator.room == spared { continue }
+    if is_settled[r] or trial.notches[r] <= 1 { continue }
     greed = F64(trial.morning.flows.radiators[r]) / radiator.watts
     candidates.push((r, greed))
     most = max(most, greed)

@@ -66,13 +66,13 @@ test "a weak boiler's heat isn't spread so evenly that everyone is cold" {
   expect (advice.balanced else advice.today).outcomes[..2].all(room => room is :comfortable(_))
 }
 
-test "a step spares every radiator of the slowest room, however greedy it is" {
+test "a step goes by each radiator's water for its size, and not by how its room does" {
   // The bath is now too big to warm, though its second radiator takes the most water for its size.
   block = building.parse(samples.mews_json.replace(`"area_m2": 6`, `"area_m2": 60`))
   today = Trial.new(block, block.notches)
   expect block.rooms[slowest(today.outcomes)].name == "Bath"
   expect greediest(block, today, List.filled(6, false)).map(r => block.radiators[r].name)
-    == ["Study"]
+    == ["Bath, radiator 2"]
 }
 
 test "the order that the rooms are listed in doesn't change the advice" {
