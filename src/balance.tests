@@ -130,3 +130,18 @@ test "in any building, the order of the rooms doesn't change the advice" (branch
   described.rooms.reverse()
   expect settings(Building.new(described)) == settings(grown(branches))
 }
+
+test "a valve that couldn't be tightened at first is tried again once the others have moved" {
+  advice = advise(building.parse("""
+    \{"name": "Thin", "pump": \{"head_m": 0.5, "max_litres_per_hour": 150},
+    "pipes": [
+      \{"from": "boiler", "to": "a", "length_m": 8, "bore_mm": 12},
+      \{"from": "a", "to": "b", "length_m": 3, "bore_mm": 12},
+      \{"from": "b", "to": "c", "length_m": 20, "bore_mm": 12}],
+    "rooms": [
+      \{"name": "Low", "floor": 0, "area_m2": 16, "radiators": [\{"at": "a", "watts": 1400}]},
+      \{"name": "Mid", "floor": 1, "area_m2": 16, "radiators": [\{"at": "b", "watts": 2000}]},
+      \{"name": "Top", "floor": 2, "area_m2": 16, "radiators": [\{"at": "c", "watts": 2000}]}]}
+    """))
+  expect advice.balanced?.worst() == :comfortable(149)
+}
