@@ -145,3 +145,20 @@ test "a valve that couldn't be tightened at first is tried again once the others
     """))
   expect advice.balanced?.worst() == :comfortable(149)
 }
+
+test "a caretaker who follows the advice and asks again has nothing more to turn" (
+  branches: Branches,
+) {
+  var described = samples.describe(branches)
+  described.pump.max_litres_per_hour = each(100.0, 300.0)
+  advised = advise(Building.new(described)).balanced else return
+  var r = 0
+  for edit room in described.rooms {
+    for edit radiator in room.radiators {
+      radiator.notch = advised.notches[r]
+      r += 1
+    }
+  }
+
+  expect advise(Building.new(described)).turns() == []
+}
