@@ -25,8 +25,9 @@
 - If several rooms tie for slowest, the first in the file is named, and all of them have to gain.
 - A radiator's greed is its flow for each rated watt. A step tightens by one notch all that are
   within a fifth of the greediest, whichever rooms they're in.
-- After tightening, the search tries giving the slowest room its notches back. Of equally good
-  settings, it recommends the first that it found.
+- After tightening, the search tries giving the slowest room its notches back. It then starts again
+  from its best settings until that gains nothing, so a caretaker who follows the advice and asks
+  again has nothing more to turn. Of equally good settings, it recommends the first that it found.
 - With nothing to recommend, the picture shows today's morning on both sides, and says so.
 - The heat that pipes lose warms no room. Neither a warm room nor the night's water warms a radiator
   that's waiting for hot water.

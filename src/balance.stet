@@ -89,10 +89,28 @@ pub fn advise(block: Building) -> Advice {
   }
 
   var advice = Advice { today: Trial.new(block, block.notches), balanced: none }
-  advice.tighten_in_steps(block)
-  advice.ease_back(block)
-  advice
+
+  // A step that was taken back may help once other valves have moved. So the search starts again
+  // from its best settings, until that gains nothing.
+  loop {
+    decreases left_to_gain(advice.best().worst())
+
+    so_far = advice.best().worst()
+    advice.tighten_in_steps(block)
+    if not advice.best().worst().beats(so_far) { return advice }
+    advice.ease_back(block)
+  }
 }
+
+// How many outcomes are better than this one.
+spec fn left_to_gain(ending: Outcome) -> Int {
+  match ending {
+    :comfortable(minute) => minute
+    :cold(tenths) => Int.max_value() + 1 + (Int.max_value() - tenths)
+  }
+}
+
+fn Advice.best(self) -> read Trial { @balanced else @today }
 
 // Recommends these settings if they're the best so far. Nothing else changes the recommendation.
 fn Advice.consider(edit self, trial: Trial) {
@@ -116,8 +134,9 @@ fn Advice.consider(edit self, trial: Trial) {
 
 fn Advice.tighten_in_steps(edit self, block: Building) {
   proved require identical(block, @today.block)
+  claim identical(@today, old @today), not (old self).best().worst().beats(@best().worst())
 
-  var current = @today, is_settled = List.filled(block.radiators.size, false)
+  var current: Trial = @best(), is_settled = List.filled(block.radiators.size, false)
   loop {
     decreases (is_settled.count(done => not done), current.notches.sum())
 
@@ -125,7 +144,7 @@ fn Advice.tighten_in_steps(edit self, block: Building) {
     if chosen.is_empty() { return }
     next = Trial.new(block, tighten(current.notches, chosen))
 
-    // A step that goes too far for a room is taken back, and that room's valves go no further.
+    // A step that goes too far for a room is taken back, and that room's valves sit out this round.
     starved = chosen.filter(r => goes_too_far(current, next, block.radiators[r].room))
     spec before = is_settled
     for done, r in starved {
@@ -147,6 +166,7 @@ fn Advice.tighten_in_steps(edit self, block: Building) {
 // this gives the slowest room a notch back, for as long as it has lost any.
 fn Advice.ease_back(edit self, block: Building) {
   proved require identical(block, @today.block)
+  claim identical(@today, old @today), not (old self).best().worst().beats(@best().worst())
 
   var current = @balanced else return
   loop {
