@@ -204,10 +204,15 @@ fn Side.legs(self, plan: Layout) -> List<Leg> {
   legs
 }
 
+// The pipes' paths, in the order that they're painted.
+fn Side.pipe_paths(self) -> List<Frozen<Element>> {
+  @panel.find(group => group.tag.name == "g" and group.still("fill") == "none")[0].children
+}
+
 fn Side.check_pipes(self) {
   plan = Layout.new(@block)
   legs = @legs(plan)
-  paths = @panel.find(group => group.tag.name == "g" and group.still("fill") == "none")[0].children
+  paths = @pipe_paths()
   for l, leg in legs {
     back = paths[l]
     expect back.stays("stroke", night_blue, until: @arrival(leg.to))
@@ -339,4 +344,18 @@ test "a morning may end before the water arrives, or a pipe may carry none" {
 
 test "the picture is right for any numbers that the file allows" (numbers: samples.Numbers) {
   check_picture(samples.extreme(numbers))
+}
+
+// The water takes over a quarter of an hour to reach the first radiator, and as long to come back.
+fn long_tower() -> Building {
+  source = samples.tower_json
+    .replace(`"length_m": 3, "bore_mm": 16`, `"length_m": 100, "bore_mm": 32`)
+    .replace(`"at": "a"`, `"at": "b"`)
+  building.parse(source)
+}
+
+test "a return pipe stays blue until warm water has come back to it" {
+  side = sides(long_tower())[0]
+  expect side.trial.morning.minutes[30].returning[1] <= 16_000_000
+  expect side.pipe_paths()[3].stays("stroke", night_blue, until: point_of(side.block, 30 * 60))
 }
