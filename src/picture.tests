@@ -95,16 +95,30 @@ test "the charts' lines grow in step with the clock" {
   }
 }
 
-// Checks that a color follows its readings. It may skip a change that's too small to see.
-fn Side.check_color(self, element: Element, attribute: Str, at_minute: fn(Int) -> Color) {
+fn color_of(key: viewer.Key) -> Color {
+  colors.parse(key.value) else panic("{key.value} isn't a color")
+}
+
+fn look_alike(a: Color, b: Color) -> Bool {
+  (Int(a.red()) - b.red()).abs() < 6
+    and (Int(a.green()) - b.green()).abs() < 6
+    and (Int(a.blue()) - b.blue()).abs() < 6
+}
+
+// Checks that a color follows its readings. It may skip a change that's too small to see, and any
+// fade that's under way at a reading has to be that small too.
+fn Side.check_color(
+  self,
+  element: Element,
+  attribute: Str,
+  at_minute: fn(Int) -> Color,
+  first: Int = 0,
+) {
   last = @block.conditions.minutes
-  for minute in 0..=last {
-    key = element.between(attribute, point_of(@block, minute * 60)).0
-    shown = colors.parse(key.value) else panic("{key.value} isn't a color")
-    wanted = at_minute(minute)
-    expect (Int(shown.red()) - wanted.red()).abs() < 6
-    expect (Int(shown.green()) - wanted.green()).abs() < 6
-    expect (Int(shown.blue()) - wanted.blue()).abs() < 6
+  for minute in first..=last {
+    (from, to) = element.between(attribute, point_of(@block, minute * 60))
+    expect look_alike(color_of(from), at_minute(minute))
+    expect look_alike(color_of(from), color_of(to))
   }
 
   expect colors.parse(element.still(attribute)) == at_minute(last)
@@ -248,8 +262,14 @@ fn Side.check_front(self, leg: Leg, hot: Element) {
   expect hot.stays("stroke-dashoffset", "1", until: @arrival(leg.from) - 1e-9)
   expect hot.between("stroke-dashoffset", stops - 1e-9).0.value == "1"
   expect (hot.between("stroke-dashoffset", stops).0.value == "0") == (due <= end)
-  expect colors.parse(hot.still("stroke"))
-    == @water_at(@block.conditions.minutes, now => now.supply[leg.from])
+
+  enters = @trial.morning.arrivals[leg.from] else panic("hot water has entered")
+  @check_color(
+    hot,
+    "stroke",
+    minute => @water_at(minute, now => now.supply[leg.from]),
+    first: enters / 60 + 1,
+  )
 }
 
 fn Side.check_floors(self) {
@@ -358,4 +378,14 @@ test "a return pipe stays blue until warm water has come back to it" {
   side = sides(long_tower())[0]
   expect side.trial.morning.minutes[30].returning[1] <= 16_000_000
   expect side.pipe_paths()[3].stays("stroke", night_blue, until: point_of(side.block, 30 * 60))
+}
+
+test "the picture is right when the water takes many minutes to get round" (
+  branches: Branches,
+  is_weak: Bool,
+) {
+  var described = samples.describe(branches)
+  for edit pipe in described.pipes { pipe.bore_mm *= 4.0 }
+  if is_weak { described.boiler.power_kw = 2.0 }
+  check_picture(Building.new(described))
 }
