@@ -89,8 +89,11 @@ pub fn tint(by_minute: [Color], from: Int) -> List<Keyframe> {
   var last = by_minute[0]
   var keyframes: List<Keyframe> = [Keyframe { second: from, value: :color(last) }]
   for minute in from / 60 + 1..by_minute.size {
+    // The minute before a change needs a keyframe too, or the fade would start from an earlier one.
     shade = by_minute[minute]
-    if minute == by_minute.size - 1 or looks_different(shade, last) {
+    if minute == by_minute.size - 1
+        or looks_different(shade, last)
+        or looks_different(by_minute[minute + 1], last) {
       keyframes.push(Keyframe { second: minute * 60, value: :color(shade) })
       last = shade
     }

@@ -21,8 +21,8 @@ test "the first and last values are held while the loop rests" {
 }
 
 test "a tint waits for the water, and skips changes too small to see" {
-  keyframes = tint([0.0, 0.0, 50.0, 51.0, 90.0, 91.0].map(gray), 100)
-  expect keyframes.map(frame => frame.second) == [100, 120, 240, 300]
+  keyframes = tint([0.0, 0.0, 50.0, 51.0, 52.0, 90.0, 91.0].map(gray), 100)
+  expect keyframes.map(frame => frame.second) == [100, 120, 240, 300, 360]
   expect final_value(keyframes) == "#5b5b5b"
 }
 
