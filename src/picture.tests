@@ -389,3 +389,11 @@ test "the picture is right when the water takes many minutes to get round" (
   if is_weak { described.boiler.power_kw = 2.0 }
   check_picture(Building.new(described))
 }
+
+test "two minutes in, the hot water is only a little way along a slow pipe" {
+  side = sides(long_tower())[0]
+  expect side.trial.morning.arrivals[1..3] == [24, 1211]
+  fronts = side.pipe_paths().filter(path => path.still("pathlength") == "1")
+  unfilled = fronts[4].amount("stroke-dashoffset", point_of(side.block, 120))
+  expect (1.0 - unfilled).is_near(0.08, 0.01)
+}

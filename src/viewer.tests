@@ -66,6 +66,14 @@ pub fn Element.between(self, attribute: Str, point: F64) -> (Key, Key) {
   (track.keys[last], track.keys[if is_moving { last + 1 } else { last }])
 }
 
+// The value of a numeric attribute, which may be partway between two keys.
+pub fn Element.amount(self, attribute: Str, point: F64) -> F64 {
+  (last, next) = @between(attribute, point)
+  if last == next { return number(last.value) }
+  share = (point - last.point) / (next.point - last.point)
+  number(last.value) + share * (number(next.value) - number(last.value))
+}
+
 // Whether an attribute has this value all the way from the start of the loop to this point.
 pub fn Element.stays(self, attribute: Str, value: Str, until: F64) -> Bool {
   (last, next) = @between(attribute, until)
