@@ -260,10 +260,16 @@ fn Side.check_front(self, leg: Leg, hot: Element) {
   end = @block.conditions.minutes * 60
   stops = point_of(@block, min(due, end))
   expect hot.stays("stroke-dashoffset", "1", until: @arrival(leg.from) - 1e-9)
-  expect hot.between("stroke-dashoffset", stops - 1e-9).0.value == "1"
+  expect hot.between("stroke-dashoffset", stops - 1e-9).0.value != "0"
   expect (hot.between("stroke-dashoffset", stops).0.value == "0") == (due <= end)
 
   enters = @trial.morning.arrivals[leg.from] else panic("hot water has entered")
+  for minute in enters / 60 + 1..=@block.conditions.minutes {
+    filled = min(F64(minute * 60 - enters) / F64(due - enters), 1.0)
+    expect hot.amount("stroke-dashoffset", point_of(@block, minute * 60))
+      .is_near(1.0 - filled, 1e-5)
+  }
+
   @check_color(
     hot,
     "stroke",
