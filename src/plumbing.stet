@@ -79,13 +79,8 @@ fn draw_supply(scene: Scene, route: Str, carried: Int, from: Int, to: Int) -> Ht
   leaves = scene.trial.morning.arrivals[to] else return standing
   if carried == 0 { return standing }
 
-  // The hot water is one long dash, which slides in along the pipe. It may not get to the end.
-  stops = min(leaves, scene.timeline.seconds)
-  unfilled = if stops < leaves { F64(leaves - stops) / F64(leaves - enters) } else { 0.0 }
-  front = [
-    Keyframe { second: enters, value: :number(1.0) },
-    Keyframe { second: stops, value: :number(unfilled) },
-  ]
+  // The hot water is one long dash, which slides in along the pipe.
+  front = unfilled(enters, leaves, scene.timeline.seconds)
   heat = water(scene, from, now => now.supply[from])
   parcel_ms = (250.0 / strength).to_int_clamped(1, 60_000)
   """
@@ -94,6 +89,23 @@ fn draw_supply(scene: Scene, route: Str, carried: Int, from: Int, to: Int) -> Ht
     {scene.timeline.animate("stroke-dashoffset", :smooth, front)}{scene.timeline.animate("stroke", :smooth, heat[1..])}</path>
     <path d="{route}" class="parcels" style="animation-duration: {parcel_ms}ms"/>
     """
+}
+
+// The share of a pipe that the hot water has yet to fill, until it's full or the morning ends. The
+// clock speeds up as it goes, so this takes a keyframe each minute to stay in step.
+fn unfilled(enters: Int, leaves: Int, morning_ends: Int) -> List<Keyframe> {
+  stops = min(leaves, morning_ends)
+  var keyframes: List<Keyframe> = [Keyframe { second: enters, value: :number(1.0) }]
+  for minute in enters / 60 + 1..=stops / 60 {
+    share = F64(leaves - minute * 60) / F64(leaves - enters)
+    keyframes.push(Keyframe { second: minute * 60, value: :number(share.round_to(5)) })
+  }
+
+  if stops == leaves {
+    keyframes.push(Keyframe { second: leaves, value: :number(0.0) })
+  }
+
+  keyframes
 }
 
 fn draw_return(scene: Scene, route: Str, heat: [Keyframe]) -> Html {
