@@ -1,4 +1,5 @@
 import ./balance { Trial }
+import ./description
 import ./morning { Snapshot }
 import ./outcome
 import ./samples { Branches, grown, mews, tower, tower_with }
@@ -278,6 +279,21 @@ fn Side.check_front(self, leg: Leg, hot: Element) {
   )
 }
 
+// For each place on the supply pipes, whether the paint on top is hot water at this point.
+fn Side.looks_hot(self, point: F64) -> Map<(Int, Int), Bool> {
+  var on_top = Map<(Int, Int), Bool>()
+  for path in @pipe_paths() {
+    if path.still("transform") != "" or path.still("class") == "parcels" { continue }
+    (is_hot, course) = (path.still("pathlength") == "1", path.course())
+    painted = if is_hot { 1.0 - path.amount("stroke-dashoffset", point) } else { 1.0 }
+    for step, place in course {
+      if F64(step) < painted * F64(course.size) { on_top[place] = is_hot }
+    }
+  }
+
+  on_top
+}
+
 fn Side.check_floors(self) {
   flows = @trial.morning.flows.radiators
   for label in @panel.find(
@@ -402,4 +418,15 @@ test "two minutes in, the hot water is only a little way along a slow pipe" {
   fronts = side.pipe_paths().filter(path => path.still("pathlength") == "1")
   unfilled = fronts[4].amount("stroke-dashoffset", point_of(side.block, 120))
   expect (1.0 - unfilled).is_near(0.08, 0.01)
+}
+
+test "a cold pipe doesn't hide the hot one that goes up the same wall" {
+  // The top floor has a slow pipe of its own from the boiler.
+  var described = description.parse(samples.tower_json)
+  described.pipes[0] = description.Pipe { from: "boiler", to: "c", length_m: 60.0, bore_mm: 20.0 }
+  described.pipes.reverse()
+  side = sides(Building.new(described))[0]
+  expect side.trial.morning.minutes[1].radiators[0][0] > 25_000_000
+  feed = Layout.new(side.block).junctions[side.block.radiators[0].junction] else panic("no place")
+  expect side.looks_hot(point_of(side.block, 60)).get((feed.x, feed.y + 5)) == true
 }

@@ -120,3 +120,23 @@ pub fn Element.offset(self) -> (F64, F64) {
   (x, y) = @still("transform").trim_prefix("translate(").trim_suffix(")").cut(' ')
   (number(x), number(y else ""))
 }
+
+// Each whole point along a path that's made of an M and then only Hs and Vs.
+pub fn Element.course(self) -> List<(Int, Int)> {
+  steps = @still("d").replace("H", ";H").replace("V", ";V").split(';').map(step => "{step}")
+  start = steps[0].trim_prefix("M").cut(' ')
+  var x = whole(start.0), y = whole(start.1 else "")
+  var points: List<(Int, Int)> = [(x, y)]
+  for step in steps[1..] {
+    goal = if step.starts_with("H") { (whole(step[1..]), y) } else { (x, whole(step[1..])) }
+    while (x, y) != goal {
+      x += (goal.0 - x).sign()
+      y += (goal.1 - y).sign()
+      points.push((x, y))
+    }
+  }
+
+  points
+}
+
+fn whole(text: Str) -> Int { text.to_int() else panic("{text} isn't a whole number") }
