@@ -236,22 +236,24 @@ fn Side.check_pipes(self) {
     }))
   }
 
-  var next = legs.size, widths = List<(Int, F64)>()
-  for leg in legs {
+  standing = paths[legs.size..].filter(path => path.tracks.is_empty() and path.still("class") == "")
+  fronts = paths.filter(path => path.still("pathlength") == "1")
+  var next = 0, widths = List<(Int, F64)>()
+  for l, leg in legs {
     start = plan.junctions[leg.from] else panic("a leg starts somewhere")
-    route = paths[next].still("d")
+    route = standing[l].still("d")
     expect route.starts_with("M{start.x} {start.y}") and route.ends_with("H{leg.end.x}V{leg.end.y}")
-    expect paths[next].stays("stroke", night_blue, until: 1.0)
-    widths.push((leg.flow, number(paths[next].still("stroke-width"))))
-    next += 1
+    expect standing[l].stays("stroke", night_blue, until: 1.0)
+    widths.push((leg.flow, number(standing[l].still("stroke-width"))))
     if leg.flow > 0 and @arrival(leg.from) < 1.0 {
-      expect paths[next].still("d") == route
-      @check_front(leg, paths[next])
-      next += 2  // The drifting parcels come after the hot water.
+      expect fronts[next].still("d") == route
+      @check_front(leg, fronts[next])
+      next += 1
     }
   }
 
-  expect next == paths.size
+  // Each leg has a return pipe and standing water, and each front has its drifting parcels.
+  expect paths.size == 2 * legs.size + 2 * next
   expect widths.sorted_by(((flow, _)) => flow).map(((_, width)) => width).is_sorted()
 }
 
@@ -263,6 +265,12 @@ fn Side.check_front(self, leg: Leg, hot: Element) {
   expect hot.stays("stroke-dashoffset", "1", until: @arrival(leg.from) - 1e-9)
   expect hot.between("stroke-dashoffset", stops - 1e-9).0.value != "0"
   expect (hot.between("stroke-dashoffset", stops).0.value == "0") == (due <= end)
+
+  // A pipe that has filled looks hot from end to end, whatever else is drawn there.
+  if due <= end {
+    on_top = @looks_hot(stops)
+    expect hot.course().all(place => on_top.get(place) == true)
+  }
 
   enters = @trial.morning.arrivals[leg.from] else panic("hot water has entered")
   for minute in enters / 60 + 1..=@block.conditions.minutes {
