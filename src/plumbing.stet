@@ -12,13 +12,17 @@ import ./temperature { Temperature }
 const return_offset = 7
 const section_pitch = 12
 
+// The two layers of a supply pipe. Pipes may share a wall, so all the cold layers are painted
+// first.
+data Supply { cold: Html, hot: Html = "" }
+
 pub fn draw(scene: Scene) -> Html {
-  var returns = List<Html>(), branches = List<Html>(), mains = List<Html>(), fittings = List<Html>()
+  var returns = List<Html>(), supplies = List<Supply>(), fittings = List<Html>()
   run = scene.trial.morning
   for r, shape in scene.block.radiators {
     (start, mount) = (place(scene, shape.junction), scene.plan.radiators[r])
     route = "M{start.x} {start.y}V{mount.slab_y}H{mount.valve.x}V{mount.valve.y}"
-    branches.push(draw_supply(scene, route, run.flows.radiators[r], shape.junction, shape.junction))
+    supplies.push(draw_supply(scene, route, run.flows.radiators[r], shape.junction, shape.junction))
 
     outlet_x = mount.valve.x + mount.direction * section_x(section_count - 1) - return_offset
     back = "M{start.x} {start.y}V{mount.slab_y}H{outlet_x}V{mount.valve.y}"
@@ -31,12 +35,13 @@ pub fn draw(scene: Scene) -> Html {
     end = scene.plan.junctions[p + 1] else continue
     start = place(scene, pipe.from)
     route = "M{start.x} {start.y}H{end.x}V{end.y}"
-    mains.push(draw_supply(scene, route, run.flows.junctions[p + 1], pipe.from, p + 1))
+    supplies.push(draw_supply(scene, route, run.flows.junctions[p + 1], pipe.from, p + 1))
     returns.push(draw_return(scene, route, water(scene, p + 1, now => now.returning[p + 1])))
   }
 
+  (cold, hot) = (supplies.map(supply => supply.cold), supplies.map(supply => supply.hot))
   """
-    <g fill="none" stroke-linejoin="round">{returns}{branches}{mains}</g>{fittings}{draw_boiler(scene)}
+    <g fill="none" stroke-linejoin="round">{returns}{cold}{hot}</g>{fittings}{draw_boiler(scene)}
     """
 }
 
@@ -70,25 +75,26 @@ fn section_heat(scene: Scene, r: Int, section: Int) -> List<Keyframe> {
 }
 
 // A pipe with more flow is drawn thicker, and its parcels move faster.
-fn draw_supply(scene: Scene, route: Str, carried: Int, from: Int, to: Int) -> Html {
+fn draw_supply(scene: Scene, route: Str, carried: Int, from: Int, to: Int) -> Supply {
   strength = if carried == 0 { 0.0 } else { (F64(carried) / F64(scene.widest_flow)).cbrt() }
   width = (1.5 + 6.5 * strength).to_fixed(1)
   night = Value.color(palette.night).svg()
-  standing: Html = "<path d=\"{route}\" stroke=\"{night}\" stroke-width=\"{width}\"/>"
-  enters = arrival(scene, from) else return standing
-  leaves = scene.trial.morning.arrivals[to] else return standing
-  if carried == 0 { return standing }
+  cold: Html = "<path d=\"{route}\" stroke=\"{night}\" stroke-width=\"{width}\"/>"
+  enters = arrival(scene, from) else return Supply { cold }
+  leaves = scene.trial.morning.arrivals[to] else return Supply { cold }
+  if carried == 0 { return Supply { cold } }
 
   // The hot water is one long dash, which slides in along the pipe.
   front = unfilled(enters, leaves, scene.timeline.seconds)
   heat = water(scene, from, now => now.supply[from])
   parcel_ms = (250.0 / strength).to_int_clamped(1, 60_000)
-  """
+  hot: Html = """
 
-    {standing}<path d="{route}" stroke="{final_value(heat)}" stroke-width="{width}" pathLength="1" stroke-dasharray="1 2" stroke-dashoffset="{final_value(front)}">
+    <path d="{route}" stroke="{final_value(heat)}" stroke-width="{width}" pathLength="1" stroke-dasharray="1 2" stroke-dashoffset="{final_value(front)}">
     {scene.timeline.animate("stroke-dashoffset", :smooth, front)}{scene.timeline.animate("stroke", :smooth, heat[1..])}</path>
     <path d="{route}" class="parcels" style="animation-duration: {parcel_ms}ms"/>
     """
+  Supply { cold, hot }
 }
 
 // The share of a pipe that the hot water has yet to fill, until it's full or the morning ends. The
