@@ -162,3 +162,19 @@ test "a caretaker who follows the advice and asks again has nothing more to turn
 
   expect advise(Building.new(described)).turns() == []
 }
+
+test "a slow room is helped when its radiator is about as greedy as the others" {
+  // Tightening all three together would change nothing.
+  advice = advise(building.parse("""
+    \{"name": "Alike", "pump": \{"head_m": 1, "max_litres_per_hour": 150},
+    "boiler": \{"power_kw": 1.68},
+    "pipes": [
+      \{"from": "boiler", "to": "a", "length_m": 3, "bore_mm": 8},
+      \{"from": "a", "to": "b", "length_m": 3, "bore_mm": 20}],
+    "rooms": [
+      \{"name": "Big", "floor": 0, "area_m2": 12, "radiators": [\{"at": "b", "watts": 680}]},
+      \{"name": "Left", "floor": 0, "area_m2": 8, "radiators": [\{"at": "b", "watts": 800}]},
+      \{"name": "Right", "floor": 0, "area_m2": 8, "radiators": [\{"at": "b", "watts": 800}]}]}
+    """))
+  expect advice.balanced?.notches == [8, 7, 7]
+}
