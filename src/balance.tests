@@ -105,23 +105,35 @@ test "the greediest radiator is tightened even if it's in the slowest room" {
   expect advice.balanced?.worst() == :comfortable(79)
 }
 
-test "if a notch off the greediest radiators would help, the advice helps at least as much" (
+test "a notch off the greediest radiators can't better the advice, with or without the slowest room's" (
   branches: Branches,
 ) {
-  block = grown(branches)
+  var described = samples.describe(branches)
+  is_evenly_fed = each(false, true)
+  if is_evenly_fed {
+    described.pump.max_litres_per_hour = 100.0
+    for edit room in described.rooms {
+      room.radiators = [description.Radiator { at: "boiler", watts: 1000.0 }]
+    }
+  }
+
+  block = Building.new(described)
   advice = advise(block)
-  greeds = List.filled_by(block.radiators.size, r => {
-    taken = F64(advice.today.morning.flows.radiators[r])
-    if block.notches[r] > 1 { taken / block.radiators[r].watts } else { 0.0 }
-  })
+  best = advice.best()
+  for spares_slowest in [true, false] {
+    greeds = List.filled_by(block.radiators.size, r => {
+      is_spared = spares_slowest and best.outcomes[block.radiators[r].room] == best.worst()
+      taken = F64(best.morning.flows.radiators[r])
+      if is_spared or best.notches[r] == 1 { 0.0 } else { taken / block.radiators[r].watts }
+    })
 
-  step = Trial.new(block, List.filled_by(greeds.size, r => {
-    is_greediest = greeds.all(other => greeds[r] >= 0.8 * other)
-    block.notches[r] - Int(is_greediest and block.notches[r] > 1)
-  }))
+    step = Trial.new(block, List.filled_by(greeds.size, r => {
+      best.notches[r] - Int(greeds[r] > 0.0 and greeds.all(other => greeds[r] >= 0.8 * other))
+    }))
 
-  if keeps_comfort(advice.today.outcomes, step.outcomes) {
-    expect score((advice.balanced else advice.today).worst()) <= score(step.worst())
+    if keeps_comfort(best.outcomes, step.outcomes) {
+      expect score(best.worst()) <= score(step.worst())
+    }
   }
 }
 
