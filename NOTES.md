@@ -24,7 +24,8 @@
 - A room's result is counted in whole minutes, so a gain of a few seconds may not be recommended.
 - If several rooms tie for slowest, the first in the file is named, and all of them have to gain.
 - A radiator's greed is its flow for each rated watt. A step tightens by one notch all that are
-  within a fifth of the greediest, whichever rooms they're in.
+  within a fifth of the greediest. It spares the slowest room's, and those of any that tie with it,
+  unless that gains nothing.
 - After tightening, the search tries giving the slowest room its notches back. It then starts again
   from its best settings until that gains nothing, so a caretaker who follows the advice and asks
   again has nothing more to turn. Of equally good settings, it recommends the first that it found.

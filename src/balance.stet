@@ -7,6 +7,10 @@ import ./outcome { Outcome, slowest }
 // keeps the steps few in a large building.
 const greedy_share = 0.8
 
+// Whose radiators a step leaves alone. It's usually best to spare the slowest rooms, but one of
+// them may have a greedy radiator that starves its others.
+type Spared = slowest_rooms | nobody
+
 // A morning with the valves at some settings.
 pub type Trial {
   pub readonly notches: List<Int>,
@@ -96,8 +100,9 @@ pub fn advise(block: Building) -> Advice {
     decreases left_to_gain(advice.best().worst())
 
     so_far = advice.best().worst()
-    advice.tighten_in_steps(block)
-    if not advice.best().worst().beats(so_far) { return advice }
+    advice.tighten_in_steps(block, :slowest_rooms)
+    if advice.best().worst() == so_far { advice.tighten_in_steps(block, :nobody) }
+    if advice.best().worst() == so_far { return advice }
     advice.ease_back(block)
   }
 }
@@ -132,7 +137,7 @@ fn Advice.consider(edit self, trial: Trial) {
   }
 }
 
-fn Advice.tighten_in_steps(edit self, block: Building) {
+fn Advice.tighten_in_steps(edit self, block: Building, spared: Spared) {
   proved require identical(block, @today.block)
   claim identical(@today, old @today), not (old self).best().worst().beats(@best().worst())
 
@@ -140,7 +145,7 @@ fn Advice.tighten_in_steps(edit self, block: Building) {
   loop {
     decreases (is_settled.count(done => not done), current.notches.sum())
 
-    chosen = greediest(block, current, is_settled)
+    chosen = greediest(block, current, is_settled, spared)
     if chosen.is_empty() { return }
     next = Trial.new(block, tighten(current.notches, chosen))
 
@@ -186,11 +191,12 @@ fn Advice.ease_back(edit self, block: Building) {
 }
 
 // Of the radiators that can still be tightened, returns those that take the most water for their
-// size. Even the slowest room may have one, which starves its others.
-fn greediest(block: Building, trial: Trial, is_settled: [Bool]) -> List<Int> {
+// size.
+fn greediest(block: Building, trial: Trial, is_settled: [Bool], spared: Spared) -> List<Int> {
   claim every r in result { 0 <= r < trial.notches.size and trial.notches[r] > 1 }
   claim every r in result { r < is_settled.size and not is_settled[r] }
 
+  worst = trial.worst()
   var candidates = List<(Int, F64)>(), most = 0.0
   for r, radiator in block.radiators {
     invariant every found in candidates {
@@ -198,6 +204,7 @@ fn greediest(block: Building, trial: Trial, is_settled: [Bool]) -> List<Int> {
     }
 
     if is_settled[r] or trial.notches[r] <= 1 { continue }
+    if spared is :slowest_rooms and trial.outcomes[radiator.room] == worst { continue }
     greed = F64(trial.morning.flows.radiators[r]) / radiator.watts
     candidates.push((r, greed))
     most = max(most, greed)

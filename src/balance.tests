@@ -51,7 +51,7 @@ test "a caretaker who follows the advice gets the better morning that it promise
 test "easing back gains on what tightening alone finds" {
   block = samples.linden_court()
   var advice = Advice { today: Trial.new(block, block.notches), balanced: none }
-  advice.tighten_in_steps(block)
+  advice.tighten_in_steps(block, :slowest_rooms)
   expect advice.balanced?.worst() == :comfortable(79)
   advice.ease_back(block)
   expect advice.balanced?.worst() == :comfortable(76)
@@ -66,13 +66,16 @@ test "a weak boiler's heat isn't spread so evenly that everyone is cold" {
   expect (advice.balanced else advice.today).outcomes[..2].all(room => room is :comfortable(_))
 }
 
-test "a step goes by each radiator's water for its size, and not by how its room does" {
+test "a step that spares the slowest room spares all its radiators, however greedy" {
   // The bath is now too big to warm, though its second radiator takes the most water for its size.
   block = building.parse(samples.mews_json.replace(`"area_m2": 6`, `"area_m2": 60`))
   today = Trial.new(block, block.notches)
   expect block.rooms[slowest(today.outcomes)].name == "Bath"
-  expect greediest(block, today, List.filled(6, false)).map(r => block.radiators[r].name)
-    == ["Bath, radiator 2"]
+  chosen = Spared.all.map(spared => {
+    greediest(block, today, List.filled(6, false), spared).map(r => block.radiators[r].name)
+  })
+
+  expect chosen == [["Study"], ["Bath, radiator 2"]]
 }
 
 test "the order that the rooms are listed in doesn't change the advice" {
