@@ -7,6 +7,13 @@
   the morning, in tenths of a degree. Any comfortable room does better than any cold one.
 - **May the advice cost another room its comfort?** The spec only asks that the slowest room gains.
   The program is stricter: other rooms may take longer, but none that got comfortable is left cold.
+- **May a step take back the comfort that an earlier step gave?** Not from a room that it tightens,
+  even if that room is cold today. So with too little heat for all, the advice may be one more
+  comfortable room and the slowest at 16.9 °C, where both could have had about 19.5 °C.
+- **Should the search try each valve alone?** It only tightens the greediest, as the spec says. Now
+  and then it says to leave the valves when a notch off some other one would gain a little.
+- **Should pipes that share a wall be drawn side by side?** They're drawn on one line, with hot water
+  on top. So hot water can seem to pass a radiator that's still waiting for its own.
 - **Does a dip between two whole minutes count against a room?** Rooms are read once a minute, so one
   that starts just comfortable, cools a little and recovers before the next reading is given as
   0 min. Any dip that a reading catches does count.
@@ -17,7 +24,7 @@
 3. Every suggested setting is a whole notch that the valve has, and no valve is shut or opened.
 4. Settings are recommended only if they improve the slowest room's result.
 5. Nobody whose room got comfortable is left cold by the advice.
-6. The minute given for a room is the one from which it really stays comfortable.
+6. The minute given for a room is the one from which it's comfortable at every reading.
 7. The picture and the report show each side's own morning, and nobody smiles in a cold room.
 
 ## Other rules

@@ -15,7 +15,7 @@ lists each room and radiator as `today → balanced`, and ends:
     Slowest room once balanced: Flat 0D, 76 min.
     Recommended: tighten 22 valves, as shown under Notch.
 
-Those 24 rooms take under a second, 240 take about 7 seconds, and 1,000 about a minute. The exit
+Those 24 rooms take about a second, 240 about 20 seconds, and 1,000 about three minutes. The exit
 code is 1 for a mistake in the description, and 2 for a wrong command or a file that can't be used.
 
 ## Describing a building
@@ -84,7 +84,8 @@ These hold for any building, on every run that doesn't stop at one of the run-ti
 - With recommended settings, every room's result is better than the slowest room's is today, no room
   that gets comfortable today is left cold, and at least one valve is turned.
 - The search ends. When it weighs settings that meet those terms, it keeps them or ones that are at
-  least as good. Which settings it weighs is only tested, and it can miss the best.
+  least as good. It doesn't weigh a step that it takes back for going too far for some room. Which
+  settings it weighs is only tested, and it can miss the best.
 
 **The picture**
 - The colors that are worked out for a radiator start with the night's blue, and don't move until
@@ -95,7 +96,8 @@ These hold for any building, on every run that doesn't stop at one of the run-ti
 - The physics. The pressures around each loop are checked against the textbook's formulas, and whole
   mornings against a slow, plain model. A radiator's output is checked against its rating and the
   balance of heat.
-- That the search finds an improvement.
+- That the search finds an improvement, that the order of the rooms doesn't change it, and that once
+  it's followed, the search has nothing to add.
 - Reading the description, and joining each radiator to the room and the pipes that it names.
 - The report. Tests read its tables back, set the valves as it says, and compare the morning.
 - The rest of the picture. Tests play the finished SVG back, and compare both sides with their

@@ -121,7 +121,7 @@ fn Advice.best(self) -> read Trial { @balanced else @today }
 fn Advice.consider(edit self, trial: Trial) {
   proved require identical(trial.block, @today.block), only_tightens(@today.notches, trial.notches)
 
-  // Settings that help are never passed over, except for ones that help at least as much.
+  // If these settings help, they're only passed over for ones that help at least as much.
   claim if improves_the_slowest(@today.outcomes, trial.outcomes)
       and leaves_nobody_cold(@today.outcomes, trial.outcomes) {
     @balanced is some(best) and not trial.worst().beats(best.worst())
