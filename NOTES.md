@@ -1,12 +1,6 @@
 # Notes
 
 ## Open questions
-- **Which pipe layouts?** The spec doesn't say. The program takes the usual two-pipe system, where
-  pipes branch like a tree and each has a return pipe beside it. It refuses a ring.
-- **What is the slowest room's result if it never gets comfortable?** Its temperature at the end of
-  the morning, in tenths of a degree. Any comfortable room does better than any cold one.
-- **May the advice cost another room its comfort?** The spec only asks that the slowest room gains.
-  The program is stricter: other rooms may take longer, but none that got comfortable is left cold.
 - **May a step take back the comfort that an earlier step gave?** Not from a room that it tightens,
   even if that room is cold today. So with too little heat for all, the advice may be one more
   comfortable room and the slowest at 16.9 °C, where both could have had about 19.5 °C.
@@ -14,20 +8,21 @@
   and then it says to leave the valves when a notch off some other one would gain a little.
 - **Should pipes that share a wall be drawn side by side?** They're drawn on one line, with hot water
   on top. So hot water can seem to pass a radiator that's still waiting for its own.
-- **Does a dip between two whole minutes count against a room?** Rooms are read once a minute, so one
-  that starts just comfortable, cools a little and recovers before the next reading is given as
-  0 min. Any dip that a reading catches does count.
 
 ## Rules that must always hold
 1. The water that enters each junction equals the water that leaves it, on its way out and back.
 2. No radiator warms before hot water reaches it, and none is drawn warming before then.
 3. Every suggested setting is a whole notch that the valve has, and no valve is shut or opened.
 4. Settings are recommended only if they improve the slowest room's result.
-5. Nobody whose room got comfortable is left cold by the advice.
+5. Nobody whose room gets comfortable today is left cold by the advice, though they may wait longer.
 6. The minute given for a room is the one from which it's comfortable at every reading.
 7. The picture and the report show each side's own morning, and nobody smiles in a cold room.
 
 ## Other rules
+- Pipes branch like a tree, and a ring is refused.
+- The result of a room that never gets comfortable is its final temperature, in tenths of a degree.
+  Any comfortable room does better than any cold one.
+- Rooms are read once a minute, so a dip between two readings doesn't count against a room.
 - A room's result is counted in whole minutes, so a gain of a few seconds may not be recommended.
 - If several rooms tie for slowest, the first in the file is named, and all of them have to gain.
 - A radiator's greed is its flow for each rated watt. A step tightens by one notch all that are
