@@ -70,3 +70,76 @@ test "the picture is saved, but never over the description" with scenarios {
     expect run_command("tower.json nowhere/out.svg").exit_code == 2
   })
 }
+
+fn expect_report(source: Str, stdout: Str) {
+  with_tool(() => {
+    write_file("building.json", source)
+    expect run_command("building.json morning.svg") == CommandResult { stdout }
+  })
+}
+
+test "the top floor doesn't freeze to warm a room that's cold today" with scenarios {
+  source = """
+    \{"name": "Ash House", "pump": \{"head_m": 2, "max_litres_per_hour": 150},
+    "boiler": \{"power_kw": 4},
+    "pipes": [
+      \{"from": "boiler", "to": "a", "length_m": 20, "bore_mm": 10},
+      \{"from": "a", "to": "b", "length_m": 8, "bore_mm": 12},
+      \{"from": "b", "to": "c", "length_m": 8, "bore_mm": 10}],
+    "rooms": [
+      \{"name": "Low", "floor": 0, "area_m2": 10, "radiators": [\{"at": "a", "watts": 800}]},
+      \{"name": "Mid", "floor": 1, "area_m2": 16, "radiators": [\{"at": "b", "watts": 1280}]},
+      \{"name": "Top", "floor": 2, "area_m2": 16, "radiators": [\{"at": "c", "watts": 1920}]}]}
+    """
+  expect_report(source, """
+    Ash House: -5 °C outside. Rooms start at 16 °C and are comfortable at 20 °C.
+
+    Room  Floor  Comfortable after            °C at 180 min
+    Low       0  81 min → 174 min             23.2 → 20.1
+    Mid       1  only 16.5 °C → only 19.2 °C  16.5 → 19.2
+    Top       2  only 9.3 °C → only 19.4 °C   9.3 → 19.4
+
+    Radiator  Notch  Litres an hour  Water arrives (min:s)
+    Low       8 → 4  66.4 → 25.8     1:00 → 1:01
+    Mid       8 → 6  22.8 → 37.6     2:52 → 1:50
+    Top       8      6.5 → 29.3      8:40 → 3:08
+
+    Slowest room today: Top, only 9.3 °C.
+    Slowest room once balanced: Mid, only 19.2 °C.
+    Recommended: tighten 2 valves, as shown under Notch.
+
+    """)
+}
+
+test "a room that's cold today may get colder, if the slowest gains" with scenarios {
+  source = """
+    \{"name": "Birch House", "pump": \{"head_m": 1, "max_litres_per_hour": 400},
+    "boiler": \{"power_kw": 5},
+    "pipes": [
+      \{"from": "boiler", "to": "a", "length_m": 20, "bore_mm": 10},
+      \{"from": "a", "to": "b", "length_m": 3, "bore_mm": 12},
+      \{"from": "b", "to": "c", "length_m": 20, "bore_mm": 12}],
+    "rooms": [
+      \{"name": "Low", "floor": 0, "area_m2": 16, "radiators": [\{"at": "a", "watts": 1280}]},
+      \{"name": "Mid", "floor": 1, "area_m2": 16, "radiators": [\{"at": "b", "watts": 1600}]},
+      \{"name": "Top", "floor": 2, "area_m2": 20, "radiators": [\{"at": "c", "watts": 2400}]}]}
+    """
+  expect_report(source, """
+    Birch House: -5 °C outside. Rooms start at 16 °C and are comfortable at 20 °C.
+
+    Room  Floor  Comfortable after            °C at 180 min
+    Low       0  125 min → 177 min            21.1 → 20.0
+    Mid       1  only 19.2 °C → only 17.5 °C  19.2 → 17.5
+    Top       2  only 8.1 °C → only 15.8 °C   8.1 → 15.8
+
+    Radiator  Notch  Litres an hour  Water arrives (min:s)
+    Low       8 → 6  51.8 → 39.0     1:06 → 1:08
+    Mid       8 → 5  26.6 → 20.0     1:42 → 1:35
+    Top       8      7.6 → 25.2      19:38 → 6:59
+
+    Slowest room today: Top, only 8.1 °C.
+    Slowest room once balanced: Top, only 15.8 °C.
+    Recommended: tighten 2 valves, as shown under Notch.
+
+    """)
+}
