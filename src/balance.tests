@@ -120,7 +120,14 @@ test "a notch off the greediest radiators can't better the advice, with or witho
     }
   }
 
-  block = Building.new(described)
+  expect_no_better_step(Building.new(described))
+}
+
+test "with too little heat, only today's comfort stands in the way of a step" (seed: u64) {
+  expect_no_better_step(Building.new(samples.short_of_heat(seed)))
+}
+
+fn expect_no_better_step(block: Building) {
   advice = advise(block)
   best = advice.best()
   for spares_slowest in [true, false] {
@@ -134,7 +141,7 @@ test "a notch off the greediest radiators can't better the advice, with or witho
       best.notches[r] - Int(greeds[r] > 0.0 and greeds.all(other => greeds[r] >= 0.8 * other))
     }))
 
-    if keeps_comfort(best.outcomes, step.outcomes) {
+    if keeps_comfort(advice.today.outcomes, step.outcomes) {
       expect score(best.worst()) <= score(step.worst())
     }
   }

@@ -1,4 +1,5 @@
 // Buildings that the tests share.
+import random
 import ./building { Building }
 import ./description { AirCelsius, Amount, Boiler, Conditions, Description, Loss, Metres, Pump }
 
@@ -99,6 +100,40 @@ pub fn describe(branches: Branches, loss_w_per_m_k: F64 = 0.3) -> Description {
       area_m2: F64(8 + number),
       radiators,
     }),
+  }
+}
+
+// A few floors on thin pipes, with about enough heat for some of them. The rooms are low and the
+// radiators hold little, so that a short morning goes much as a long one would.
+pub fn short_of_heat(seed: u64) -> Description {
+  var rng = random.new(seed), pipes = List<description.Pipe>(), rooms = List<description.Room>()
+  floors = 3 + rng.below(3)
+  for floor in 0..floors {
+    (at, area_m2) = (junction_name(floor + 1), F64(10 + rng.below(16)))
+    pipes.push(description.Pipe {
+      from: junction_name(floor),
+      to: at,
+      length_m: F64(2 + rng.below(8)),
+      bore_mm: F64(8 + rng.below(6)),
+    })
+
+    rooms.push(description.Room {
+      name: "Floor {floor}",
+      floor,
+      area_m2,
+      height_m: 0.25,
+      loss_w_per_k: 1.75 * area_m2,
+      radiators: [description.Radiator { at, watts: area_m2 * F64(80 + rng.below(41)), litres: 1.0 }],
+    })
+  }
+
+  Description {
+    name: "Short of heat",
+    morning: Conditions { minutes: 25 },
+    boiler: Boiler { power_kw: F64(floors) * (1.2 + rng.float()) },
+    pump: Pump { head_m: 2.0, max_litres_per_hour: F64(floors * (50 + rng.below(80))) },
+    pipes,
+    rooms,
   }
 }
 
