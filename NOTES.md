@@ -1,9 +1,6 @@
 # Notes
 
 ## Open questions
-- **May a step take back the comfort that an earlier step gave?** Not from a room that it tightens,
-  even if that room is cold today. So with too little heat for all, the advice may be one more
-  comfortable room and the slowest at 16.9 °C, where both could have had about 19.5 °C.
 - **Should the search try each valve alone?** It only tightens the greediest, as the spec says. Now
   and then it says to leave the valves when a notch off some other one would gain a little.
 - **Should pipes that share a wall be drawn side by side?** They're drawn on one line, with hot water
@@ -24,6 +21,8 @@
   Any comfortable room does better than any cold one.
 - Rooms are read once a minute, so a dip between two readings doesn't count against a room.
 - A room's result is counted in whole minutes, so a gain of a few seconds may not be recommended.
+- Only the comfort that a room has at today's notches is protected. A room that's cold today may stay
+  cold, or get colder, if the slowest room's result is better for it.
 - If several rooms tie for slowest, the first in the file is named, and all of them have to gain.
 - A radiator's greed is its flow for each rated watt. A step tightens by one notch all that are
   within a fifth of the greediest. It spares the slowest room's, and those of any that tie with it,

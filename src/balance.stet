@@ -100,8 +100,14 @@ pub fn advise(block: Building) -> Advice {
     decreases left_to_gain(advice.best().worst())
 
     so_far = advice.best().worst()
-    advice.tighten_in_steps(block, :slowest_rooms)
-    if advice.best().worst() == so_far { advice.tighten_in_steps(block, :nobody) }
+
+    // While some room is still cold, one that the search has warmed may have to give that up.
+    if so_far is :cold(_) and advice.warms_a_cold_room() {
+      advice.tighten_greediest(block, advice.today.outcomes)
+    }
+
+    // These are the steps that a caretaker would get if he followed the advice and asked again.
+    if advice.best().worst() == so_far { advice.tighten_greediest(block, advice.best().outcomes) }
     if advice.best().worst() == so_far { return advice }
     advice.ease_back(block)
   }
@@ -116,6 +122,8 @@ spec fn left_to_gain(ending: Outcome) -> Int {
 }
 
 fn Advice.best(self) -> read Trial { @balanced else @today }
+
+fn Advice.warms_a_cold_room(self) -> Bool { not keeps_comfort(@best().outcomes, @today.outcomes) }
 
 // Recommends these settings if they're the best so far. Nothing else changes the recommendation.
 fn Advice.consider(edit self, trial: Trial) {
@@ -137,7 +145,17 @@ fn Advice.consider(edit self, trial: Trial) {
   }
 }
 
-fn Advice.tighten_in_steps(edit self, block: Building, spared: Spared) {
+// These steps don't tighten a room out of the comfort that it has in `protected`.
+fn Advice.tighten_greediest(edit self, block: Building, protected: [Outcome]) {
+  proved require identical(block, @today.block)
+  claim identical(@today, old @today), not (old self).best().worst().beats(@best().worst())
+
+  so_far = @best().worst()
+  @tighten_in_steps(block, protected, :slowest_rooms)
+  if @best().worst() == so_far { @tighten_in_steps(block, protected, :nobody) }
+}
+
+fn Advice.tighten_in_steps(edit self, block: Building, protected: [Outcome], spared: Spared) {
   proved require identical(block, @today.block)
   claim identical(@today, old @today), not (old self).best().worst().beats(@best().worst())
 
@@ -150,7 +168,7 @@ fn Advice.tighten_in_steps(edit self, block: Building, spared: Spared) {
     next = Trial.new(block, tighten(current.notches, chosen))
 
     // A step that goes too far for a room is taken back, and that room's valves sit out this round.
-    starved = chosen.filter(r => goes_too_far(current, next, block.radiators[r].room))
+    starved = chosen.filter(r => goes_too_far(protected, current, next, block.radiators[r].room))
     spec before = is_settled
     for done, r in starved {
       invariant done == 0 or is_settled.count(flag => not flag) < before.count(flag => not flag)
@@ -224,9 +242,8 @@ fn tighten(notches: [Int], chosen: [Int]) -> List<Int> {
   tighter
 }
 
-fn goes_too_far(before: Trial, after: Trial, room: Int) -> Bool {
-  before.worst().beats(after.outcomes[room])
-    or loses_comfort(before.outcomes[room], after.outcomes[room])
+fn goes_too_far(protected: [Outcome], before: Trial, after: Trial, room: Int) -> Bool {
+  before.worst().beats(after.outcomes[room]) or loses_comfort(protected[room], after.outcomes[room])
 }
 
 fn loses_comfort(before: Outcome, after: Outcome) -> Bool {

@@ -51,7 +51,7 @@ test "a caretaker who follows the advice gets the better morning that it promise
 test "easing back gains on what tightening alone finds" {
   block = samples.linden_court()
   var advice = Advice { today: Trial.new(block, block.notches), balanced: none }
-  advice.tighten_in_steps(block, :slowest_rooms)
+  advice.tighten_in_steps(block, advice.today.outcomes, :slowest_rooms)
   expect advice.balanced?.worst() == :comfortable(79)
   advice.ease_back(block)
   expect advice.balanced?.worst() == :comfortable(76)
@@ -173,6 +173,31 @@ test "a caretaker who follows the advice and asks again has nothing more to turn
 ) {
   var described = samples.describe(branches)
   described.pump.max_litres_per_hour = each(100.0, 300.0)
+  expect_nothing_more_to_turn(described)
+}
+
+test "with too little heat, a caretaker who asks again has nothing more to turn" (seed: u64) {
+  expect_nothing_more_to_turn(samples.short_of_heat(seed))
+}
+
+test "asking again finds nothing, though a room that the advice warmed is now protected" {
+  expect_nothing_more_to_turn(description.parse("""
+    \{"name": "Again", "pump": \{"head_m": 2, "max_litres_per_hour": 200},
+    "boiler": \{"power_kw": 4},
+    "pipes": [
+      \{"from": "boiler", "to": "a", "length_m": 3, "bore_mm": 11},
+      \{"from": "a", "to": "b", "length_m": 20, "bore_mm": 16},
+      \{"from": "b", "to": "c", "length_m": 20, "bore_mm": 10},
+      \{"from": "c", "to": "d", "length_m": 20, "bore_mm": 10}],
+    "rooms": [
+      \{"name": "Low", "floor": 0, "area_m2": 16, "radiators": [\{"at": "a", "watts": 1280}]},
+      \{"name": "Mid", "floor": 1, "area_m2": 25, "radiators": [\{"at": "b", "watts": 2000}]},
+      \{"name": "High", "floor": 2, "area_m2": 20, "radiators": [\{"at": "c", "watts": 2400}]},
+      \{"name": "Top", "floor": 3, "area_m2": 10, "radiators": [\{"at": "d", "watts": 1200}]}]}
+    """))
+}
+
+fn expect_nothing_more_to_turn(take described: description.Description) {
   advised = advise(Building.new(described)).balanced else return
   var r = 0
   for edit room in described.rooms {

@@ -123,7 +123,9 @@ pub fn short_of_heat(seed: u64) -> Description {
       area_m2,
       height_m: 0.25,
       loss_w_per_k: 1.75 * area_m2,
-      radiators: [description.Radiator { at, watts: area_m2 * F64(80 + rng.below(41)), litres: 1.0 }],
+      radiators: [
+        description.Radiator { at, watts: area_m2 * F64(80 + rng.below(41)), litres: 1.0 },
+      ],
     })
   }
 
