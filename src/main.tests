@@ -143,3 +143,90 @@ test "a room that's cold today may get colder, if the slowest gains" with scenar
 
     """)
 }
+
+const cedar_json = """
+  \{"name": "Cedar House", "pump": \{"head_m": 2, "max_litres_per_hour": 200},
+  "boiler": \{"power_kw": 3}, "valve_kv": [0.9, 1.5],
+  "pipes": [
+    \{"from": "boiler", "to": "a", "length_m": 3, "bore_mm": 12},
+    \{"from": "a", "to": "b", "length_m": 3, "bore_mm": 10},
+    \{"from": "b", "to": "c", "length_m": 8, "bore_mm": 12}],
+  "rooms": [
+    \{"name": "Low", "floor": 0, "area_m2": 25, "radiators": [\{"at": "a", "watts": 2500}]},
+    \{"name": "Mid", "floor": 1, "area_m2": 10, "radiators": [\{"at": "b", "watts": 1000}]},
+    \{"name": "Top", "floor": 2, "area_m2": 20, "radiators": [\{"at": "c", "watts": 1600}]}]}
+  """
+
+test "a notch off one valve is recommended, though another is about as greedy" with scenarios {
+  expect_report(cedar_json, """
+    Cedar House: -5 °C outside. Rooms start at 16 °C and are comfortable at 20 °C.
+
+    Room  Floor  Comfortable after            °C at 180 min
+    Low       0  148 min → 180 min            21.1 → 20.0
+    Mid       1  171 min → 160 min            20.2 → 20.6
+    Top       2  only 11.7 °C → only 12.9 °C  11.7 → 12.9
+
+    Radiator  Notch  Litres an hour  Water arrives (min:s)
+    Low       2 → 1  125.2 → 101.8   0:07
+    Mid       2      40.5 → 54.8     0:22 → 0:18
+    Top       2      17.2 → 23.3     3:32 → 2:38
+
+    Slowest room today: Top, only 11.7 °C.
+    Slowest room once balanced: Top, only 12.9 °C.
+    Recommended: tighten 1 valve, as shown under Notch.
+
+    """)
+}
+
+test "once that one valve has been turned, the valves are left alone" with scenarios {
+  source = cedar_json.replace(`"watts": 2500`, `"watts": 2500, "notch": 1`)
+  expect_report(source, """
+    Cedar House: -5 °C outside. Rooms start at 16 °C and are comfortable at 20 °C.
+
+    Room  Floor  Comfortable after  °C at 180 min
+    Low       0  180 min            20.0
+    Mid       1  160 min            20.6
+    Top       2  only 12.9 °C       12.9
+
+    Radiator  Notch  Litres an hour  Water arrives (min:s)
+    Low       1      101.8           0:07
+    Mid       2      54.8            0:18
+    Top       2      23.3            2:38
+
+    Slowest room today: Top, only 12.9 °C.
+    Leave the valves as they are. No step helped the slowest room without leaving another one cold.
+
+    """)
+}
+
+test "the top floor isn't left cold when every room could be comfortable" with scenarios {
+  source = """
+    \{"name": "Elm House", "pump": \{"head_m": 2, "max_litres_per_hour": 150},
+    "pipes": [
+      \{"from": "boiler", "to": "a", "length_m": 8, "bore_mm": 16},
+      \{"from": "a", "to": "b", "length_m": 3, "bore_mm": 10},
+      \{"from": "b", "to": "c", "length_m": 20, "bore_mm": 16}],
+    "rooms": [
+      \{"name": "Low", "floor": 0, "area_m2": 25, "radiators": [\{"at": "a", "watts": 2000}]},
+      \{"name": "Mid", "floor": 1, "area_m2": 20, "radiators": [\{"at": "b", "watts": 2000}]},
+      \{"name": "Top", "floor": 2, "area_m2": 20, "radiators": [\{"at": "c", "watts": 2400}]}]}
+    """
+  expect_report(source, """
+    Elm House: -5 °C outside. Rooms start at 16 °C and are comfortable at 20 °C.
+
+    Room  Floor  Comfortable after       °C at 180 min
+    Low       0  88 min → 127 min        22.7 → 21.1
+    Mid       1  only 19.4 °C → 162 min  19.4 → 20.3
+    Top       2  only 12.3 °C → 170 min  12.3 → 20.2
+
+    Radiator  Notch  Litres an hour  Water arrives (min:s)
+    Low       8 → 6  98.7 → 66.0     0:41 → 0:42
+    Mid       8 → 6  30.1 → 34.4     1:00 → 0:54
+    Top       8 → 7  15.7 → 40.2     16:24 → 6:55
+
+    Slowest room today: Top, only 12.3 °C.
+    Slowest room once balanced: Top, 170 min.
+    Recommended: tighten 3 valves, as shown under Notch.
+
+    """)
+}
