@@ -53,6 +53,13 @@ spec fn leaves_nobody_cold(before: [Outcome], after: [Outcome]) -> Bool {
     and every room, was in before { was is :cold(_) or after[room] is :comfortable(_) }
 }
 
+// At these settings, the slowest room does no better than under the advice, or a room that
+// gets comfortable today is left cold.
+spec fn gains_nothing(advice: Advice, turned: Trial) -> Bool {
+  not (improves_the_slowest(advice.best().outcomes, turned.outcomes)
+    and leaves_nobody_cold(advice.today.outcomes, turned.outcomes))
+}
+
 pub fn Trial.new(block: Building, take notches: List<Int>) -> Trial {
   proved require every notch in notches { 1 <= notch <= block.valve_kv.size }
   claim identical(result.block, block),
@@ -90,6 +97,17 @@ pub fn advise(block: Building) -> Advice {
   claim identical(result.today.block, block), result.today.notches == block.notches
   claim if result.balanced is some(advised) {
     every notch in advised.notches { 1 <= notch <= block.valve_kv.size }
+  }
+
+  // With up to 40 radiators, one notch on one valve, never wider than today's, can't do better.
+  claim if block.notches.size <= 40 {
+    every r, advised in result.best().notches {
+      every notch in 1..=block.notches[r] {
+        if (notch - advised).abs() == 1 {
+          gains_nothing(result, Trial.new(block, with_notch(result.best().notches, r, notch)))
+        }
+      }
+    }
   }
 
   var advice = Advice { today: Trial.new(block, block.notches), balanced: none }
@@ -240,6 +258,17 @@ fn tighten(notches: [Int], chosen: [Int]) -> List<Int> {
   var tighter = copy notches
   for r in chosen { tighter[r] = notches[r] - 1 }
   tighter
+}
+
+fn with_notch(notches: [Int], radiator: Int, notch: Int) -> List<Int> {
+  claim result.size == notches.size
+  claim every r, setting in result {
+    setting == if r == radiator { notch } else { notches[r] }
+  }
+
+  var turned = copy notches
+  turned[radiator] = notch
+  turned
 }
 
 fn goes_too_far(protected: [Outcome], before: Trial, after: Trial, room: Int) -> Bool {

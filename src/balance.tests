@@ -225,3 +225,27 @@ test "a slow room is helped when its radiator is about as greedy as the others" 
     """))
   expect advice.balanced?.notches == [8, 7, 7]
 }
+
+fn expect_no_better_notch(block: Building) {
+  advice = advise(block)
+  best = advice.best()
+  for r, advised in best.notches {
+    for notch in [advised - 1, advised + 1] {
+      if not 1 <= notch <= block.notches[r] { continue }
+      var notches = copy best.notches
+      notches[r] = notch
+      after = outcome.of_rooms(block, morning.simulate(block, notches))
+      if keeps_comfort(advice.today.outcomes, after) {
+        expect after.any(room => score(room) >= score(best.worst()))
+      }
+    }
+  }
+}
+
+test "one notch on one valve can't better the advice" (branches: Branches) {
+  expect_no_better_notch(grown(branches))
+}
+
+test "with too little heat, one notch on one valve can't better the advice" (seed: u64) {
+  expect_no_better_notch(Building.new(samples.short_of_heat(seed)))
+}
