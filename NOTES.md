@@ -1,8 +1,6 @@
 # Notes
 
 ## Open questions
-- **Should the search try each valve alone?** It only tightens the greediest, as the spec says. Now
-  and then it says to leave the valves when a notch off some other one would gain a little.
 - **Should pipes that share a wall be drawn side by side?** They're drawn on one line, with hot water
   on top. So hot water can seem to pass a radiator that's still waiting for its own.
 
@@ -14,6 +12,8 @@
 5. Nobody whose room gets comfortable today is left cold by the advice, though they may wait longer.
 6. The minute given for a room is the one from which it's comfortable at every reading.
 7. The picture and the report show each side's own morning, and nobody smiles in a cold room.
+8. With up to 40 radiators, one notch on one valve, never wider than today's, can't better the
+   slowest room's result without leaving cold a room that gets comfortable today.
 
 ## Other rules
 - Pipes branch like a tree, and a ring is refused.
@@ -27,7 +27,9 @@
 - A radiator's greed is its flow for each rated watt. A step tightens by one notch all that are
   within a fifth of the greediest. It spares the slowest room's, and those of any that tie with it,
   unless that gains nothing.
-- After tightening, the search tries giving the slowest room its notches back. It then starts again
+- If no step gains, and there are at most 40 radiators, each valve is tried alone, in the order of
+  the rooms' names.
+- After a gain, the search tries giving the slowest room its notches back. It then starts again
   from its best settings until that gains nothing, so a caretaker who follows the advice and asks
   again has nothing more to turn. Of equally good settings, it recommends the first that it found.
 - With nothing to recommend, the picture shows today's morning on both sides, and says so.

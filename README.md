@@ -83,6 +83,9 @@ These hold for any building, on every run that doesn't stop at one of the run-ti
   at every whole minute to the end. If it ends the morning too cold, its result is that temperature.
 - With recommended settings, every room's result is better than the slowest room's is today, no room
   that gets comfortable today is left cold, and at least one valve is turned.
+- With up to 40 radiators, one notch on one valve, tighter or back toward today's setting, can't
+  better the slowest room's result without leaving cold a room that gets comfortable today. That
+  goes for the advice to leave the valves too. A larger building's valves aren't tried one by one.
 - The search ends. When it weighs settings that meet those terms, it keeps them or ones that are at
   least as good. It doesn't weigh a step that it takes back for going too far for some room. Which
   settings it weighs is only tested, and it can miss the best.
@@ -97,7 +100,8 @@ These hold for any building, on every run that doesn't stop at one of the run-ti
   mornings against a slow, plain model. A radiator's output is checked against its rating and the
   balance of heat.
 - That the search finds an improvement, that the order of the rooms doesn't change it, and that once
-  it's followed, the search has nothing to add.
+  it's followed, the search has nothing to add. That a step isn't passed over for the sake of a room
+  that's cold today.
 - Reading the description, and joining each radiator to the room and the pipes that it names.
 - The report. Tests read its tables back, set the valves as it says, and compare the morning.
 - The rest of the picture. Tests play the finished SVG back, and compare both sides with their

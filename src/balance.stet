@@ -1,4 +1,5 @@
-// Tightens the greediest radiators' valves in steps, and decides whether to recommend the result.
+// Tightens the greediest radiators' valves in steps, tries each valve alone, and decides whether to
+// recommend the result.
 import ./building { Building }
 import ./morning { Morning }
 import ./outcome { Outcome, slowest }
@@ -6,6 +7,9 @@ import ./outcome { Outcome, slowest }
 // A step tightens every radiator that's at least this greedy, as a share of the greediest. That
 // keeps the steps few in a large building.
 const greedy_share = 0.8
+
+// Trying each valve alone takes two mornings for every radiator, so a larger building goes without.
+const most_valves_tried_alone = 40
 
 // Whose radiators a step leaves alone. It's usually best to spare the slowest rooms, but one of
 // them may have a greedy radiator that starves its others.
@@ -53,8 +57,17 @@ spec fn leaves_nobody_cold(before: [Outcome], after: [Outcome]) -> Bool {
     and every room, was in before { was is :cold(_) or after[room] is :comfortable(_) }
 }
 
-// At these settings, the slowest room does no better than under the advice, or a room that
-// gets comfortable today is left cold.
+// If valve r is turned a notch from the advice, and no wider than today's, either the slowest room
+// does no better or a room that gets comfortable today is left cold.
+spec fn no_notch_helps(block: Building, advice: Advice, r: Int) -> Bool {
+  notches = advice.best().notches
+  every notch in 1..=advice.today.notches[r] {
+    if (notch - notches[r]).abs() == 1 {
+      gains_nothing(advice, Trial.new(block, with_notch(notches, r, notch)))
+    }
+  }
+}
+
 spec fn gains_nothing(advice: Advice, turned: Trial) -> Bool {
   not (improves_the_slowest(advice.best().outcomes, turned.outcomes)
     and leaves_nobody_cold(advice.today.outcomes, turned.outcomes))
@@ -101,13 +114,7 @@ pub fn advise(block: Building) -> Advice {
 
   // With up to 40 radiators, one notch on one valve, never wider than today's, can't do better.
   claim if block.notches.size <= 40 {
-    every r, advised in result.best().notches {
-      every notch in 1..=block.notches[r] {
-        if (notch - advised).abs() == 1 {
-          gains_nothing(result, Trial.new(block, with_notch(result.best().notches, r, notch)))
-        }
-      }
-    }
+    every r in 0..block.notches.size { no_notch_helps(block, result, r) }
   }
 
   var advice = Advice { today: Trial.new(block, block.notches), balanced: none }
@@ -126,6 +133,10 @@ pub fn advise(block: Building) -> Advice {
 
     // These are the steps that a caretaker would get if he followed the advice and asked again.
     if advice.best().worst() == so_far { advice.tighten_greediest(block, advice.best().outcomes) }
+    if advice.best().worst() == so_far and block.notches.size <= most_valves_tried_alone {
+      advice.turn_each_valve(block)
+    }
+
     if advice.best().worst() == so_far { return advice }
     advice.ease_back(block)
   }
@@ -224,6 +235,42 @@ fn Advice.ease_back(edit self, block: Building) {
     current = Trial.new(block, eased)
     @consider(current)
   }
+}
+
+// Tries each valve a notch tighter and a notch wider, and keeps every turn that gains.
+fn Advice.turn_each_valve(edit self, block: Building) {
+  proved require identical(block, @today.block)
+  claim identical(@today, old @today)
+  claim @best().worst().beats((old self).best().worst()) or identical(self, old self)
+  claim if identical(self, old self) {
+    every r in 0..@today.notches.size { no_notch_helps(block, self, r) }
+  }
+
+  // Going by the rooms' names keeps their order in the file from changing the advice.
+  valves = List
+    .filled_by(@today.notches.size, r => r)
+    .sorted_by(r => block.rooms[block.radiators[r].room].name[..])
+  for done, r in valves {
+    invariant @best().worst().beats((old self).best().worst()) or identical(self, old self)
+    invariant if identical(self, old self) {
+      every tried in valves[..done] { no_notch_helps(block, old self, tried) }
+    }
+
+    advised = @best().notches[r]
+    if advised > 1 { @try_notch(block, r, advised - 1) }
+    if advised < @today.notches[r] { @try_notch(block, r, advised + 1) }
+  }
+}
+
+fn Advice.try_notch(edit self, block: Building, r: Int, notch: Int) {
+  proved require identical(block, @today.block)
+  proved require 0 <= r < @today.notches.size and 1 <= notch <= @today.notches[r]
+  claim identical(@today, old @today)
+  claim @best().worst().beats((old self).best().worst())
+    or identical(self, old self)
+      and gains_nothing(self, Trial.new(block, with_notch(@best().notches, r, notch)))
+
+  @consider(Trial.new(block, with_notch(@best().notches, r, notch)))
 }
 
 // Of the radiators that can still be tightened, returns those that take the most water for their
