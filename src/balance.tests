@@ -249,3 +249,24 @@ test "one notch on one valve can't better the advice" (branches: Branches) {
 test "with too little heat, one notch on one valve can't better the advice" (seed: u64) {
   expect_no_better_notch(Building.new(samples.short_of_heat(seed)))
 }
+
+test "the top floors don't freeze in a building that's too large to try each valve in" {
+  house = description.parse(samples.ash_json)
+  var terrace = description.Description { ..house, pipes: [] }, rooms = List<description.Room>()
+  terrace.pump.max_litres_per_hour *= 14.0
+  terrace.boiler.power_kw = 14.0 * 4.0
+  for number in 0..14 {
+    for pipe in house.pipes {
+      from = if pipe.from == "boiler" { "boiler" } else { "{pipe.from}{number}" }
+      terrace.pipes.push(description.Pipe { ..pipe, from, to: "{pipe.to}{number}" })
+    }
+
+    for room in house.rooms {
+      radiators = room.radiators.map(one => description.Radiator { ..one, at: "{one.at}{number}" })
+      rooms.push(description.Room { ..room, name: "{room.name} {number}", radiators })
+    }
+  }
+
+  terrace.rooms = rooms
+  expect advise(Building.new(terrace)).best().worst() == :cold(192)
+}

@@ -79,19 +79,7 @@ fn expect_report(source: Str, stdout: Str) {
 }
 
 test "the top floor doesn't freeze to warm a room that's cold today" with scenarios {
-  source = """
-    \{"name": "Ash House", "pump": \{"head_m": 2, "max_litres_per_hour": 150},
-    "boiler": \{"power_kw": 4},
-    "pipes": [
-      \{"from": "boiler", "to": "a", "length_m": 20, "bore_mm": 10},
-      \{"from": "a", "to": "b", "length_m": 8, "bore_mm": 12},
-      \{"from": "b", "to": "c", "length_m": 8, "bore_mm": 10}],
-    "rooms": [
-      \{"name": "Low", "floor": 0, "area_m2": 10, "radiators": [\{"at": "a", "watts": 800}]},
-      \{"name": "Mid", "floor": 1, "area_m2": 16, "radiators": [\{"at": "b", "watts": 1280}]},
-      \{"name": "Top", "floor": 2, "area_m2": 16, "radiators": [\{"at": "c", "watts": 1920}]}]}
-    """
-  expect_report(source, """
+  expect_report(samples.ash_json, """
     Ash House: -5 °C outside. Rooms start at 16 °C and are comfortable at 20 °C.
 
     Room  Floor  Comfortable after            °C at 180 min

@@ -46,6 +46,20 @@ pub const mews_json = """
 
 pub fn mews() -> Building { building.parse(mews_json) }
 
+// There's heat enough for two comfortable rooms and a freezing one, or for all to be nearly so.
+pub const ash_json = """
+  \{"name": "Ash House", "pump": \{"head_m": 2, "max_litres_per_hour": 150},
+  "boiler": \{"power_kw": 4},
+  "pipes": [
+    \{"from": "boiler", "to": "a", "length_m": 20, "bore_mm": 10},
+    \{"from": "a", "to": "b", "length_m": 8, "bore_mm": 12},
+    \{"from": "b", "to": "c", "length_m": 8, "bore_mm": 10}],
+  "rooms": [
+    \{"name": "Low", "floor": 0, "area_m2": 10, "radiators": [\{"at": "a", "watts": 800}]},
+    \{"name": "Mid", "floor": 1, "area_m2": 16, "radiators": [\{"at": "b", "watts": 1280}]},
+    \{"name": "Top", "floor": 2, "area_m2": 16, "radiators": [\{"at": "c", "watts": 1920}]}]}
+  """
+
 pub type Dial = Int where 0 <= it <= 7
 
 // One pipe of a generated building, and one radiator, which may hang anywhere on the pipes so far.
