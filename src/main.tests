@@ -218,3 +218,24 @@ test "the top floor isn't left cold when every room could be comfortable" with s
 
     """)
 }
+
+test "floors that have their own pipes are balanced" with scenarios {
+  expect_report(samples.two_risers_json, """
+    Two Risers: -5 °C outside. Rooms start at 16 °C and are comfortable at 20 °C.
+
+    Room    Floor  Comfortable after  °C at 180 min
+    Shop        0  125 min → 83 min   21.5 → 23.7
+    Flat 1      1  46 min → 77 min    26.7 → 23.7
+    Flat 2      2  51 min → 81 min    26.1 → 23.3
+
+    Radiator  Notch  Litres an hour  Water arrives (min:s)
+    Shop      4      42.2 → 60.2     13:37 → 9:44
+    Flat 1    8 → 4  139.2 → 58.9    0:30 → 1:02
+    Flat 2    8 → 4  118.2 → 58.0    0:43 → 1:24
+
+    Slowest room today: Shop, 125 min.
+    Slowest room once balanced: Shop, 83 min.
+    Recommended: tighten 2 valves, as shown under Notch.
+
+    """)
+}

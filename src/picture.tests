@@ -438,3 +438,13 @@ test "a cold pipe doesn't hide the hot one that goes up the same wall" {
   feed = Layout.new(side.block).junctions[side.block.radiators[0].junction] else panic("no place")
   expect side.looks_hot(point_of(side.block, 60)).get((feed.x, feed.y + 5)) == true
 }
+
+test "no hot water is drawn at the shop's radiator until its own slow pipe has filled" {
+  side = sides(building.parse(samples.two_risers_json))[0]
+  feed = Layout.new(side.block).junctions[side.block.radiators[0].junction] else panic("no place")
+  looks = [1, 13, 14].map(minute => {
+    side.looks_hot(point_of(side.block, minute * 60)).get((feed.x, feed.y)) == true
+  })
+
+  expect looks == [false, false, true]
+}

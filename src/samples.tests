@@ -60,6 +60,20 @@ pub const ash_json = """
     \{"name": "Top", "floor": 2, "area_m2": 16, "radiators": [\{"at": "c", "watts": 1920}]}]}
   """
 
+// Each floor has its own pipe from the cellar, and the shop's is much the slowest.
+pub const two_risers_json = """
+  \{"name": "Two Risers", "pump": \{"head_m": 1, "max_litres_per_hour": 400},
+  "pipes": [
+    \{"from": "boiler", "to": "cellar", "length_m": 3, "bore_mm": 20},
+    \{"from": "cellar", "to": "shop", "length_m": 30, "bore_mm": 20},
+    \{"from": "cellar", "to": "first", "length_m": 6, "bore_mm": 12},
+    \{"from": "cellar", "to": "second", "length_m": 9, "bore_mm": 12}],
+  "rooms": [
+    \{"name": "Shop", "floor": 0, "area_m2": 10, "radiators": [\{"at": "shop", "watts": 1000, "notch": 4}]},
+    \{"name": "Flat 1", "floor": 1, "area_m2": 16, "radiators": [\{"at": "first", "watts": 1500}]},
+    \{"name": "Flat 2", "floor": 2, "area_m2": 16, "radiators": [\{"at": "second", "watts": 1500}]}]}
+  """
+
 pub type Dial = Int where 0 <= it <= 7
 
 // One pipe of a generated building, and one radiator, which may hang anywhere on the pipes so far.
