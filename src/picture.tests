@@ -302,6 +302,62 @@ fn Side.looks_hot(self, point: F64) -> Map<(Int, Int), Bool> {
   on_top
 }
 
+// A straight piece of one path, which runs from `low` to `high` along the line at `across`.
+data Stroke { is_upright: Bool, across: F64, low: F64, high: F64, width: F64 }
+
+// The pieces of every return pipe, and of the standing water that shows each supply pipe.
+fn Side.strokes(self) -> List<Stroke> {
+  var strokes = List<Stroke>()
+  for pipe in @pipe_paths() {
+    if pipe.still("pathlength") == "1" or pipe.still("class") == "parcels" { continue }
+    (right, down) = if pipe.still("transform") == "" { (0.0, 0.0) } else { pipe.offset() }
+    corners = pipe.corners().map(((x, y)) => (F64(x) + right, F64(y) + down))
+    for c in 1..corners.size {
+      ((x, y), (next_x, next_y)) = (corners[c - 1], corners[c])
+      (is_upright, width) = (x == next_x, number(pipe.still("stroke-width")))
+      (across, a, b) = if is_upright { (x, y, next_y) } else { (y, x, next_x) }
+      strokes.push(Stroke { is_upright, across, low: min(a, b), high: max(a, b), width })
+    }
+  }
+
+  strokes
+}
+
+// Wherever two pipes run alongside each other, whether supply or return, there's a gap between.
+fn Side.check_pipes_are_apart(self) {
+  strokes = @strokes()
+  for s, one in strokes {
+    for other in strokes[..s] {
+      if one.is_upright == other.is_upright and one.low < other.high and other.low < one.high {
+        expect (one.across - other.across).abs() >= (one.width + other.width) / 2.0 + 2.0
+      }
+    }
+  }
+}
+
+// The only pipes in a room are the two that come up through its floor to each radiator.
+fn Side.check_rooms_are_clear(self) {
+  strokes = @strokes()
+  for index, room in @panel.of_class("room") {
+    ((left, top), walls) = (room.offset(), room.children[1])
+    (right, floor) = (left + number(walls.still("width")), top + number(walls.still("height")))
+    inside = strokes.filter(stroke => {
+      (sideways, lengthways) = if stroke.is_upright {
+        ((left, right), (top, floor))
+      } else {
+        ((top, floor), (left, right))
+      }
+
+      sideways.0 - stroke.width / 2.0 < stroke.across < sideways.1 + stroke.width / 2.0
+        and stroke.low < lengthways.1
+        and stroke.high > lengthways.0
+    })
+
+    expect inside.size == 2 * @block.radiators.count(radiator => radiator.room == index)
+    expect inside.all(stroke => stroke.is_upright and stroke.low >= floor - 16.0)
+  }
+}
+
 fn Side.check_floors(self) {
   flows = @trial.morning.flows.radiators
   for label in @panel.find(
@@ -358,6 +414,8 @@ fn check_picture(block: Building) {
     side.check_rooms()
     side.check_radiators()
     side.check_pipes()
+    side.check_pipes_are_apart()
+    side.check_rooms_are_clear()
     side.check_floors()
     side.check_chart()
   }

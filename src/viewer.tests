@@ -121,14 +121,26 @@ pub fn Element.offset(self) -> (F64, F64) {
   (number(x), number(y else ""))
 }
 
-// Each whole point along a path that's made of an M and then only Hs and Vs.
-pub fn Element.course(self) -> List<(Int, Int)> {
+// The ends and the bends of a path that's made of an M and then only Hs and Vs.
+pub fn Element.corners(self) -> List<(Int, Int)> {
   steps = @still("d").replace("H", ";H").replace("V", ";V").split(';').map(step => "{step}")
   start = steps[0].trim_prefix("M").cut(' ')
-  var x = whole(start.0), y = whole(start.1 else "")
-  var points: List<(Int, Int)> = [(x, y)]
+  var corners: List<(Int, Int)> = [(whole(start.0), whole(start.1 else ""))]
   for step in steps[1..] {
-    goal = if step.starts_with("H") { (whole(step[1..]), y) } else { (x, whole(step[1..])) }
+    (x, y) = corners[corners.size - 1]
+    corners.push(if step.starts_with("H") { (whole(step[1..]), y) } else { (x, whole(step[1..])) })
+  }
+
+  corners.dedup()
+  corners
+}
+
+// Each whole point along such a path.
+pub fn Element.course(self) -> List<(Int, Int)> {
+  corners = @corners()
+  var x = corners[0].0, y = corners[0].1
+  var points: List<(Int, Int)> = [(x, y)]
+  for goal in corners[1..] {
     while (x, y) != goal {
       x += (goal.0 - x).sign()
       y += (goal.1 - y).sign()
