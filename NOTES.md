@@ -1,8 +1,8 @@
 # Notes
 
 ## Open questions
-- **Should pipes that share a wall be drawn side by side?** They're drawn on one line, with hot water
-  on top. So hot water can seem to pass a radiator that's still waiting for its own.
+- **Does a radiator's branch count as a supply pipe?** It's taken to. So two radiators on the same
+  side of one junction get a line each, and their slab is widened, though no listed pipes share it.
 
 ## Rules that must always hold
 1. The water that enters each junction equals the water that leaves it, on its way out and back.
@@ -14,6 +14,7 @@
 7. The picture and the report show each side's own morning, and nobody smiles in a cold room.
 8. With up to 40 radiators, one notch on one valve, never wider than today's, can't better the
    slowest room's result without leaving cold a room that gets comfortable today.
+9. No supply pipe is drawn along the top of another, and a radiator looks joined only to its own.
 
 ## Other rules
 - Pipes branch like a tree, and a ring is refused.
@@ -40,4 +41,8 @@
 - A pipe that leads to no radiator is allowed. It carries nothing and isn't drawn.
 - The picture isn't to scale. A floor's rooms go from left to right in the file's order, floors with
   no rooms are left out, and long names are cut short.
+- Pipes that share a wall, a slab or the cellar are drawn side by side with a gap, and so are their
+  returns. That wall, slab or cellar is widened along its whole length, and no room is drawn over.
+- Pipes that leave a junction in the same direction start from a manifold, which fills at once. Two
+  junctions at one corner are drawn a little apart, so that the pipe between them shows.
 - The picture replaces a file of the same name, unless that file is the description.

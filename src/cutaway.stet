@@ -4,7 +4,7 @@ import unicode
 import ./animation { Timeline, final_value, tint }
 import ./balance { Trial }
 import ./building { Building }
-import ./layout { Layout, cellar_height, room_height }
+import ./layout { Layout, room_height }
 import ./outcome { slowest }
 import ./palette
 
@@ -40,7 +40,7 @@ pub fn draw(scene: Scene) -> Html {
   rooms = List.filled_by(scene.block.rooms.size, room => draw_room(scene, room))
   eaves = "M-12 1L36 {-roof_height}H{width - 36}L{width + 12} 1"
   """
-    <rect x="{-boiler_room}" y="{height}" width="{width + boiler_room}" height="{cellar_height}" rx="6" fill="#232a3d"/>
+    <rect x="{-boiler_room}" y="{height}" width="{width + boiler_room}" height="{scene.plan.cellar_height}" rx="6" fill="#232a3d"/>
     <path d="{eaves}" fill="#5b3f4a"/>
     <path d="{eaves}" fill="none" stroke="#e8f0fb" stroke-width="5" stroke-linejoin="round" stroke-linecap="round"/>
     <rect width="{width}" height="{height}" fill="#363e55"/>
@@ -59,7 +59,7 @@ fn label_floor(scene: Scene, row: Int) -> Html {
   percent = if taken == 0 { 0.0 } else { (100.0 * F64(taken) / F64(flows.junctions[0])).round() }
   """
 
-    <g transform="translate(-10 {layout.row_top(row)})"><text class="reading end" y="28">Floor {floor}</text>
+    <g transform="translate(-10 {scene.plan.floor_tops[row]})"><text class="reading end" y="28">Floor {floor}</text>
     <rect x="-100" y="37" width="100" height="8" fill="#2a3350"/><rect x="{-percent}" y="37" width="{percent}" height="8" fill="#ff6a3c"/>
     <text class="soft end" y="62">{percent}% of water</text></g>
     """

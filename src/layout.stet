@@ -1,13 +1,21 @@
 // Places the rooms and pipes of a building in a cutaway drawing, which is not to scale.
 //
 // Each floor is a row, with its rooms in the order that they were listed. Pipes run up the walls
-// between rooms and along the slabs between floors. The origin is the top left of the walls.
+// between rooms and along the slabs between floors, which are widened where pipes share them. The
+// origin is the top left of the walls.
 import ./building { Building }
+import ./routing { Leg, Pipework }
 
 pub const room_height = 80
-pub const wall = 20
-pub const slab = 16
-pub const cellar_height = 70
+
+// These have room for one supply pipe and its return.
+const wall = 20
+const slab = 16
+const cellar = 70
+
+// Where the supply pipe runs in the first wall, and how far a valve is above the one in its slab.
+pub const first_wall_x = wall / 2 - 3
+pub const valve_height = 21
 
 // The space for one radiator and its valve.
 const radiator_slot = 76
@@ -15,22 +23,25 @@ const radiator_slot = 76
 pub data Point { x: Int, y: Int }
 
 // A radiator stretches from its valve to the right if `direction` is 1, and to the left if it's -1.
-pub data Mount { valve: Point, direction: Int, slab_y: Int }
+pub data Mount { valve: Point, direction: Int }
 
 pub data Layout {
   width: Int,
   height: Int,  // This leaves out the roof and the cellar.
+  cellar_height: Int,
   room_width: Int,
-  floors: List<Int>,   // These run from the top row down.
+  floors: List<Int>,  // These run from the top row down.
+  floor_tops: List<Int>,
   rooms: List<Point>,  // Each is a top left corner.
   radiators: List<Mount>,
   junctions: List<Point?>,  // A junction that leads to no radiator has no place.
+  legs: List<Leg>,
 }
 
 // A room's cell, or for a junction, the corner at the bottom left of that cell.
 data Cell { column: Int, row: Int }
 
-pub fn row_top(row: Int) -> Int { slab + row * (room_height + slab) }
+fn row_top(row: Int) -> Int { slab + row * (room_height + slab) }
 
 pub fn Layout.new(block: Building) -> Layout {
   floors = Set.of(block.rooms.map(room => room.floor)).keys().sorted().reversed()
@@ -51,10 +62,10 @@ pub fn Layout.new(block: Building) -> Layout {
   height = row_top(floors.size)
   rooms = cells.map(cell => Point { x: wall + cell.column * pitch, y: row_top(cell.row) })
 
-  cellar_y = height + cellar_height / 2
+  cellar_y = height + cellar / 2
   var junctions = place_junctions(block, cells, floors.size)
     .map(corner => corner.map(cell => Point {
-      x: cell.column * pitch + wall / 2 - 3,
+      x: cell.column * pitch + first_wall_x,
       y: if cell.row == floors.size { cellar_y } else { slab_y(row_top(cell.row)) },
     }))
 
@@ -62,7 +73,24 @@ pub fn Layout.new(block: Building) -> Layout {
 
   columns = filled.max() else panic("a building has a room")
   radiators = mount_radiators(block, rooms, room_width, junctions)
-  Layout { width: wall + columns * pitch, height, room_width, floors, rooms, radiators, junctions }
+  pipework = Pipework.new(block, junctions, radiators.map(mount => mount.valve))
+  widening = pipework.widening
+  corner = widening.move(Point { x: wall + columns * pitch, y: height })
+  Layout {
+    width: corner.x,
+    height: corner.y,
+    cellar_height: widening.move(Point { x: 0, y: height + cellar }).y - corner.y,
+    room_width,
+    floors,
+    floor_tops: List.filled_by(
+      floors.size,
+      row => widening.move(Point { x: 0, y: row_top(row) }).y,
+    ),
+    rooms: rooms.map(room => widening.move(room)),
+    radiators: radiators.map(mount => Mount { ..mount, valve: widening.move(mount.valve) }),
+    junctions: pipework.inlets,
+    legs: pipework.legs,
+  }
 }
 
 // The level of the supply pipes under a room.
@@ -112,10 +140,9 @@ fn mount_radiators(
     mounts.push(Mount {
       valve: Point {
         x: room.x + if is_from_left { inset } else { room_width - inset },
-        y: room.y + room_height - 16,
+        y: slab_y(room.y) - valve_height,
       },
       direction: if is_from_left { 1 } else { -1 },
-      slab_y: slab_y(room.y),
     })
   }
 

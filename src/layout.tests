@@ -17,6 +17,7 @@ test "rooms don't overlap, higher floors are higher, and valves are in their roo
   plan = Layout.new(block)
   for a, here in plan.rooms {
     expect here.x + plan.room_width < plan.width and here.y + room_height < plan.height
+    expect plan.floor_tops.find(here.y) == plan.floors.find(block.rooms[a].floor)
     for b, there in plan.rooms[..a] {
       expect (here.x - there.x).abs() > plan.room_width or (here.y - there.y).abs() > room_height
       expect (here.y < there.y) == (block.rooms[a].floor > block.rooms[b].floor)
@@ -28,4 +29,18 @@ test "rooms don't overlap, higher floors are higher, and valves are in their roo
     expect room.x < mount.valve.x < room.x + plan.room_width
     expect plan.radiators.count(other => other.valve == mount.valve) == 1
   }
+}
+
+test "where pipes share nothing, no wall or slab is widened, and there are no manifolds" {
+  block = linden_court()
+  plan = Layout.new(block)
+  expect (plan.width, plan.height, plan.cellar_height) == (724, 592, 70)
+  expect plan.legs.size == block.pipes.size + block.radiators.size
+  expect plan.legs.all(leg => plan.junctions[leg.from] == leg.start and leg.level == leg.start.y)
+}
+
+test "only the wall that three pipes share is widened" {
+  (one, three) = (Layout.new(samples.tower()), Layout.new(building.parse(samples.two_risers_json)))
+  expect (three.width, three.height, three.cellar_height) == (one.width + 36, one.height, 70)
+  expect three.rooms == one.rooms.map(room => Point { ..room, x: room.x + 36 })
 }

@@ -7,7 +7,7 @@ import ./balance { Advice }
 import ./building { Building }
 import ./chart { Scale }
 import ./cutaway { Scene, boiler_room, roof_height }
-import ./layout { Layout, cellar_height }
+import ./layout { Layout }
 import ./palette
 import ./plumbing
 import ./report
@@ -24,7 +24,7 @@ const narrowest_panel = 560
 fn panel_width(plan: Layout) -> Int { max(boiler_room + plan.width, narrowest_panel) }
 
 fn chart_top(plan: Layout) -> Int {
-  heading_height + roof_height + plan.height + cellar_height + 24
+  heading_height + roof_height + plan.height + plan.cellar_height + 24
 }
 
 pub fn draw(block: Building, advice: Advice) -> Text {

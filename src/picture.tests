@@ -199,13 +199,16 @@ fn Side.check_radiators(self) {
   }
 }
 
-// A stretch of supply pipe. A radiator's branch starts and ends at the same junction.
+// A stretch of supply pipe. A radiator's branch starts and ends at the same junction, and so does
+// an arm of a manifold.
 data Leg { from: Int, to: Int, flow: Int, end: layout.Point, radiator: Int? = none }
 
 // The legs in the order that they're drawn, which leaves out those that lead to no radiator.
 fn Side.legs(self, plan: Layout) -> List<Leg> {
   flows = @trial.morning.flows
-  var legs = List<Leg>()
+  var legs = plan.legs
+    .filter(leg => leg.from == leg.to and leg.radiator is none)
+    .map(arm => Leg { from: arm.from, to: arm.to, flow: flows.junctions[arm.to], end: arm.end })
   for r, radiator in @block.radiators {
     (at, end) = (radiator.junction, plan.radiators[r].valve)
     legs.push(Leg { from: at, to: at, flow: flows.radiators[r], end, radiator: r })
@@ -238,11 +241,11 @@ fn Side.check_pipes(self) {
 
   standing = paths[legs.size..].filter(path => path.tracks.is_empty() and path.still("class") == "")
   fronts = paths.filter(path => path.still("pathlength") == "1")
+  check_joins(plan, legs, standing)
   var next = 0, widths = List<(Int, F64)>()
   for l, leg in legs {
-    start = plan.junctions[leg.from] else panic("a leg starts somewhere")
     route = standing[l].still("d")
-    expect route.starts_with("M{start.x} {start.y}") and route.ends_with("H{leg.end.x}V{leg.end.y}")
+    expect route.ends_with("H{leg.end.x}V{leg.end.y}")
     expect standing[l].stays("stroke", night_blue, until: 1.0)
     widths.push((leg.flow, number(standing[l].still("stroke-width"))))
     if leg.flow > 0 and @arrival(leg.from) < 1.0 {
@@ -255,6 +258,37 @@ fn Side.check_pipes(self) {
   // Each leg has a return pipe and standing water, and each front has its drifting parcels.
   expect paths.size == 2 * legs.size + 2 * next
   expect widths.sorted_by(((flow, _)) => flow).map(((_, width)) => width).is_sorted()
+}
+
+// Each leg starts where the water enters its junction, or on a manifold that does. Legs touch only
+// at a junction that they share, or where they cross.
+fn check_joins(plan: Layout, legs: [Leg], paths: [Frozen<Element>]) {
+  var junction_at = Map<(Int, Int), Int>()
+  for junction, inlet in plan.junctions {
+    place = inlet else continue
+    expect not junction_at.has((place.x, place.y))
+    junction_at[(place.x, place.y)] = junction
+  }
+
+  starts = Set.of(paths.map(path => path.corners()[0]))
+  var passes = Map<(Int, Int), Int>()
+  for l, leg in legs {
+    (course, is_manifold) = (paths[l].course(), leg.to == leg.from and leg.radiator is none)
+    expect course.size > 10 and junction_at.get(course[0]) == leg.from
+    for place in course[1..course.size - 1] {
+      expect not (if is_manifold { junction_at.has(place) } else { starts.has(place) })
+      passes.increment(place)
+    }
+
+    if is_manifold {
+      for place in course { junction_at[place] = leg.to }
+    }
+  }
+
+  for path in paths {
+    corners = path.corners()
+    expect corners[1..corners.size - 1].all(bend => passes[bend] == 1)
+  }
 }
 
 // The dash's offset is the share of the pipe that the hot water has yet to fill.
@@ -462,10 +496,17 @@ fn long_tower() -> Building {
   building.parse(source)
 }
 
+// Which leg is the pipe that feeds a junction.
+fn Side.pipe_to(self, junction: Int) -> Int {
+  @legs(Layout.new(@block)).find_where(leg => leg.from != junction and leg.to == junction)
+    else panic("no pipe")
+}
+
 test "a return pipe stays blue until warm water has come back to it" {
   side = sides(long_tower())[0]
   expect side.trial.morning.minutes[30].returning[1] <= 16_000_000
-  expect side.pipe_paths()[3].stays("stroke", night_blue, until: point_of(side.block, 30 * 60))
+  back = side.pipe_paths()[side.pipe_to(1)]
+  expect back.stays("stroke", night_blue, until: point_of(side.block, 30 * 60))
 }
 
 test "the picture is right when the water takes many minutes to get round" (
@@ -482,7 +523,7 @@ test "two minutes in, the hot water is only a little way along a slow pipe" {
   side = sides(long_tower())[0]
   expect side.trial.morning.arrivals[1..3] == [24, 1211]
   fronts = side.pipe_paths().filter(path => path.still("pathlength") == "1")
-  unfilled = fronts[4].amount("stroke-dashoffset", point_of(side.block, 120))
+  unfilled = fronts[side.pipe_to(2)].amount("stroke-dashoffset", point_of(side.block, 120))
   expect (1.0 - unfilled).is_near(0.08, 0.01)
 }
 
@@ -505,4 +546,8 @@ test "no hot water is drawn at the shop's radiator until its own slow pipe has f
   })
 
   expect looks == [false, false, true]
+}
+
+test "each of three pipes from the cellar has its own line" {
+  check_picture(building.parse(samples.two_risers_json))
 }

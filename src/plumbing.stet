@@ -2,41 +2,34 @@
 import markup
 import ./animation { Keyframe, Value, final_value, tint }
 import ./cutaway { Scene }
-import ./layout { Point }
 import ./morning { Snapshot }
 import ./palette
 import ./radiator { section_count }
+import ./routing { Leg }
 import ./temperature { Temperature }
 
 // A return pipe is drawn this far below and to the right of its supply pipe.
 const return_offset = 7
 const section_pitch = 12
 
-// The two layers of a supply pipe. Pipes may share a wall, so all the cold layers are painted
-// first.
+// The two layers of a supply pipe. All the cold ones are painted first, so that the end of a cold
+// pipe hides no hot water at a junction.
 data Supply { cold: Html, hot: Html = "" }
 
 pub fn draw(scene: Scene) -> Html {
   var returns = List<Html>(), supplies = List<Supply>(), fittings = List<Html>()
-  run = scene.trial.morning
-  for r, shape in scene.block.radiators {
-    (start, mount) = (place(scene, shape.junction), scene.plan.radiators[r])
-    route = "M{start.x} {start.y}V{mount.slab_y}H{mount.valve.x}V{mount.valve.y}"
-    supplies.push(draw_supply(scene, route, run.flows.radiators[r], shape.junction, shape.junction))
-
-    outlet_x = mount.valve.x + mount.direction * section_x(section_count - 1) - return_offset
-    back = "M{start.x} {start.y}V{mount.slab_y}H{outlet_x}V{mount.valve.y}"
-    outlet = section_heat(scene, r, section_count - 1)
-    returns.push(draw_return(scene, back, outlet))
-    fittings.push(draw_radiator(scene, r))
-  }
-
-  for p, pipe in scene.block.pipes {
-    end = scene.plan.junctions[p + 1] else continue
-    start = place(scene, pipe.from)
-    route = "M{start.x} {start.y}H{end.x}V{end.y}"
-    supplies.push(draw_supply(scene, route, run.flows.junctions[p + 1], pipe.from, p + 1))
-    returns.push(draw_return(scene, route, water(scene, p + 1, now => now.returning[p + 1])))
+  flows = scene.trial.morning.flows
+  for leg in scene.plan.legs {
+    if leg.radiator is some(r) {
+      supplies.push(draw_supply(scene, leg, flows.radiators[r]))
+      var back = leg
+      back.end.x += scene.plan.radiators[r].direction * section_x(section_count - 1) - return_offset
+      returns.push(draw_return(scene, back, section_heat(scene, r, section_count - 1)))
+      fittings.push(draw_radiator(scene, r))
+    } else {
+      supplies.push(draw_supply(scene, leg, flows.junctions[leg.to]))
+      returns.push(draw_return(scene, leg, water(scene, leg.to, now => now.returning[leg.to])))
+    }
   }
 
   (cold, hot) = (supplies.map(supply => supply.cold), supplies.map(supply => supply.hot))
@@ -45,8 +38,10 @@ pub fn draw(scene: Scene) -> Html {
     """
 }
 
-fn place(scene: Scene, junction: Int) -> Point {
-  scene.plan.junctions[junction] else panic("a junction that leads to a radiator has a place")
+fn path_of(leg: Leg) -> Text {
+  Leg { start, level, end, .. } = leg
+  to_level = if leg.radiator is none and level == start.y { "" } else { "V{level}" }
+  "M{start.x} {start.y}{to_level}H{end.x}V{end.y}"
 }
 
 // The second at which the boiler's water reaches a junction, if it does before the morning ends.
@@ -75,7 +70,8 @@ fn section_heat(scene: Scene, r: Int, section: Int) -> List<Keyframe> {
 }
 
 // A pipe with more flow is drawn thicker, and its parcels move faster.
-fn draw_supply(scene: Scene, route: Str, carried: Int, from: Int, to: Int) -> Supply {
+fn draw_supply(scene: Scene, leg: Leg, carried: Int) -> Supply {
+  (route, from, to) = (path_of(leg), leg.from, leg.to)
   strength = if carried == 0 { 0.0 } else { (F64(carried) / F64(scene.widest_flow)).cbrt() }
   width = (1.5 + 6.5 * strength).to_fixed(1)
   night = Value.color(palette.night).svg()
@@ -114,10 +110,10 @@ fn unfilled(enters: Int, leaves: Int, morning_ends: Int) -> List<Keyframe> {
   keyframes
 }
 
-fn draw_return(scene: Scene, route: Str, heat: [Keyframe]) -> Html {
+fn draw_return(scene: Scene, leg: Leg, heat: [Keyframe]) -> Html {
   """
 
-    <path d="{route}" transform="translate({return_offset} {return_offset})" stroke="{final_value(heat)}" stroke-width="1.5">{scene.timeline.animate("stroke", :smooth, heat)}</path>
+    <path d="{path_of(leg)}" transform="translate({return_offset} {return_offset})" stroke="{final_value(heat)}" stroke-width="1.5">{scene.timeline.animate("stroke", :smooth, heat)}</path>
     """
 }
 
@@ -144,7 +140,7 @@ fn draw_radiator(scene: Scene, r: Int) -> Html {
 }
 
 fn draw_boiler(scene: Scene) -> Html {
-  outlet = place(scene, 0)
+  outlet = scene.plan.junctions[0] else panic("the boiler has a place")
   """
 
     <g transform="translate({outlet.x} {outlet.y})">
