@@ -4,7 +4,7 @@
 pub type Channel = wall(x: Int) | slab(y: Int)
 
 // A straight length of pipework, with both its ends included.
-pub data Stretch { channel: Channel, low: Int, high: Int }
+pub data Stretch { channel: Channel, low: Int, high: Int, turns_left: Bool = false }
 
 pub fn Stretch.between(channel: Channel, a: Int, b: Int) -> Stretch {
   Stretch { channel, low: min(a, b), high: max(a, b) }
@@ -30,15 +30,24 @@ spec fn keeps_apart(stretches: [Stretch], lanes: [Int]) -> Bool {
   }
 }
 
-// Returns each stretch's lane. Lane 0 is next to the rooms, and the shortest stretches choose
-// first, so that a pipe can usually turn off without crossing those that go on.
+// Lane 0 is at the top of a slab and the right of a wall. The shortest stretches choose first, so
+// that they can turn off without crossing those that go on. Those that turn left go last, in
+// reverse.
+fn choosing_order(stretches: [Stretch]) -> List<Int> {
+  by_length =
+    List.filled_by(stretches.size, s => s).sorted_by(s => stretches[s].high - stretches[s].low)
+  by_length.filter(s => not stretches[s].turns_left)
+    + by_length.filter(s => stretches[s].turns_left).reversed()
+}
+
+// Returns each stretch's lane.
 pub fn assign(stretches: [Stretch]) -> List<Int> {
   claim keeps_apart(stretches, result)
 
   // Until it has chosen, each one waits in a lane of its own, beyond any that could be needed.
   count = stretches.size
   var lanes = List.filled_by(count, s => count + s)
-  for s in List.filled_by(count, s => s).sorted_by(s => stretches[s].high - stretches[s].low) {
+  for s in choosing_order(stretches) {
     invariant keeps_apart(stretches, lanes)
 
     lanes[s] = first_free_lane(stretches[s], stretches, lanes)

@@ -7,3 +7,13 @@ test "pipes in different walls and slabs all keep to the first lane" {
   channels: List<Channel> = [:wall(0), :wall(1), :slab(0)]
   expect assign(channels.map(channel => Stretch.between(channel, 0, 9))) == [0, 0, 0]
 }
+
+test "pipes that turn left keep to the left of a wall, with the shortest outermost" {
+  wall = [(3, true), (6, true), (9, false)]
+  expect assign(wall.map(((high, turns_left)) => Stretch {
+    channel: :wall(0),
+    low: 0,
+    high,
+    turns_left,
+  })) == [2, 1, 0]
+}

@@ -144,6 +144,7 @@ fn Sketch.leave(edit self, at: Int, goal: Point) -> Course {
   }
 
   first = @leave_by_wall(at, goal.y)
+  @stretches[first].turns_left = goal.x < place.x
   Course { from: at, to: at, first, level: @add_stretch(:slab(goal.y), place.x, goal.x) }
 }
 
