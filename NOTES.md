@@ -45,4 +45,5 @@
   returns. That wall, slab or cellar is widened along its whole length, and no room is drawn over.
 - Pipes that leave a junction in the same direction start from a manifold, which fills at once. Two
   junctions at one corner are drawn a little apart, so that the pipe between them shows.
+- Where two supply pipes cross, one is drawn with a break, as if it passed behind the other.
 - The picture replaces a file of the same name, unless that file is the description.

@@ -4,6 +4,7 @@
 // between rooms and along the slabs between floors, which are widened where pipes share them. The
 // origin is the top left of the walls.
 import ./building { Building }
+import ./crossings
 import ./routing { Leg, Pipework }
 
 pub const room_height = 80
@@ -36,6 +37,7 @@ pub data Layout {
   radiators: List<Mount>,
   junctions: List<Point?>,  // A junction that leads to no radiator has no place.
   legs: List<Leg>,
+  crossings: List<List<Point>>,  // These are where each leg passes behind another.
 }
 
 // A room's cell, or for a junction, the corner at the bottom left of that cell.
@@ -90,6 +92,7 @@ pub fn Layout.new(block: Building) -> Layout {
     radiators: radiators.map(mount => Mount { ..mount, valve: widening.move(mount.valve) }),
     junctions: pipework.inlets,
     legs: pipework.legs,
+    crossings: crossings.find(pipework.legs),
   }
 }
 

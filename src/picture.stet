@@ -6,6 +6,7 @@ import ./animation { Timeline, Value }
 import ./balance { Advice }
 import ./building { Building }
 import ./chart { Scale }
+import ./crossings
 import ./cutaway { Scene, boiler_room, roof_height }
 import ./layout { Layout }
 import ./palette
@@ -64,7 +65,7 @@ pub fn draw(block: Building, advice: Advice) -> Text {
   page: Html = """
     <svg xmlns="http://www.w3.org/2000/svg" viewBox="0 0 {width} {height}">
     <title>{title}</title>
-    {style}{chart.clip(timeline, panel_width(plan))}
+    {style}{chart.clip(timeline, panel_width(plan))}{crossings.clips(plan)}
     <rect width="{width}" height="{height}" fill="#121a30"/>
     <text class="title" x="{margin}" y="56">{title}</text>
     <text class="soft" x="{margin}" y="82">{report.weather(block)}</text>

@@ -222,9 +222,13 @@ fn Side.legs(self, plan: Layout) -> List<Leg> {
   legs
 }
 
+fn Side.pipework(self) -> Frozen<Element> {
+  @panel.find(group => group.tag.name == "g" and group.still("fill") == "none")[0]
+}
+
 // The pipes' paths, in the order that they're painted.
 fn Side.pipe_paths(self) -> List<Frozen<Element>> {
-  @panel.find(group => group.tag.name == "g" and group.still("fill") == "none")[0].children
+  @pipework().find(part => part.tag.name == "path")
 }
 
 fn Side.check_pipes(self) {
@@ -550,4 +554,44 @@ test "no hot water is drawn at the shop's radiator until its own slow pipe has f
 
 test "each of three pipes from the cellar has its own line" {
   check_picture(building.parse(samples.two_risers_json))
+}
+
+// Where two supply pipes cross, one stops short of the other on both sides, along with its hot
+// water and its parcels. No pipe is broken anywhere else. Returns how many crossings there are.
+fn check_crossings(block: Building) -> Int {
+  clips = Map.of(
+    viewer.open(drawn(block)).find(element => element.tag.name == "clippath"),
+    clip => ("url(#{clip.still("id")})", clip),
+  )
+  var supplies = List<(Frozen<Element>, Text)>()
+  for part in sides(block)[1].pipework().children {
+    if part.tag.name == "path" and part.still("transform") == "" { supplies.push((part, "")) }
+    for path in part.children { supplies.push((path, part.still("clip-path"))) }
+  }
+
+  var passing = Map<(Int, Int), Int>(), breaks = List<(Int, Int)>()
+  for _, layers in supplies.group_by(((path, _)) => path.still("d")) {
+    (course, clip) = (layers[0].0.course(), layers[0].1)
+    expect layers.all(((_, own_clip)) => own_clip == clip)
+    for place in course[1..course.size - 1] { passing.increment(place) }
+    if clip == "" { continue }
+    for hidden in course.split_where(place => clips[clip].lets_through(place)) {
+      if hidden.is_empty() { continue }
+      expect hidden.size == 13  // The thickest pipe covers 9 places.
+      breaks.push(hidden[6])
+    }
+  }
+
+  passing.retain((_, count) => count > 1)
+  expect breaks.sorted() == passing.keys().sorted()
+  breaks.size
+}
+
+test "a radiator's branch doesn't look joined to a riser that it crosses" {
+  source = samples.two_risers_json.replace(`"at": "shop"`, `"at": "boiler"`)
+  expect check_crossings(building.parse(source)) == 1
+}
+
+test "in any building, pipes that cross don't look joined" (branches: Branches) {
+  _ = check_crossings(grown(branches))
 }

@@ -1,6 +1,7 @@
 // Draws the boiler, pipes and radiators over a cutaway, with the hot water spreading through them.
 import markup
 import ./animation { Keyframe, Value, final_value, tint }
+import ./crossings
 import ./cutaway { Scene }
 import ./morning { Snapshot }
 import ./palette
@@ -32,7 +33,8 @@ pub fn draw(scene: Scene) -> Html {
     }
   }
 
-  (cold, hot) = (supplies.map(supply => supply.cold), supplies.map(supply => supply.hot))
+  cold = List.filled_by(supplies.size, l => crossings.cut(scene.plan, l, supplies[l].cold))
+  hot = List.filled_by(supplies.size, l => crossings.cut(scene.plan, l, supplies[l].hot))
   """
     <g fill="none" stroke-linejoin="round">{returns}{cold}{hot}</g>{fittings}{draw_boiler(scene)}
     """

@@ -122,8 +122,10 @@ pub fn Element.offset(self) -> (F64, F64) {
 }
 
 // The ends and the bends of a path that's made of an M and then only Hs and Vs.
-pub fn Element.corners(self) -> List<(Int, Int)> {
-  steps = @still("d").replace("H", ";H").replace("V", ";V").split(';').map(step => "{step}")
+pub fn Element.corners(self) -> List<(Int, Int)> { corners_of(@still("d")) }
+
+fn corners_of(path: Str) -> List<(Int, Int)> {
+  steps = path.replace("H", ";H").replace("V", ";V").split(';').map(step => "{step}")
   start = steps[0].trim_prefix("M").cut(' ')
   var corners: List<(Int, Int)> = [(whole(start.0), whole(start.1 else ""))]
   for step in steps[1..] {
@@ -152,3 +154,15 @@ pub fn Element.course(self) -> List<(Int, Int)> {
 }
 
 fn whole(text: Str) -> Int { text.to_int() else panic("{text} isn't a whole number") }
+
+// Whether a clipPath lets a place show. It has to be one path of rectangles, filled even-odd.
+pub fn Element.lets_through(self, place: (Int, Int)) -> Bool {
+  [shape] = @children else { panic("a clip has one path") }
+  expect shape.still("clip-rule") == "evenodd"
+  around = shape.still("d").trim_suffix("z").split('z').list().count(outline => {
+    [(left, top), _, (right, bottom), _] = corners_of(outline) else { panic("not a rectangle") }
+    left <= place.0 <= right and top <= place.1 <= bottom
+  })
+
+  around % 2 == 1
+}
