@@ -6,13 +6,16 @@ import ./layout { Layout, Point }
 import ./routing { Leg }
 
 // This leaves a gap on both sides of the thickest pipe.
-const break_size = 12
+pub const break_size = 12
 
 // Returns the points at which each leg passes behind an earlier one.
 pub fn find(legs: [Leg]) -> List<List<Point>> {
-  List.filled_by(legs.size, l => {
-    legs[..l].flat_map(front => across_level(front, legs[l]) + across_level(legs[l], front))
-  })
+  List.filled_by(legs.size, l => along(legs[l], legs[..l]))
+}
+
+// The points at which a leg crosses any of the others.
+pub fn along(leg: Leg, others: [Leg]) -> List<Point> {
+  others.flat_map(other => across_level(other, leg) + across_level(leg, other))
 }
 
 // Where one leg's uprights cross the level part of another.

@@ -278,7 +278,9 @@ fn check_joins(plan: Layout, legs: [Leg], paths: [Frozen<Element>]) {
   var passes = Map<(Int, Int), Int>()
   for l, leg in legs {
     (course, is_manifold) = (paths[l].course(), leg.to == leg.from and leg.radiator is none)
-    expect course.size > 10 and junction_at.get(course[0]) == leg.from
+    is_divided = [leg.from, leg.to].any(junction => is_joint(legs, junction))
+    expect course.size > if is_divided { 1 } else { 10 }
+    expect junction_at.get(course[0]) == leg.from
     for place in course[1..course.size - 1] {
       expect not (if is_manifold { junction_at.has(place) } else { starts.has(place) })
       passes.increment(place)
@@ -293,6 +295,11 @@ fn check_joins(plan: Layout, legs: [Leg], paths: [Frozen<Element>]) {
     corners = path.corners()
     expect corners[1..corners.size - 1].all(bend => passes[bend] == 1)
   }
+}
+
+// Whether all that leaves a junction is one pipe.
+fn is_joint(legs: [Leg], junction: Int) -> Bool {
+  junction > 0 and legs.filter(leg => leg.from == junction) is [onward] and onward.to != junction
 }
 
 // The dash's offset is the share of the pipe that the hot water has yet to fill.
@@ -594,4 +601,15 @@ test "a radiator's branch doesn't look joined to a riser that it crosses" {
 
 test "in any building, pipes that cross don't look joined" (branches: Branches) {
   _ = check_crossings(grown(branches))
+}
+
+test "two pipes that are joined end to end are drawn in one line, each with its own front" {
+  block = tower_with(
+    `"to": "c",`,
+    `"to": "joint", "length_m": 9, "bore_mm": 20}, {"from": "joint", "to": "c",`,
+  )
+  (plain, jointed) = (Layout.new(tower()), Layout.new(block))
+  expect jointed.rooms == plain.rooms and jointed.junctions[4] == plain.junctions[3]
+  expect jointed.junctions[2..].map(place => place?.y) == [197, 149, 101]
+  check_picture(block)
 }

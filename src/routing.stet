@@ -4,6 +4,7 @@
 // stretch then gets a lane, and the plan is pulled apart to make room for them. A junction whose
 // pipes need several lanes of its wall becomes a manifold, which lies across those lanes.
 import ./building { Building }
+import ./crossings
 import ./lanes { Channel, Stretch }
 import ./layout { Point, first_wall_x, valve_height }
 
@@ -38,7 +39,15 @@ type Heading = up | down | left | right
 data Junction { place: Point, level: Int, uprights: List<Int>, taken: List<Heading> }
 
 // The stretches that a leg follows. Without an upright, it meets the near end of that junction.
-data Course { from: Int, to: Int, first: Int?, level: Int, last: Int? = none }
+// Pipes that are only joined end to end share one course, and `joints` has the junctions between.
+data Course {
+  from: Int,
+  to: Int,
+  first: Int?,
+  level: Int,
+  last: Int? = none,
+  joints: List<Int> = [],
+}
 
 // The junctions' `places` and the `valves` are on the plan as it is before it's widened.
 pub fn Pipework.new(block: Building, places: [Point?], valves: [Point]) -> Pipework {
@@ -46,24 +55,24 @@ pub fn Pipework.new(block: Building, places: [Point?], valves: [Point]) -> Pipew
   sketch = Sketch.new(block, boiler, places, valves)
   (widening, lines) = spread(sketch.stretches)
 
-  var legs = List<Leg>(), inlets = List<Point?>.filled(places.size, none)
+  var branches = List<Leg>(), pipes = List<Leg>(), arms = List<Leg>()
   for r, course in sketch.branches {
     Course { from, to, first, level, .. } = course
     start = sketch.junctions[from].port(lines, first, valves[r])
     end = widening.move(valves[r])
-    legs.push(Leg { from, to, radiator: r, start, level: lines[level], end })
+    branches.push(Leg { from, to, radiator: r, start, level: lines[level], end })
   }
 
+  var inlets = List<Point?>.filled(places.size, none)
   inlets[0] = Point { x: boiler.x, y: lines[sketch.junctions[0].level] }
   for course in sketch.pipes {
-    Course { from, to, first, level, last } = course
+    Course { from, to, first, level, last, .. } = course
     start = sketch.junctions[from].port(lines, first, sketch.junctions[to].place)
     end = sketch.junctions[to].port(lines, last, sketch.junctions[from].place)
-    legs.push(Leg { from, to, start, level: lines[level], end })
+    pipes.push(Leg { from, to, start, level: lines[level], end })
     inlets[to] = end
   }
 
-  var arms = List<Leg>()
   for at, junction in sketch.junctions {
     start = inlets[at] else panic("water enters every junction")
     arm = Leg { from: at, to: at, start, level: start.y, end: start }
@@ -72,21 +81,57 @@ pub fn Pipework.new(block: Building, places: [Point?], valves: [Point]) -> Pipew
     if right.x > start.x { arms.push(Leg { ..arm, end: right }) }
   }
 
-  Pipework { legs: arms + legs, inlets, widening }
+  undivided = arms + branches + pipes
+  var pieces = List<Leg>()
+  for c, course in sketch.pipes { pieces.append(pipes[c].divide(course.joints, undivided)) }
+  for piece in pieces { inlets[piece.to] = piece.end }
+  Pipework { legs: arms + branches + pieces.sorted_by(piece => piece.to), inlets, widening }
 }
 
+// Spaces the joints out along the end of a leg, beyond its last bend and clear of any crossing.
+fn Leg.divide(self, joints: [Int], others: [Leg]) -> List<Leg> {
+  if joints.is_empty() { return [self] }
+  bend = Point { x: if @level == @end.y { @start.x } else { @end.x }, y: @level }
+  var clear = distance(bend, @end)
+  for point in crossings.along(self, others) { clear = min(clear, distance(point, @end)) }
+  span = min(clear * joints.size / (joints.size + 1), clear - crossings.break_size / 2 - 1)
+
+  var pieces = List<Leg>(), rest = self
+  for done, joint in joints {
+    back = span * (joints.size - done) / joints.size
+    cut = Point {
+      x: @end.x + back * (bend.x - @end.x).sign(),
+      y: @end.y + back * (bend.y - @end.y).sign(),
+    }
+
+    pieces.push(Leg { ..rest, to: joint, end: cut })
+    rest = Leg { ..rest, from: joint, start: cut, level: cut.y }
+  }
+
+  pieces + [rest]
+}
+
+fn distance(a: Point, b: Point) -> Int { (a.x - b.x).abs() + (a.y - b.y).abs() }
+
 fn Sketch.new(block: Building, boiler: Point, places: [Point?], valves: [Point]) -> Sketch {
+  var pipes_from = List.filled(places.size, 0), branches_from = List.filled(places.size, 0)
+  for p, pipe in block.pipes { pipes_from[pipe.from] += Int(places[p + 1] is not none) }
+  for radiator in block.radiators { branches_from[radiator.junction] += 1 }
+
   // The boiler has room for one pipe and one branch. More need a manifold, beyond the pump.
-  drawn = List.filled_by(block.pipes.size, p => p).filter(p => places[p + 1] is not none)
-  is_crowded = drawn.count(p => block.pipes[p].from == 0) > 1
-    or block.radiators.count(radiator => radiator.junction == 0) > 1
+  is_crowded = pipes_from[0] > 1 or branches_from[0] > 1
   var sketch = Sketch {}
   sketch.add_junction(0, if is_crowded { Point { ..boiler, x: first_wall_x } } else { boiler }, [
     :left,
   ])
 
   for p, pipe in block.pipes {
-    if places[p + 1] is some(end) { sketch.add_pipe(pipe.from, p + 1, end) }
+    end = places[p + 1] else continue
+    if places[pipe.from] == end and pipes_from[pipe.from] == 1 and branches_from[pipe.from] == 0 {
+      sketch.lengthen_feed(pipe.from, p + 1)
+    } else {
+      sketch.add_pipe(pipe.from, p + 1, end)
+    }
   }
 
   for r, valve in valves {
@@ -115,6 +160,15 @@ fn Sketch.add_pipe(edit self, from: Int, to: Int, end: Point) {
     @pipes.push(Course { ..course, to, last: upright })
     @add_junction(to, end, headings(end, start), upright: upright)
   }
+}
+
+// The pipe from a joint takes the last part of the course that led there.
+fn Sketch.lengthen_feed(edit self, joint: Int, to: Int) {
+  junction = @junctions.swap_remove(joint) else panic("a pipe comes after its feed")
+  @junctions[to] = junction
+  edit feed = @pipes.first_where(course => course.to == joint) else panic("a joint has a feed")
+  feed.joints.push(joint)
+  feed.to = to
 }
 
 fn Sketch.add_junction(
