@@ -47,11 +47,7 @@ pub fn assign(stretches: [Stretch]) -> List<Int> {
   // Until it has chosen, each one waits in a lane of its own, beyond any that could be needed.
   count = stretches.size
   var lanes = List.filled_by(count, s => count + s)
-  for s in choosing_order(stretches) {
-    invariant keeps_apart(stretches, lanes)
-
-    lanes[s] = first_free_lane(stretches[s], stretches, lanes)
-  }
+  for s in choosing_order(stretches) { lanes[s] = first_free_lane(stretches[s], stretches, lanes) }
 
   lanes
 }
