@@ -14,6 +14,22 @@ test "hot water takes as long as the pipes take to empty, and no radiator warms 
   branches: Branches,
 ) {
   pipe_loss = each(0.0, 0.3)  // In a bare pipe, a trickle can lose all its heat on the way.
+  check_arrivals(branches, pipe_loss)
+}
+
+test "no water arrives at the end of pipes so thin that their flow rounds to nothing" {
+  lengths: List<samples.Dial> = [1, 2, 2, 3, 3]
+  branches = lengths.map(length => {
+    samples.Branch { from: 0, at: 0, length, bore: 0, power: 0, closed: 0, room: 0 }
+  })
+
+  block = grown(branches)
+  flows = flow.solve(block, block.notches).radiators
+  expect 0 < flows[3] < 20 and flows[4] == 0
+  check_arrivals(branches, 0.0)
+}
+
+fn check_arrivals(branches: Branches, pipe_loss: F64) {
   block = grown(branches, pipe_loss)
   morning = simulate(block, block.notches)
   for r, shape in block.radiators {
@@ -25,8 +41,13 @@ test "hot water takes as long as the pipes take to empty, and no radiator warms 
       junction = leg.from
     }
 
-    // Each of at most six pipes rounds up to a whole second.
-    expect morning.arrivals[shape.junction] is some(due) and seconds <= F64(due) < seconds + 6.0
+    if morning.flows.junctions[shape.junction] == 0 {
+      expect morning.arrivals[shape.junction] is none
+    } else {
+      // Each of at most six pipes rounds up to a whole second.
+      expect morning.arrivals[shape.junction] is some(due) and seconds <= F64(due) < seconds + 6.0
+    }
+
     for minute, snapshot in morning.minutes {
       if F64(minute * 60) <= seconds {
         expect snapshot.radiators[r].all(section => section <= 16_000_000)
