@@ -34,8 +34,7 @@ data Sketch {
 
 type Heading = up | down | left | right
 
-// A junction begins as the crossing of a level and one upright, with room for a leg at each
-// heading.
+// A junction begins as a level crossed by one upright, with room for a leg at each heading.
 data Junction { place: Point, level: Int, uprights: List<Int>, taken: List<Heading> }
 
 // The stretches that a leg follows. Without an upright, it meets the near end of that junction.
@@ -120,10 +119,9 @@ fn Sketch.new(block: Building, boiler: Point, places: [Point?], valves: [Point])
 
   // The boiler has room for one pipe and one branch. More need a manifold, beyond the pump.
   is_crowded = pipes_from[0] > 1 or branches_from[0] > 1
+  outlet = if is_crowded { Point { ..boiler, x: first_wall_x } } else { boiler }
   var sketch = Sketch {}
-  sketch.add_junction(0, if is_crowded { Point { ..boiler, x: first_wall_x } } else { boiler }, [
-    :left,
-  ])
+  sketch.add_junction(0, outlet, [:left])
 
   for p, pipe in block.pipes {
     end = places[p + 1] else continue
@@ -142,8 +140,7 @@ fn Sketch.new(block: Building, boiler: Point, places: [Point?], valves: [Point])
   sketch
 }
 
-// A junction lies on the last stretch of the pipe that feeds it, so that another can go straight
-// on.
+// A junction lies on the last stretch of its feed, so that another pipe can go straight on.
 fn Sketch.add_pipe(edit self, from: Int, to: Int, end: Point) {
   start = @junctions[from].place
   if start.x == end.x {
