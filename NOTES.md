@@ -45,6 +45,6 @@
   returns. That wall, slab or cellar is widened along its whole length, and no room is drawn over.
 - Pipes that leave a junction in the same direction start from a manifold, which fills at once. Two
   junctions at one corner are drawn a little apart, so that the pipe between them shows. Pipes that
-  are only joined end to end stay in one line, and each takes a part of it.
+  are only joined end to end stay in one line, and each takes a part of it, however short.
 - Where two supply pipes cross, one is drawn with a break, as if it passed behind the other.
 - The picture replaces a file of the same name, unless that file is the description.

@@ -2,8 +2,9 @@
 
 Shows residents why the top floor warms last. From a description of a building's heating, it solves
 how the pump's flow divides, follows the hot water through a cold morning, and tightens the
-greediest radiators' valves in steps. It prints the notches that it recommends, and saves an
-animated SVG of both mornings, with the minute that each room gets comfortable.
+greediest radiators' valves in steps. With up to 40 radiators, it also tries each valve alone. It
+prints the notches that it recommends, and saves an animated SVG of both mornings, with the minute
+that each room gets comfortable.
 
     stet build
     tmp/main examples/linden-court.json tmp/morning.svg
@@ -15,7 +16,10 @@ lists each room and radiator as `today → balanced`, and ends:
     Slowest room once balanced: Flat 0D, 76 min.
     Recommended: tighten 22 valves, as shown under Notch.
 
-Those 24 rooms take about a second, 240 about 20 seconds, and 1,000 about three minutes. The exit
+The slowest room comes first. Rooms that get comfortable today still do, but one that's cold today
+may stay cold, or get colder, if the slowest room does better for it.
+
+Those 24 rooms take about two seconds, 240 about 20 seconds, and 1,000 about four minutes. The exit
 code is 1 for a mistake in the description, and 2 for a wrong command or a file that can't be used.
 
 ## Describing a building
@@ -93,6 +97,8 @@ These hold for any building, on every run that doesn't stop at one of the run-ti
 **The picture**
 - The colors that are worked out for a radiator start with the night's blue, and don't move until
   its own water arrives. Writing them into the SVG is only tested.
+- No two straight stretches of pipe that meet in a wall, a slab or the cellar are given the same
+  lane. Working out those stretches, and drawing the pipes in their lanes, is only tested.
 
 ## What's only tested
 
@@ -108,6 +114,8 @@ These hold for any building, on every run that doesn't stop at one of the run-ti
   mornings: the clock, radiators, notches, pipes, thermometers, smiles, badges and charts. They use
   a small viewer of their own, and not a browser. The file rounds its times to about 4 ms of the
   loop, and leaves out changes of color that are too small to see.
+- That in the SVG, pipes which run alongside have a gap, touch only at their own junctions, have a
+  break where they cross, and keep out of the rooms.
 
 ## What's checked at run time
 
