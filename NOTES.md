@@ -1,20 +1,24 @@
 # Notes
 
 ## Open questions
-- **Does a radiator's branch count as a supply pipe?** It's taken to. So two radiators on the same
-  side of one junction get a line each, and their slab is widened, though no listed pipes share it.
+None.
 
 ## Rules that must always hold
 1. The water that enters each junction equals the water that leaves it, on its way out and back.
 2. No radiator warms before hot water reaches it, and none is drawn warming before then.
-3. Every suggested setting is a whole notch that the valve has, and no valve is shut or opened.
+3. Every suggested setting is a whole notch that the valve has, and no valve is shut. A fixed valve
+   is never turned.
 4. Settings are recommended only if they improve the slowest room's result.
 5. Nobody whose room gets comfortable today is left cold by the advice, though they may wait longer.
 6. The minute given for a room is the one from which it's comfortable at every reading.
 7. The picture and the report show each side's own morning, and nobody smiles in a cold room.
-8. With up to 40 radiators, one notch on one valve, never wider than today's, can't better the
+8. With up to 40 radiators, one notch either way on one valve that isn't fixed can't better the
    slowest room's result without leaving cold a room that gets comfortable today.
 9. No supply pipe is drawn along the top of another, and a radiator looks joined only to its own.
+   A radiator's branch counts as a supply pipe.
+10. Wherever the round says that the caretaker may stop, every room that gets comfortable today still
+    does, and the slowest result is no worse than today's.
+11. The visits together make exactly the recommended settings.
 
 ## Other rules
 - Pipes branch like a tree, and a ring is refused.
@@ -25,6 +29,10 @@
 - Only the comfort that a room has at today's notches is protected. A room that's cold today may stay
   cold, or get colder, if the slowest room's result is better for it.
 - If several rooms tie for slowest, the first in the file is named, and all of them have to gain.
+- Valves may be opened as well as tightened, in a building of any size. The verdict counts each kind,
+  and the picture's heading says "turning" in place of "tightening" if any is opened.
+- A fixed valve's room counts like any other. Both sides of the picture mark a fixed valve, and only
+  then does the legend explain the mark.
 - A radiator's greed is its flow for each rated watt. A step tightens by one notch all that are
   within a fifth of the greediest. It spares the slowest room's, and those of any that tie with it,
   unless that gains nothing.
@@ -33,6 +41,8 @@
 - After a gain, the search tries giving the slowest room its notches back. It then starts again
   from its best settings until that gains nothing, so a caretaker who follows the advice and asks
   again has nothing more to turn. Of equally good settings, it recommends the first that it found.
+- `--round` changes neither the advice nor the picture, and adds nothing if there's nothing to turn.
+- Reordering the file's rooms changes neither the advice nor the order of visits.
 - With nothing to recommend, the picture shows today's morning on both sides, and says so.
 - The heat that pipes lose warms no room. Neither a warm room nor the night's water warms a radiator
   that's waiting for hot water.
