@@ -28,9 +28,10 @@ pub type Trial {
   claim outcome.are_outcomes_of(@block, @morning, @outcomes)
 
 pub type Advice { pub readonly today: Trial, pub readonly balanced: Trial? }
+  claim @today.notches == @today.block.notches
   claim if @balanced is some(advised) {
     identical(advised.block, @today.block)
-      and only_tightens(@today.notches, advised.notches)
+      and can_be_set(@today.block, advised.notches)
       and improves_the_slowest(@today.outcomes, advised.outcomes)
       and leaves_nobody_cold(@today.outcomes, advised.outcomes)
   }
@@ -38,6 +39,13 @@ pub type Advice { pub readonly today: Trial, pub readonly balanced: Trial? }
 spec fn only_tightens(before: [Int], after: [Int]) -> Bool {
   after.size == before.size
     and every r, notch in after { notch == before[r] or 1 <= notch < before[r] }
+}
+
+// No fixed valve is turned.
+spec fn can_be_set(block: Building, notches: [Int]) -> Bool {
+  only_tightens(block.notches, notches) and every r, notch in notches {
+    if block.radiators[r].is_fixed { notch == block.notches[r] }
+  }
 }
 
 // Some room used to do worse than any room does now.
@@ -61,7 +69,7 @@ spec fn leaves_nobody_cold(before: [Outcome], after: [Outcome]) -> Bool {
 // does no better or a room that gets comfortable today is left cold.
 spec fn no_notch_helps(block: Building, advice: Advice, r: Int) -> Bool {
   notches = advice.best().notches
-  every notch in 1..=advice.today.notches[r] {
+  block.radiators[r].is_fixed or every notch in 1..=advice.today.notches[r] {
     if (notch - notches[r]).abs() == 1 {
       gains_nothing(advice, Trial.new(block, with_notch(notches, r, notch)))
     }
@@ -156,7 +164,7 @@ fn Advice.warms_a_cold_room(self) -> Bool { not keeps_comfort(@best().outcomes, 
 
 // Recommends these settings if they're the best so far. Nothing else changes the recommendation.
 fn Advice.consider(edit self, trial: Trial) {
-  proved require identical(trial.block, @today.block), only_tightens(@today.notches, trial.notches)
+  proved require identical(trial.block, @today.block), can_be_set(trial.block, trial.notches)
 
   // If these settings help, they're only passed over for ones that help at least as much.
   claim if improves_the_slowest(@today.outcomes, trial.outcomes)
@@ -256,6 +264,7 @@ fn Advice.turn_each_valve(edit self, block: Building) {
       every tried in valves[..done] { no_notch_helps(block, old self, tried) }
     }
 
+    if block.radiators[r].is_fixed { continue }
     advised = @best().notches[r]
     if advised > 1 { @try_notch(block, r, advised - 1) }
     if advised < @today.notches[r] { @try_notch(block, r, advised + 1) }
@@ -286,7 +295,7 @@ fn greediest(block: Building, trial: Trial, is_settled: [Bool], spared: Spared) 
       0 <= found.0 < trial.notches.size and trial.notches[found.0] > 1
     }
 
-    if is_settled[r] or trial.notches[r] <= 1 { continue }
+    if radiator.is_fixed or is_settled[r] or trial.notches[r] <= 1 { continue }
     if spared is :slowest_rooms and trial.outcomes[radiator.room] == worst { continue }
     greed = F64(trial.morning.flows.radiators[r]) / radiator.watts
     candidates.push((r, greed))

@@ -45,7 +45,10 @@ test "a caretaker who follows the advice gets the better morning that it promise
   after = outcome.of_rooms(block, morning.simulate(block, advised.notches))
   expect after == advised.outcomes
   expect before.any(was => after.all(now => score(now) < score(was)))
-  for r, notch in advised.notches { expect 1 <= notch <= block.notches[r] }
+  for r, notch in advised.notches {
+    expect 1 <= notch <= block.notches[r]
+    if block.radiators[r].is_fixed { expect notch == block.notches[r] }
+  }
 }
 
 test "easing back gains on what tightening alone finds" {
@@ -134,7 +137,8 @@ fn expect_no_better_step(block: Building) {
     greeds = List.filled_by(block.radiators.size, r => {
       is_spared = spares_slowest and best.outcomes[block.radiators[r].room] == best.worst()
       taken = F64(best.morning.flows.radiators[r])
-      if is_spared or best.notches[r] == 1 { 0.0 } else { taken / block.radiators[r].watts }
+      is_stuck = block.radiators[r].is_fixed or best.notches[r] == 1
+      if is_spared or is_stuck { 0.0 } else { taken / block.radiators[r].watts }
     })
 
     step = Trial.new(block, List.filled_by(greeds.size, r => {
@@ -231,7 +235,7 @@ fn expect_no_better_notch(block: Building) {
   best = advice.best()
   for r, advised in best.notches {
     for notch in [advised - 1, advised + 1] {
-      if not 1 <= notch <= block.notches[r] { continue }
+      if block.radiators[r].is_fixed or not 1 <= notch <= block.notches[r] { continue }
       var notches = copy best.notches
       notches[r] = notch
       after = outcome.of_rooms(block, morning.simulate(block, notches))

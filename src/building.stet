@@ -14,7 +14,15 @@ const usual_litres_per_watt = 0.006
 
 pub data Pipe { from: Size, length_m: Metres, bore_mm: Millimetres, loss_w_per_m_k: F64 }
 pub data Room { name: Text, floor: Int, volume_m3: F64, loss_w_per_k: F64 }
-pub data Radiator { name: Text, room: Size, junction: Size, watts: F64, litres: F64 }
+
+pub data Radiator {
+  name: Text,
+  room: Size,
+  junction: Size,
+  watts: F64,
+  litres: F64,
+  is_fixed: Bool = false,
+}
 
 pub type Building {
   pub readonly name: Text,
@@ -28,6 +36,7 @@ pub type Building {
   pub readonly notches: List<Int>,  // This is where each radiator's valve stands today.
 }
   claim every p, pipe in @pipes { pipe.from <= p }
+  claim @notches.size == @radiators.size
   claim every notch in @notches { 1 <= notch <= @valve_kv.size }
 
 pub fn parse(source: Str) -> Building { Building.new(description.parse(source)) }
@@ -53,7 +62,8 @@ pub fn Building.new(described: Description) -> Building {
       }
 
       litres = radiator.litres else (radiator.watts * usual_litres_per_watt)
-      radiators.push(Radiator { name, room: index, junction, watts: radiator.watts, litres })
+      (watts, is_fixed) = (radiator.watts, radiator.fixed)
+      radiators.push(Radiator { name, room: index, junction, watts, litres, is_fixed })
       notches.push(notch)
     }
   }

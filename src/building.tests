@@ -40,6 +40,7 @@ test "each radiator is in the room, and at the end of the pipes, that it was des
       radiator = block.radiators[r]
       expect block.rooms[radiator.room].name == room.name
       expect radiator.watts == fitted.watts and block.notches[r] == fitted.notch
+      expect radiator.is_fixed == fitted.fixed
 
       // Walk back to the boiler, by name and by number together.
       var name = fitted.at, junction = radiator.junction
@@ -77,6 +78,13 @@ test "other mistakes are named" {
   expect refusal(`{"at": "c", "watts": 1400}`, "").contains("at least one radiator")
   expect refusal(`"pump"`, `"valve_kv": [2, 1], "pump"`).contains("tightest to the widest")
   expect refusal(`"pump"`, `"boiler": {"flow_c": 16}, "pump"`).contains("must be above")
+}
+
+test "only true or false says whether a valve is fixed" {
+  expect refusal(`"at": "c"`, `"at": "c", "fixed": ` + each(`"yes"`, `"true"`, "1"))
+    == `line 9: "rooms[2].radiators[0].fixed": must be true or false`
+  expect refusal(`"at": "c"`, `"at": "c", "fixed": null`)
+    == `line 9: "rooms[2].radiators[0].fixed": is null`
 }
 
 test "a damaged file is read or refused, with no crash" (position: u16, new_byte: u8?) {

@@ -68,6 +68,7 @@ pub data Radiator {
   watts: Amount,  // This is its output when it's 50 degrees warmer than the room.
   litres: Amount? = none,
   notch: Int? = none,
+  fixed: Bool = false,  // Its valve can't be turned.
 }
 
 // What's wrong with the file, in words for the caretaker.

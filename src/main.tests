@@ -239,3 +239,59 @@ test "floors that have their own pipes are balanced" with scenarios {
 
     """)
 }
+
+test "a fixed valve stays as it is, however greedy" with scenarios {
+  source = """
+    \{"name": "Elm House", "pump": \{"head_m": 2, "max_litres_per_hour": 150},
+    "pipes": [
+      \{"from": "boiler", "to": "a", "length_m": 8, "bore_mm": 16},
+      \{"from": "a", "to": "b", "length_m": 3, "bore_mm": 10},
+      \{"from": "b", "to": "c", "length_m": 20, "bore_mm": 16}],
+    "rooms": [
+      \{"name": "Low", "floor": 0, "area_m2": 25, "radiators": [
+        \{"at": "a", "watts": 2000, "fixed": true}]},
+      \{"name": "Mid", "floor": 1, "area_m2": 20, "radiators": [
+        \{"at": "b", "watts": 2000, "fixed": false}]},
+      \{"name": "Top", "floor": 2, "area_m2": 20, "radiators": [\{"at": "c", "watts": 2400}]}]}
+    """
+  expect_report(source, """
+    Elm House: -5 °C outside. Rooms start at 16 °C and are comfortable at 20 °C.
+
+    Room  Floor  Comfortable after            °C at 180 min
+    Low       0  88 min → 87 min              22.7
+    Mid       1  only 19.4 °C → only 15.8 °C  19.4 → 15.8
+    Top       2  only 12.3 °C → only 16.2 °C  12.3 → 16.2
+
+    Radiator  Notch      Litres an hour  Water arrives (min:s)
+    Low       8 (fixed)  98.7 → 101.2    0:41
+    Mid       8 → 6      30.1 → 17.8     1:00 → 1:01
+    Top       8          15.7 → 25.3     16:24 → 10:33
+
+    Slowest room today: Top, only 12.3 °C.
+    Slowest room once balanced: Mid, only 15.8 °C.
+    Recommended: tighten 1 valve, as shown under Notch.
+
+    """)
+}
+
+const mill_json = """
+  \{"name": "Mill House", "pump": \{"head_m": 1, "max_litres_per_hour": 400},
+  "valve_kv": [0.05, 0.2, 1.5],
+  "pipes": [
+    \{"from": "boiler", "to": "hall", "length_m": 8, "bore_mm": 16},
+    \{"from": "hall", "to": "landing", "length_m": 3, "bore_mm": 16}],
+  "rooms": [
+    \{"name": "Kitchen", "floor": 0, "area_m2": 16, "radiators": [\{"at": "hall", "watts": 1500}]},
+    \{"name": "Attic", "floor": 1, "area_m2": 16, "radiators": [
+      \{"at": "landing", "watts": 1500, "notch": 1}]}]}
+  """
+
+test "a valve that's said to be fixed by any other word is a mistake" with scenarios {
+  with_tool(() => {
+    write_file("bad.json", mill_json.replace(`"at": "hall"`, `"at": "hall", "fixed": "yes"`))
+    expect run_command("bad.json out.svg") == CommandResult {
+      exit_code: 1,
+      stderr: "heat-climbs: line 7: \"rooms[0].radiators[0].fixed\": must be true or false\n",
+    }
+  })
+}

@@ -60,13 +60,18 @@ fn radiator_table(block: Building, advice: Advice) -> Text {
   for r, radiator in block.radiators {
     rows.push([
       radiator.name,
-      compare(advice, trial => "{trial.notches[r]}"),
+      notch_label(block, advice, r),
       compare(advice, trial => flow.litres_per_hour(trial.morning.flows.radiators[r]).to_fixed(1)),
       compare(advice, trial => clock(trial.morning.arrivals[radiator.junction])),
     ])
   }
 
   unicode.format_table(rows, [:left, :left, :left, :left])
+}
+
+fn notch_label(block: Building, advice: Advice, r: Int) -> Text {
+  notch = compare(advice, trial => "{trial.notches[r]}")
+  if block.radiators[r].is_fixed { "{notch} (fixed)" } else { notch }
 }
 
 // Shows today's value, followed by the balanced one if that differs.

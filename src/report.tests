@@ -39,6 +39,10 @@ fn side(cell: Str, is_balanced: Bool) -> Text {
   if is_balanced { balanced else today } else { today }
 }
 
+fn notch_in(cell: Str, is_balanced: Bool) -> Int {
+  side(cell.trim_suffix(" (fixed)"), is_balanced).to_int() else panic("not a notch")
+}
+
 test "setting the valves as the report says gives the morning that it reports" (
   branches: Branches,
 ) {
@@ -52,11 +56,13 @@ test "setting the valves as the report says gives the morning that it reports" (
   (rooms, radiators) = (cells(room_text), cells(radiator_text))
   expect rooms.map(row => row[..2].join(" ")) == block.rooms.map(room => "{room.name} {room.floor}")
   expect radiators.map(row => row[0]) == block.radiators.map(radiator => radiator.name)
+  expect radiators.map(row => row[1].ends_with(" (fixed)"))
+    == block.radiators.map(radiator => radiator.is_fixed)
 
   turned = radiators.count(row => row[1].contains("→"))
   expect ending.contains(if turned == 0 { "Leave the valves" } else { "tighten {turned} valve" })
   for is_balanced in [false, true] {
-    notches = radiators.map(row => side(row[1], is_balanced).to_int() else panic("not a notch"))
+    notches = radiators.map(row => notch_in(row[1], is_balanced))
     expect is_balanced or notches == block.notches
 
     trial = Trial.new(block, notches)

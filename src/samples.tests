@@ -85,6 +85,7 @@ pub data Branch {
   power: Dial,
   closed: Dial,
   room: Dial,
+  seized: Dial = 0,
 }
 
 pub type Branches = List<Branch> where 1 <= it.size <= 6
@@ -114,6 +115,7 @@ pub fn describe(branches: Branches, loss_w_per_m_k: F64 = 0.3) -> Description {
       at: junction_name(p + 1 - Int(branch.at) % (p + 2)),
       watts: F64(600 + 300 * branch.power),
       notch: 8 - branch.closed,
+      fixed: branch.seized == 1,
     })
   }
 
