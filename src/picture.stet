@@ -19,13 +19,18 @@ const style: Html = embed "style.html"
 const margin = 40
 const header_height = 130
 const heading_height = 48
-const legend_height = 80
 const narrowest_panel = 560
 
 fn panel_width(plan: Layout) -> Int { max(boiler_room + plan.width, narrowest_panel) }
 
 fn chart_top(plan: Layout) -> Int {
   heading_height + roof_height + plan.height + plan.cellar_height + 24
+}
+
+fn has_fixed_valve(block: Building) -> Bool { block.radiators.any(radiator => radiator.is_fixed) }
+
+fn legend_height(block: Building) -> Int {
+  if has_fixed_valve(block) { 102 } else { 80 }
 }
 
 pub fn draw(block: Building, advice: Advice) -> Text {
@@ -55,7 +60,7 @@ pub fn draw(block: Building, advice: Advice) -> Text {
 
   width = 2 * panel_width(plan) + 3 * margin
   legend_y = header_height + chart_top(plan) + chart.height + margin
-  height = legend_y + legend_height
+  height = legend_y + legend_height(block)
   title = "Heat climbs {unicode.truncate(block.name, 36)}"
   clock = timeline.caption(
     width - margin,
@@ -104,12 +109,18 @@ fn draw_legend(block: Building) -> Html {
     comfortable_c + 8.0,
     degrees => palette.air(block, degrees),
   )
+  fixed: Html = if has_fixed_valve(block) {
+    "<text y=\"66\">A black, square valve is fixed, so it stays at its notch.</text>"
+  } else {
+    ""
+  }
+
   """
     {water}<g transform="translate(0 32)">{air}</g>
     <g class="soft" transform="translate(380 0)">
     <text>Water takes the easiest way round, so radiators near the pump get the most. Tightening them leaves more for the rest.</text>
     <text y="22">The number on a valve is its notch. Lower is tighter, and a yellow valve has been turned.</text>
-    <text y="44">A green badge gives the minute that a room gets comfortable. Each line is a room, and the slowest is red.</text></g>
+    <text y="44">A green badge gives the minute that a room gets comfortable. Each line is a room, and the slowest is red.</text>{fixed}</g>
     """
 }
 

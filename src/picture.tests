@@ -189,6 +189,7 @@ fn Side.check_radiators(self) {
     expect drawing.visible_words(none) == ["{@trial.notches[r]}"]
     is_yellow = drawing.of_class("face")[0].still("fill") == "#ffe600"
     expect is_yellow == (@trial.notches[r] != @block.notches[r])
+    expect drawing.of_class("face")[0].tag.name == if radiator.is_fixed { "rect" } else { "circle" }
 
     sections = drawing.of_class("section").sorted_by(part => (number(part.still("x")) + 5.0).abs())
     expect sections.size == 4
@@ -612,4 +613,18 @@ test "two pipes that are joined end to end are drawn in one line, each with its 
   expect jointed.rooms == plain.rooms and jointed.junctions[4] == plain.junctions[3]
   expect jointed.junctions[2..].map(place => place?.y) == [197, 149, 101]
   check_picture(block)
+}
+
+test "a fixed valve is marked on both sides, and only then does the legend explain the mark" {
+  is_fixed = each(false, true)
+  block = tower_with(`"at": "b"`, `"at": "b", "fixed": ` + "{is_fixed}")
+  check_picture(block)
+  explanations =
+    viewer.open(drawn(block)).visible_words(none).filter(line => line.contains("fixed"))
+  expect explanations
+    == if is_fixed {
+      ["A black, square valve is fixed, so it stays at its notch."]
+    } else {
+      []
+    }
 }

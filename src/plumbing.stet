@@ -122,9 +122,8 @@ fn draw_return(scene: Scene, leg: Leg, heat: [Keyframe]) -> Html {
 // How far the middle of a section is from the valve.
 fn section_x(section: Int) -> Int { 16 + section * section_pitch }
 
-// The valve shows its notch, and is yellow if it has been turned.
 fn draw_radiator(scene: Scene, r: Int) -> Html {
-  (mount, notch) = (scene.plan.radiators[r], scene.trial.notches[r])
+  mount = scene.plan.radiators[r]
   sections = List<Html>.filled_by(section_count, s => {
     heat = section_heat(scene, r, s)
     """
@@ -133,11 +132,25 @@ fn draw_radiator(scene: Scene, r: Int) -> Html {
   })
 
   bars = "M0 0H{mount.direction * section_x(section_count - 1)}"
-  knob = if notch == scene.block.notches[r] { "#f4f6fb" } else { "#ffe600" }
   """
 
     <g transform="translate({mount.valve.x} {mount.valve.y})"><path d="{bars}" stroke="#363e55" stroke-width="5"/>{sections}
-    <circle r="8" fill="{knob}" class="face"/><text class="notch middle" y="4">{notch}</text></g>
+    {draw_valve(scene, r)}</g>
+    """
+}
+
+// The valve shows its notch. It's yellow if it has been turned, and a dark square if it's fixed.
+fn draw_valve(scene: Scene, r: Int) -> Html {
+  notch = scene.trial.notches[r]
+  if scene.block.radiators[r].is_fixed {
+    return """
+      <rect x="-8" y="-8" width="16" height="16" fill="#1d2438" class="face"/><text class="badge middle" y="4">{notch}</text>
+      """
+  }
+
+  knob = if notch == scene.block.notches[r] { "#f4f6fb" } else { "#ffe600" }
+  """
+    <circle r="8" fill="{knob}" class="face"/><text class="notch middle" y="4">{notch}</text>
     """
 }
 
