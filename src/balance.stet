@@ -1,5 +1,5 @@
-// Tightens the greediest radiators' valves in steps, tries each valve alone, and decides whether to
-// recommend the result.
+// Opens the slowest rooms' valves and tightens the greediest radiators' in steps, tries each valve
+// alone, and decides whether to recommend the result.
 import ./building { Building }
 import ./morning { Morning }
 import ./outcome { Outcome, slowest }
@@ -36,15 +36,11 @@ pub type Advice { pub readonly today: Trial, pub readonly balanced: Trial? }
       and leaves_nobody_cold(@today.outcomes, advised.outcomes)
   }
 
-spec fn only_tightens(before: [Int], after: [Int]) -> Bool {
-  after.size == before.size
-    and every r, notch in after { notch == before[r] or 1 <= notch < before[r] }
-}
-
-// No fixed valve is turned.
+// Each valve is at a notch that it has, and no fixed one is turned.
 spec fn can_be_set(block: Building, notches: [Int]) -> Bool {
-  only_tightens(block.notches, notches) and every r, notch in notches {
-    if block.radiators[r].is_fixed { notch == block.notches[r] }
+  notches.size == block.notches.size and every r, notch in notches {
+    1 <= notch <= block.valve_kv.size
+      and if block.radiators[r].is_fixed { notch == block.notches[r] }
   }
 }
 
@@ -65,11 +61,11 @@ spec fn leaves_nobody_cold(before: [Outcome], after: [Outcome]) -> Bool {
     and every room, was in before { was is :cold(_) or after[room] is :comfortable(_) }
 }
 
-// If valve r is turned a notch from the advice, and no wider than today's, either the slowest room
-// does no better or a room that gets comfortable today is left cold.
+// If valve r can be turned a notch from the advice, either the slowest room does no better or a
+// room that gets comfortable today is left cold.
 spec fn no_notch_helps(block: Building, advice: Advice, r: Int) -> Bool {
   notches = advice.best().notches
-  block.radiators[r].is_fixed or every notch in 1..=advice.today.notches[r] {
+  block.radiators[r].is_fixed or every notch in 1..=block.valve_kv.size {
     if (notch - notches[r]).abs() == 1 {
       gains_nothing(advice, Trial.new(block, with_notch(notches, r, notch)))
     }
@@ -95,6 +91,8 @@ pub fn Trial.worst(self) -> Outcome { @outcomes[slowest(@outcomes)] }
 
 pub data Turn { radiator: Int, from: Int, to: Int }
 
+pub fn Turn.opens(self) -> Bool { @to > @from }
+
 // The valves that the caretaker should turn.
 pub fn Advice.turns(self) -> List<Turn> {
   claim result.is_empty() == (@balanced is none)
@@ -116,16 +114,15 @@ pub fn Advice.turns(self) -> List<Turn> {
 pub fn advise(block: Building) -> Advice {
   claim terminates
   claim identical(result.today.block, block), result.today.notches == block.notches
-  claim if result.balanced is some(advised) {
-    every notch in advised.notches { 1 <= notch <= block.valve_kv.size }
-  }
+  claim if result.balanced is some(advised) { can_be_set(block, advised.notches) }
 
-  // With up to 40 radiators, one notch on one valve, never wider than today's, can't do better.
+  // With up to 40 radiators, one notch either way on one valve that isn't fixed can't do better.
   claim if block.notches.size <= 40 {
     every r in 0..block.notches.size { no_notch_helps(block, result, r) }
   }
 
   var advice = Advice { today: Trial.new(block, block.notches), balanced: none }
+  advice.open_in_steps(block)
 
   // A step that was taken back may help once other valves have moved. So the search starts again
   // from its best settings, until that gains nothing.
@@ -146,7 +143,7 @@ pub fn advise(block: Building) -> Advice {
     }
 
     if advice.best().worst() == so_far { return advice }
-    advice.ease_back(block)
+    advice.open_in_steps(block)
   }
 }
 
@@ -222,25 +219,27 @@ fn Advice.tighten_in_steps(edit self, block: Building, protected: [Outcome], spa
   }
 }
 
-// An early step can turn out to be one too many, once the rooms that were behind have caught up. So
-// this gives the slowest room a notch back, for as long as it has lost any.
-fn Advice.ease_back(edit self, block: Building) {
+// Opens the slowest room's valves by a notch, until the slowest room has none to open. They may be
+// too tight today, or an early step may have been one too many, now that other rooms have caught
+// up.
+fn Advice.open_in_steps(edit self, block: Building) {
   proved require identical(block, @today.block)
   claim identical(@today, old @today), not (old self).best().worst().beats(@best().worst())
 
-  var current = @balanced else return
+  var current: Trial = @best()
   loop {
-    decreases @today.notches.sum() - current.notches.sum()
+    decreases block.valve_kv.size * current.notches.size - current.notches.sum()
 
     worst = current.worst()
-    eased = List.filled_by(current.notches.size, r => {
+    opened = List.filled_by(current.notches.size, r => {
       is_slowest = current.outcomes[block.radiators[r].room] == worst
       notch = current.notches[r]
-      if is_slowest and notch < @today.notches[r] { notch + 1 } else { notch }
+      can_open = not block.radiators[r].is_fixed and notch < block.valve_kv.size
+      if is_slowest and can_open { notch + 1 } else { notch }
     })
 
-    if eased == current.notches { return }
-    current = Trial.new(block, eased)
+    if opened == current.notches { return }
+    current = Trial.new(block, opened)
     @consider(current)
   }
 }
@@ -267,13 +266,14 @@ fn Advice.turn_each_valve(edit self, block: Building) {
     if block.radiators[r].is_fixed { continue }
     advised = @best().notches[r]
     if advised > 1 { @try_notch(block, r, advised - 1) }
-    if advised < @today.notches[r] { @try_notch(block, r, advised + 1) }
+    if advised < block.valve_kv.size { @try_notch(block, r, advised + 1) }
   }
 }
 
 fn Advice.try_notch(edit self, block: Building, r: Int, notch: Int) {
   proved require identical(block, @today.block)
-  proved require 0 <= r < @today.notches.size and 1 <= notch <= @today.notches[r]
+  proved require 0 <= r < block.radiators.size and not block.radiators[r].is_fixed
+  proved require 1 <= notch <= block.valve_kv.size
   claim identical(@today, old @today)
   claim @best().worst().beats((old self).best().worst())
     or identical(self, old self)
@@ -307,8 +307,8 @@ fn greediest(block: Building, trial: Trial, is_settled: [Bool], spared: Spared) 
 
 fn tighten(notches: [Int], chosen: [Int]) -> List<Int> {
   proved require every r in chosen { 0 <= r < notches.size and notches[r] > 1 }
-  claim only_tightens(notches, result)
-  claim every r in chosen { result[r] < notches[r] }
+  claim result.size == notches.size
+  claim every r, notch in result { notch == notches[r] - Int(chosen.has(r)) }
   claim chosen.is_empty() or result.sum() < notches.sum()
 
   var tighter = copy notches

@@ -46,7 +46,7 @@ test "a caretaker who follows the advice gets the better morning that it promise
   expect after == advised.outcomes
   expect before.any(was => after.all(now => score(now) < score(was)))
   for r, notch in advised.notches {
-    expect 1 <= notch <= block.notches[r]
+    expect 1 <= notch <= 8
     if block.radiators[r].is_fixed { expect notch == block.notches[r] }
   }
 }
@@ -56,7 +56,7 @@ test "easing back gains on what tightening alone finds" {
   var advice = Advice { today: Trial.new(block, block.notches), balanced: none }
   advice.tighten_in_steps(block, advice.today.outcomes, :slowest_rooms)
   expect advice.balanced?.worst() == :comfortable(79)
-  advice.ease_back(block)
+  advice.open_in_steps(block)
   expect advice.balanced?.worst() == :comfortable(76)
 }
 
@@ -235,7 +235,7 @@ fn expect_no_better_notch(block: Building) {
   best = advice.best()
   for r, advised in best.notches {
     for notch in [advised - 1, advised + 1] {
-      if block.radiators[r].is_fixed or not 1 <= notch <= block.notches[r] { continue }
+      if block.radiators[r].is_fixed or not 1 <= notch <= 8 { continue }
       var notches = copy best.notches
       notches[r] = notch
       after = outcome.of_rooms(block, morning.simulate(block, notches))
@@ -255,22 +255,18 @@ test "with too little heat, one notch on one valve can't better the advice" (see
 }
 
 test "the top floors don't freeze in a building that's too large to try each valve in" {
-  house = description.parse(samples.ash_json)
-  var terrace = description.Description { ..house, pipes: [] }, rooms = List<description.Room>()
-  terrace.pump.max_litres_per_hour *= 14.0
-  terrace.boiler.power_kw = 14.0 * 4.0
-  for number in 0..14 {
-    for pipe in house.pipes {
-      from = if pipe.from == "boiler" { "boiler" } else { "{pipe.from}{number}" }
-      terrace.pipes.push(description.Pipe { ..pipe, from, to: "{pipe.to}{number}" })
-    }
-
-    for room in house.rooms {
-      radiators = room.radiators.map(one => description.Radiator { ..one, at: "{one.at}{number}" })
-      rooms.push(description.Room { ..room, name: "{room.name} {number}", radiators })
-    }
-  }
-
-  terrace.rooms = rooms
+  terrace = samples.terrace(samples.ash_json)
   expect advise(Building.new(terrace)).best().worst() == :cold(192)
+}
+
+test "Flat 2C's valve is opened, and Linden Court isn't throttled down to it" {
+  advice = advise(samples.linden_court(flat_2c_notch: 2))
+  expect advice.best().worst() == :comfortable(76)
+  expect advice.turns().filter(turn => turn.opens()) == [Turn { radiator: 10, from: 2, to: 5 }]
+}
+
+test "valves are opened in a building that's too large to try each valve in" {
+  advice = advise(Building.new(samples.terrace(samples.two_risers_json)))
+  expect advice.turns().count(turn => turn.opens()) == 14
+  expect advice.best().worst() == :comfortable(55)
 }

@@ -182,7 +182,7 @@ test "once that one valve has been turned, the valves are left alone" with scena
     Top       2      23.3            2:38
 
     Slowest room today: Top, only 12.9 °C.
-    Leave the valves as they are. No step helped the slowest room without leaving another one cold.
+    Leave the valves as they are. No better setting was found.
 
     """)
 }
@@ -224,18 +224,18 @@ test "floors that have their own pipes are balanced" with scenarios {
     Two Risers: -5 °C outside. Rooms start at 16 °C and are comfortable at 20 °C.
 
     Room    Floor  Comfortable after  °C at 180 min
-    Shop        0  125 min → 83 min   21.5 → 23.7
-    Flat 1      1  46 min → 77 min    26.7 → 23.7
-    Flat 2      2  51 min → 81 min    26.1 → 23.3
+    Shop        0  125 min → 50 min   21.5 → 26.8
+    Flat 1      1  46 min → 54 min    26.7 → 25.8
+    Flat 2      2  51 min → 55 min    26.1 → 25.6
 
     Radiator  Notch  Litres an hour  Water arrives (min:s)
-    Shop      4      42.2 → 60.2     13:37 → 9:44
-    Flat 1    8 → 4  139.2 → 58.9    0:30 → 1:02
-    Flat 2    8 → 4  118.2 → 58.0    0:43 → 1:24
+    Shop      4 → 7  42.2 → 123.0    13:37 → 4:47
+    Flat 1    8 → 7  139.2 → 100.2   0:30 → 0:36
+    Flat 2    8      118.2 → 100.9   0:43 → 0:48
 
     Slowest room today: Shop, 125 min.
-    Slowest room once balanced: Shop, 83 min.
-    Recommended: tighten 2 valves, as shown under Notch.
+    Slowest room once balanced: Flat 2, 55 min.
+    Recommended: tighten 1 valve and open 1 valve, as shown under Notch.
 
     """)
 }
@@ -294,4 +294,43 @@ test "a valve that's said to be fixed by any other word is a mistake" with scena
       stderr: "heat-climbs: line 7: \"rooms[0].radiators[0].fixed\": must be true or false\n",
     }
   })
+}
+
+test "a valve that's too tight today is opened" with scenarios {
+  expect_report(mill_json, """
+    Mill House: -5 °C outside. Rooms start at 16 °C and are comfortable at 20 °C.
+
+    Room     Floor  Comfortable after      °C at 180 min
+    Kitchen      0  39 min → 44 min        27.8 → 27.0
+    Attic        1  only 11.8 °C → 48 min  11.8 → 26.5
+
+    Radiator  Notch  Litres an hour  Water arrives (min:s)
+    Kitchen   3      246.9 → 153.7   0:23 → 0:21
+    Attic     1 → 3  8.2 → 129.8     4:47 → 0:38
+
+    Slowest room today: Attic, only 11.8 °C.
+    Slowest room once balanced: Attic, 48 min.
+    Recommended: open 1 valve, as shown under Notch.
+
+    """)
+}
+
+const seized_mill_report = """
+  Mill House: -5 °C outside. Rooms start at 16 °C and are comfortable at 20 °C.
+
+  Room     Floor  Comfortable after  °C at 180 min
+  Kitchen      0  39 min             27.8
+  Attic        1  only 11.8 °C       11.8
+
+  Radiator  Notch      Litres an hour  Water arrives (min:s)
+  Kitchen   3 (fixed)  246.9           0:23
+  Attic     1 (fixed)  8.2             4:47
+
+  Slowest room today: Attic, only 11.8 °C.
+  Leave the valves as they are. No better setting was found.
+
+  """
+
+test "a fixed valve isn't opened, however cold its room" with scenarios {
+  expect_report(mill_json.replace(`"watts"`, `"fixed": true, "watts"`), seized_mill_report)
 }

@@ -49,10 +49,12 @@ pub fn draw(block: Building, advice: Advice) -> Text {
   before = Scene.new(block, plan, advice.today, timeline, widest_flow)
   left = draw_panel(before, scale, "Before balancing")
   right = if advice.balanced is some(trial) {
+    turns = advice.turns()
+    work = if turns.any(turn => turn.opens()) { "turning" } else { "tightening" }
     draw_panel(
       Scene.new(block, plan, trial, timeline, widest_flow),
       scale,
-      "After tightening {advice.turns().size.with_noun("valve", "valves")}",
+      "After {work} {turns.size.with_noun("valve", "valves")}",
     )
   } else {
     draw_panel(before, scale, "No change is recommended")

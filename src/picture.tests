@@ -628,3 +628,7 @@ test "a fixed valve is marked on both sides, and only then does the legend expla
       []
     }
 }
+
+test "the heading speaks of turning if any valve is opened" {
+  expect drawn(building.parse(samples.two_risers_json)).contains(">After turning 2 valves<")
+}

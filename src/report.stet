@@ -1,6 +1,6 @@
 // Puts the advice into words.
 import unicode
-import ./balance { Advice, Trial }
+import ./balance { Advice, Trial, Turn }
 import ./building { Building }
 import ./flow
 import ./outcome { slowest }
@@ -22,16 +22,22 @@ pub fn weather(block: Building) -> Text {
 // Returns the conclusion, a sentence at a time.
 fn verdict(block: Building, advice: Advice) -> List<Text> {
   today = "Slowest room today: {slowest_room(block, advice.today)}."
-  balanced = advice.balanced else return [today, "Leave the valves as they are. {no_gain}"]
-  turned = advice.turns().size
+  balanced = advice.balanced
+    else return [today, "Leave the valves as they are. No better setting was found."]
   [
     today,
     "Slowest room once balanced: {slowest_room(block, balanced)}.",
-    "Recommended: tighten {turned.with_noun("valve", "valves")}, as shown under Notch.",
+    "Recommended: {work(advice.turns())}, as shown under Notch.",
   ]
 }
 
-const no_gain = "No step helped the slowest room without leaving another one cold."
+fn work(turns: [Turn]) -> Text {
+  opened = turns.count(turn => turn.opens())
+  [("tighten", turns.size - opened), ("open", opened)]
+    .filter(((_, count)) => count > 0)
+    .map(((verb, count)) => "{verb} {count.with_noun("valve", "valves")}")
+    .join(" and ")
+}
 
 pub fn slowest_room(block: Building, trial: Trial) -> Text {
   "{block.rooms[slowest(trial.outcomes)].name}, {trial.worst().label()}"

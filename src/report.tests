@@ -60,7 +60,16 @@ test "setting the valves as the report says gives the morning that it reports" (
     == block.radiators.map(radiator => radiator.is_fixed)
 
   turned = radiators.count(row => row[1].contains("→"))
-  expect ending.contains(if turned == 0 { "Leave the valves" } else { "tighten {turned} valve" })
+  opened = radiators.count(row => notch_in(row[1], true) > notch_in(row[1], false))
+  expect ending.contains("Leave the valves") == (turned == 0)
+  for (verb, count) in [("tighten", turned - opened), ("open", opened)] {
+    expect if count == 0 {
+      not ending.contains(verb)
+    } else {
+      ending.contains("{verb} {count} valve")
+    }
+  }
+
   for is_balanced in [false, true] {
     notches = radiators.map(row => notch_in(row[1], is_balanced))
     expect is_balanced or notches == block.notches

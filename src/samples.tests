@@ -74,6 +74,28 @@ pub const two_risers_json = """
     \{"name": "Flat 2", "floor": 2, "area_m2": 16, "radiators": [\{"at": "second", "watts": 1500}]}]}
   """
 
+// Fourteen copies of a house on one boiler. With three radiators each, that's just over 40.
+pub fn terrace(house_json: Str) -> Description {
+  house = description.parse(house_json)
+  var terrace = description.Description { ..house, pipes: [] }, rooms = List<description.Room>()
+  terrace.pump.max_litres_per_hour *= 14.0
+  terrace.boiler.power_kw = house.boiler.power_kw.map(kilowatts => 14.0 * kilowatts)
+  for number in 0..14 {
+    for pipe in house.pipes {
+      from = if pipe.from == "boiler" { "boiler" } else { "{pipe.from}{number}" }
+      terrace.pipes.push(description.Pipe { ..pipe, from, to: "{pipe.to}{number}" })
+    }
+
+    for room in house.rooms {
+      radiators = room.radiators.map(one => description.Radiator { ..one, at: "{one.at}{number}" })
+      rooms.push(description.Room { ..room, name: "{room.name} {number}", radiators })
+    }
+  }
+
+  terrace.rooms = rooms
+  terrace
+}
+
 pub type Dial = Int where 0 <= it <= 7
 
 // One pipe of a generated building, and one radiator, which may hang anywhere on the pipes so far.
@@ -172,7 +194,12 @@ pub fn short_of_heat(seed: u64) -> Description {
 const linden_court_json: [u8] = embed "../examples/linden-court.json"
 
 // Six floors of four flats, on two risers.
-pub fn linden_court() -> Building { building.parse(linden_court_json.utf8_lossy()) }
+pub fn linden_court(flat_2c_notch: Int = 8) -> Building {
+  var described = description.parse(linden_court_json.utf8_lossy())
+  edit flat = described.rooms.first_where(room => room.name == "Flat 2C") else panic("no Flat 2C")
+  flat.radiators[0].notch = flat_2c_notch
+  Building.new(described)
+}
 
 // Any numbers that the file allows. Generated values lean toward the ends of their ranges.
 pub data Numbers {
