@@ -38,9 +38,11 @@ None.
   unless that gains nothing.
 - If no step gains, and there are at most 40 radiators, each valve is tried alone, in the order of
   the rooms' names.
-- After a gain, the search tries giving the slowest room its notches back. It then starts again
-  from its best settings until that gains nothing, so a caretaker who follows the advice and asks
-  again has nothing more to turn. Of equally good settings, it recommends the first that it found.
+- At first, and after each gain, the search opens the slowest room's valves a notch at a time. It
+  starts again from its best settings until that gains nothing, so a caretaker who follows the whole
+  advice and asks again has nothing more to turn. Of equally good settings, it recommends the first
+  that it found.
+- The advice is never worse than what the search finds without going wider than today's notches.
 - `--round` changes neither the advice nor the picture, and adds nothing if there's nothing to turn.
 - Reordering the file's rooms changes neither the advice nor the order of visits.
 - With nothing to recommend, the picture shows today's morning on both sides, and says so.

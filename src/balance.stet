@@ -1,5 +1,6 @@
 // Opens the slowest rooms' valves and tightens the greediest radiators' in steps, tries each valve
 // alone, and decides whether to recommend the result.
+import parallel
 import ./building { Building }
 import ./morning { Morning }
 import ./outcome { Outcome, slowest }
@@ -14,6 +15,9 @@ const most_valves_tried_alone = 40
 // Whose radiators a step leaves alone. It's usually best to spare the slowest rooms, but one of
 // them may have a greedy radiator that starves its others.
 type Spared = slowest_rooms | nobody
+
+// How far a search may open each valve.
+type Reach = todays_notch | widest_notch
 
 // A morning with the valves at some settings.
 pub type Trial {
@@ -121,8 +125,29 @@ pub fn advise(block: Building) -> Advice {
     every r in 0..block.notches.size { no_notch_helps(block, result, r) }
   }
 
-  var advice = Advice { today: Trial.new(block, block.notches), balanced: none }
-  advice.open_in_steps(block)
+  start = Advice { today: Trial.new(block, block.notches), balanced: none }
+  has_valve_to_open = any r, notch in block.notches { can_open(block, :widest_notch, r, notch) }
+  if not has_valve_to_open { return search(block, start, :widest_notch) }
+
+  // Opening a valve can gain a little and lead to a dead end, where tightening the others would
+  // have gained more. So a second search goes no wider than today.
+  (opened, tightened) = parallel.both_complete(
+    () => search(block, start, :widest_notch),
+    () => search(block, start, :todays_notch),
+  )
+  if not tightened.best().worst().beats(opened.best().worst()) { return opened }
+  search(block, tightened, :widest_notch)
+}
+
+fn search(block: Building, start: Advice, reach: Reach) -> Advice {
+  proved require identical(block, start.today.block)
+  claim identical(result.today, start.today)
+  claim if reach is :widest_notch and block.notches.size <= 40 {
+    every r in 0..block.notches.size { no_notch_helps(block, result, r) }
+  }
+
+  var advice = start
+  advice.open_in_steps(block, reach)
 
   // A step that was taken back may help once other valves have moved. So the search starts again
   // from its best settings, until that gains nothing.
@@ -139,11 +164,11 @@ pub fn advise(block: Building) -> Advice {
     // These are the steps that a caretaker would get if he followed the advice and asked again.
     if advice.best().worst() == so_far { advice.tighten_greediest(block, advice.best().outcomes) }
     if advice.best().worst() == so_far and block.notches.size <= most_valves_tried_alone {
-      advice.turn_each_valve(block)
+      advice.turn_each_valve(block, reach)
     }
 
     if advice.best().worst() == so_far { return advice }
-    advice.open_in_steps(block)
+    advice.open_in_steps(block, reach)
   }
 }
 
@@ -222,7 +247,7 @@ fn Advice.tighten_in_steps(edit self, block: Building, protected: [Outcome], spa
 // Opens the slowest room's valves by a notch, until the slowest room has none to open. They may be
 // too tight today, or an early step may have been one too many, now that other rooms have caught
 // up.
-fn Advice.open_in_steps(edit self, block: Building) {
+fn Advice.open_in_steps(edit self, block: Building, reach: Reach) {
   proved require identical(block, @today.block)
   claim identical(@today, old @today), not (old self).best().worst().beats(@best().worst())
 
@@ -234,8 +259,7 @@ fn Advice.open_in_steps(edit self, block: Building) {
     opened = List.filled_by(current.notches.size, r => {
       is_slowest = current.outcomes[block.radiators[r].room] == worst
       notch = current.notches[r]
-      can_open = not block.radiators[r].is_fixed and notch < block.valve_kv.size
-      if is_slowest and can_open { notch + 1 } else { notch }
+      if is_slowest and can_open(block, reach, r, notch) { notch + 1 } else { notch }
     })
 
     if opened == current.notches { return }
@@ -245,11 +269,11 @@ fn Advice.open_in_steps(edit self, block: Building) {
 }
 
 // Tries each valve a notch tighter and a notch wider, and keeps every turn that gains.
-fn Advice.turn_each_valve(edit self, block: Building) {
+fn Advice.turn_each_valve(edit self, block: Building, reach: Reach) {
   proved require identical(block, @today.block)
   claim identical(@today, old @today)
   claim @best().worst().beats((old self).best().worst()) or identical(self, old self)
-  claim if identical(self, old self) {
+  claim if reach is :widest_notch and identical(self, old self) {
     every r in 0..@today.notches.size { no_notch_helps(block, self, r) }
   }
 
@@ -259,14 +283,14 @@ fn Advice.turn_each_valve(edit self, block: Building) {
     .sorted_by(r => block.rooms[block.radiators[r].room].name[..])
   for done, r in valves {
     invariant @best().worst().beats((old self).best().worst()) or identical(self, old self)
-    invariant if identical(self, old self) {
+    invariant if reach is :widest_notch and identical(self, old self) {
       every tried in valves[..done] { no_notch_helps(block, old self, tried) }
     }
 
     if block.radiators[r].is_fixed { continue }
     advised = @best().notches[r]
     if advised > 1 { @try_notch(block, r, advised - 1) }
-    if advised < block.valve_kv.size { @try_notch(block, r, advised + 1) }
+    if can_open(block, reach, r, advised) { @try_notch(block, r, advised + 1) }
   }
 }
 
@@ -280,6 +304,15 @@ fn Advice.try_notch(edit self, block: Building, r: Int, notch: Int) {
       and gains_nothing(self, Trial.new(block, with_notch(@best().notches, r, notch)))
 
   @consider(Trial.new(block, with_notch(@best().notches, r, notch)))
+}
+
+fn can_open(block: Building, reach: Reach, r: Int, notch: Int) -> Bool {
+  widest = match reach {
+    :todays_notch => block.notches[r]
+    :widest_notch => block.valve_kv.size
+  }
+
+  notch < widest and not block.radiators[r].is_fixed
 }
 
 // Of the radiators that can still be tightened, returns those that take the most water for their

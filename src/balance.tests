@@ -46,7 +46,7 @@ test "a caretaker who follows the advice gets the better morning that it promise
   expect after == advised.outcomes
   expect before.any(was => after.all(now => score(now) < score(was)))
   for r, notch in advised.notches {
-    expect 1 <= notch <= 8
+    expect 1 <= notch <= block.valve_kv.size
     if block.radiators[r].is_fixed { expect notch == block.notches[r] }
   }
 }
@@ -56,7 +56,7 @@ test "easing back gains on what tightening alone finds" {
   var advice = Advice { today: Trial.new(block, block.notches), balanced: none }
   advice.tighten_in_steps(block, advice.today.outcomes, :slowest_rooms)
   expect advice.balanced?.worst() == :comfortable(79)
-  advice.open_in_steps(block)
+  advice.open_in_steps(block, :widest_notch)
   expect advice.balanced?.worst() == :comfortable(76)
 }
 
@@ -235,7 +235,7 @@ fn expect_no_better_notch(block: Building) {
   best = advice.best()
   for r, advised in best.notches {
     for notch in [advised - 1, advised + 1] {
-      if block.radiators[r].is_fixed or not 1 <= notch <= 8 { continue }
+      if block.radiators[r].is_fixed or not 1 <= notch <= block.valve_kv.size { continue }
       var notches = copy best.notches
       notches[r] = notch
       after = outcome.of_rooms(block, morning.simulate(block, notches))
@@ -269,4 +269,40 @@ test "valves are opened in a building that's too large to try each valve in" {
   advice = advise(Building.new(samples.terrace(samples.two_risers_json)))
   expect advice.turns().count(turn => turn.opens()) == 14
   expect advice.best().worst() == :comfortable(55)
+}
+
+test "a small gain from opening one valve doesn't hide a large one from tightening two" {
+  // Opening the top floor's valve gets it to 19.3 degrees, and no step gains from there.
+  advice = advise(building.parse("""
+    \{"name": "Dead End", "pump": \{"head_m": 1, "max_litres_per_hour": 390},
+    "valve_kv": [0.2, 0.5, 1.5],
+    "pipes": [
+      \{"from": "boiler", "to": "a", "length_m": 20, "bore_mm": 16},
+      \{"from": "a", "to": "b", "length_m": 3, "bore_mm": 16},
+      \{"from": "b", "to": "c", "length_m": 8, "bore_mm": 12}],
+    "rooms": [
+      \{"name": "Low", "floor": 0, "area_m2": 25, "radiators": [\{"at": "a", "watts": 2000}]},
+      \{"name": "Mid", "floor": 1, "area_m2": 25, "radiators": [\{"at": "b", "watts": 2000}]},
+      \{"name": "Top", "floor": 2, "area_m2": 20, "radiators": [
+        \{"at": "c", "watts": 2000, "notch": 2}]}]}
+    """))
+  expect advice.best().notches == [2, 2, 2] and advice.best().worst() == :comfortable(128)
+}
+
+test "with too little heat and coarse valves that stand anywhere, the advice keeps its promises" (
+  seed: u64,
+) {
+  var described = samples.badly_set(seed)
+  block = Building.new(described)
+  advice = advise(block)
+  tightened = search(block, Advice { today: advice.today, balanced: none }, :todays_notch)
+  expect score(advice.best().worst()) <= score(tightened.best().worst())
+  expect_no_better_notch(block)
+  expect_nothing_more_to_turn(described)
+  described.rooms.reverse()
+  expect settings(Building.new(described)) == settings(block)
+}
+
+test "asking again finds nothing in a large building whose valves were opened" {
+  expect_nothing_more_to_turn(samples.terrace(samples.two_risers_json))
 }

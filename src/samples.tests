@@ -191,6 +191,18 @@ pub fn short_of_heat(seed: u64) -> Description {
   }
 }
 
+// The same, with valves that have three notches, stand at any of them and may be fixed.
+pub fn badly_set(seed: u64) -> Description {
+  var described = short_of_heat(seed), rng = random.new(~seed)
+  described.valve_kv = [0.2, 0.5, 1.5]
+  for edit room in described.rooms {
+    room.radiators[0].notch = 1 + rng.below(3)
+    room.radiators[0].fixed = rng.below(8) == 0
+  }
+
+  described
+}
+
 const linden_court_json: [u8] = embed "../examples/linden-court.json"
 
 // Six floors of four flats, on two risers.
