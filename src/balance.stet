@@ -3,7 +3,7 @@
 import parallel
 import ./building { Building }
 import ./morning { Morning }
-import ./outcome { Outcome, slowest }
+import ./outcome { Outcome, worst_of }
 
 // A step tightens every radiator that's at least this greedy, as a share of the greediest. That
 // keeps the steps few in a large building.
@@ -91,7 +91,7 @@ pub fn Trial.new(block: Building, take notches: List<Int>) -> Trial {
   Trial { notches, outcomes: outcome.of_rooms(block, run), morning: run, block: proof_only(block) }
 }
 
-pub fn Trial.worst(self) -> Outcome { @outcomes[slowest(@outcomes)] }
+pub fn Trial.worst(self) -> Outcome { worst_of(@outcomes) }
 
 pub data Turn { radiator: Int, from: Int, to: Int }
 
@@ -180,7 +180,7 @@ spec fn left_to_gain(ending: Outcome) -> Int {
   }
 }
 
-fn Advice.best(self) -> read Trial { @balanced else @today }
+pub fn Advice.best(self) -> read Trial { @balanced else @today }
 
 fn Advice.warms_a_cold_room(self) -> Bool { not keeps_comfort(@best().outcomes, @today.outcomes) }
 
@@ -364,7 +364,7 @@ fn goes_too_far(protected: [Outcome], before: Trial, after: Trial, room: Int) ->
   before.worst().beats(after.outcomes[room]) or loses_comfort(protected[room], after.outcomes[room])
 }
 
-fn loses_comfort(before: Outcome, after: Outcome) -> Bool {
+pub fn loses_comfort(before: Outcome, after: Outcome) -> Bool {
   before is :comfortable(_) and after is :cold(_)
 }
 

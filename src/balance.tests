@@ -73,7 +73,7 @@ test "a step that spares the slowest room spares all its radiators, however gree
   // The bath is now too big to warm, though its second radiator takes the most water for its size.
   block = building.parse(samples.mews_json.replace(`"area_m2": 6`, `"area_m2": 60`))
   today = Trial.new(block, block.notches)
-  expect block.rooms[slowest(today.outcomes)].name == "Bath"
+  expect block.rooms[outcome.slowest(today.outcomes)].name == "Bath"
   chosen = Spared.all.map(spared => {
     greediest(block, today, List.filled(6, false), spared).map(r => block.radiators[r].name)
   })

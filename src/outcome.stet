@@ -87,6 +87,8 @@ pub fn slowest(outcomes: [Outcome]) -> Int {
   found
 }
 
+pub fn worst_of(outcomes: [Outcome]) -> Outcome { outcomes[slowest(outcomes)] }
+
 pub fn Outcome.label(self) -> Text {
   match self {
     :comfortable(minute) => "{minute} min"
