@@ -334,3 +334,174 @@ const seized_mill_report = """
 test "a fixed valve isn't opened, however cold its room" with scenarios {
   expect_report(mill_json.replace(`"watts"`, `"fixed": true, "watts"`), seized_mill_report)
 }
+
+// Without --round, the report has to lack just the table, and the picture has to be the same.
+fn expect_round(source: Str, stdout: Str) {
+  with_tool(() => {
+    write_file("building.json", source)
+    expect run_command("building.json morning.svg --round") == CommandResult { stdout }
+    expect run_command("building.json plain.svg").stdout == stdout.cut_text("\nVisit  ").0
+    expect read_file("morning.svg") == read_file("plain.svg")
+  })
+}
+
+test "the round takes the best visit first" with scenarios {
+  source = """
+    \{"name": "Fir House", "pump": \{"head_m": 2, "max_litres_per_hour": 150},
+    "valve_kv": [0.2, 0.5, 1.5],
+    "pipes": [
+      \{"from": "boiler", "to": "a", "length_m": 20, "bore_mm": 12},
+      \{"from": "a", "to": "b", "length_m": 8, "bore_mm": 12},
+      \{"from": "b", "to": "c", "length_m": 20, "bore_mm": 12}],
+    "rooms": [
+      \{"name": "Low", "floor": 0, "area_m2": 10, "radiators": [\{"at": "a", "watts": 1200}]},
+      \{"name": "Mid", "floor": 1, "area_m2": 10, "radiators": [\{"at": "b", "watts": 1000}]},
+      \{"name": "Top", "floor": 2, "area_m2": 16, "radiators": [
+        \{"at": "c", "watts": 1280, "notch": 1}]}]}
+    """
+  expect_round(source, """
+    Fir House: -5 °C outside. Rooms start at 16 °C and are comfortable at 20 °C.
+
+    Room  Floor  Comfortable after           °C at 180 min
+    Low       0  39 min → 67 min             29.1 → 25.2
+    Mid       1  100 min → 117 min           22.3 → 21.6
+    Top       2  only 6.2 °C → only 19.4 °C  6.2 → 19.4
+
+    Radiator  Notch  Litres an hour  Water arrives (min:s)
+    Low       3 → 1  82.7 → 33.1     1:09 → 1:14
+    Mid       3 → 1  32.0 → 24.8     2:40 → 1:56
+    Top       1 → 3  3.9 → 52.9      37:35 → 4:30
+
+    Slowest room today: Top, only 6.2 °C.
+    Slowest room once balanced: Top, only 19.4 °C.
+    Recommended: tighten 2 valves and open 1 valve, as shown under Notch.
+
+    Visit  Room  Notch  Slowest room then  May stop
+        1  Low   3 → 1  Top, only 9.4 °C   yes
+        2  Mid   3 → 1  Top, only 16.6 °C  yes
+        3  Top   1 → 3  Top, only 19.4 °C  yes
+
+    """)
+}
+
+test "a visit lists all of its room's notches" with scenarios {
+  source = """
+    \{"name": "Hazel House", "pump": \{"head_m": 4, "max_litres_per_hour": 150},
+    "valve_kv": [0.2, 1.5],
+    "pipes": [
+      \{"from": "boiler", "to": "a", "length_m": 8, "bore_mm": 16},
+      \{"from": "a", "to": "b", "length_m": 3, "bore_mm": 10},
+      \{"from": "b", "to": "c", "length_m": 8, "bore_mm": 12}],
+    "rooms": [
+      \{"name": "Low", "floor": 0, "area_m2": 16, "radiators": [
+        \{"at": "a", "watts": 960}, \{"at": "a", "watts": 960}]},
+      \{"name": "Mid", "floor": 1, "area_m2": 10, "radiators": [
+        \{"at": "b", "watts": 400, "notch": 1, "fixed": true}, \{"at": "b", "watts": 400}]},
+      \{"name": "Top", "floor": 2, "area_m2": 20, "radiators": [
+        \{"at": "c", "watts": 2000, "notch": 1}]}]}
+    """
+  expect_round(source, """
+    Hazel House: -5 °C outside. Rooms start at 16 °C and are comfortable at 20 °C.
+
+    Room  Floor  Comfortable after       °C at 180 min
+    Low       0  37 min → 58 min         29.5 → 26.4
+    Mid       1  only 17.9 °C → 105 min  17.9 → 21.9
+    Top       2  only 6.5 °C → 105 min   6.5 → 22.2
+
+    Radiator         Notch      Litres an hour  Water arrives (min:s)
+    Low, radiator 1  2 → 1      60.2 → 28.9     0:40 → 0:41
+    Low, radiator 2  2 → 1      60.2 → 28.9     0:40 → 0:41
+    Mid, radiator 1  1 (fixed)  2.9 → 16.6      1:12 → 0:51
+    Mid, radiator 2  2 → 1      21.7 → 16.6     1:12 → 0:51
+    Top              1 → 2      2.8 → 53.0      20:44 → 1:53
+
+    Slowest room today: Top, only 6.5 °C.
+    Slowest room once balanced: Mid, 105 min.
+    Recommended: tighten 3 valves and open 1 valve, as shown under Notch.
+
+    Visit  Room  Notch             Slowest room then  May stop
+        1  Low   2 → 1, 2 → 1      Top, only 10.5 °C  yes
+        2  Top   1 → 2             Top, only 17.2 °C  yes
+        3  Mid   1 (fixed), 2 → 1  Mid, 105 min       yes
+
+    """)
+}
+
+test "he may not stop while a room is left cold" with scenarios {
+  source = """
+    \{"name": "Larch House", "pump": \{"head_m": 1, "max_litres_per_hour": 150},
+    "valve_kv": [0.2, 0.5, 1.5],
+    "pipes": [
+      \{"from": "boiler", "to": "a", "length_m": 3, "bore_mm": 10},
+      \{"from": "a", "to": "b", "length_m": 3, "bore_mm": 10},
+      \{"from": "b", "to": "c", "length_m": 20, "bore_mm": 10}],
+    "rooms": [
+      \{"name": "Low", "floor": 0, "area_m2": 20, "radiators": [\{"at": "a", "watts": 2000}]},
+      \{"name": "Mid", "floor": 1, "area_m2": 10, "radiators": [
+        \{"at": "b", "watts": 800, "notch": 3}]},
+      \{"name": "Top", "floor": 2, "area_m2": 16, "radiators": [\{"at": "c", "watts": 1600}]}]}
+    """
+  expect_round(source, """
+    Larch House: -5 °C outside. Rooms start at 16 °C and are comfortable at 20 °C.
+
+    Room  Floor  Comfortable after      °C at 180 min
+    Low       0  59 min → 147 min       25.5 → 20.7
+    Mid       1  108 min → 115 min      21.7 → 21.5
+    Top       2  only 7.7 °C → 151 min  7.7 → 20.5
+
+    Radiator  Notch  Litres an hour  Water arrives (min:s)
+    Low       3 → 1  85.1 → 34.8     0:07 → 0:09
+    Mid       3 → 1  32.3 → 29.1     0:30 → 0:22
+    Top       3      6.0 → 40.4      16:16 → 2:42
+
+    Slowest room today: Top, only 7.7 °C.
+    Slowest room once balanced: Top, 151 min.
+    Recommended: tighten 2 valves, as shown under Notch.
+
+    Visit  Room  Notch  Slowest room then  May stop
+        1  Mid   3 → 1  Top, only 12.9 °C  no, Mid is left cold
+        2  Low   3 → 1  Top, 151 min       yes
+
+    """)
+}
+
+test "he may not stop while the morning is worse than today's" with scenarios {
+  source = """
+    \{"name": "Maple House", "pump": \{"head_m": 2, "max_litres_per_hour": 200},
+    "valve_kv": [0.2, 1.5],
+    "pipes": [
+      \{"from": "boiler", "to": "a", "length_m": 8, "bore_mm": 16},
+      \{"from": "a", "to": "b", "length_m": 3, "bore_mm": 10}],
+    "rooms": [
+      \{"name": "Shop", "floor": 0, "area_m2": 16, "radiators": [\{"at": "a", "watts": 1600}]},
+      \{"name": "Office", "floor": 0, "area_m2": 16, "radiators": [\{"at": "a", "watts": 1600}]},
+      \{"name": "Top", "floor": 1, "area_m2": 10, "radiators": [\{"at": "b", "watts": 800}]}]}
+    """
+  expect_round(source, """
+    Maple House: -5 °C outside. Rooms start at 16 °C and are comfortable at 20 °C.
+
+    Room    Floor  Comfortable after  °C at 180 min
+    Shop        0  56 min → 74 min    25.9 → 24.1
+    Office      0  56 min → 74 min    25.9 → 24.1
+    Top         1  107 min → 80 min   21.8 → 23.1
+
+    Radiator  Notch  Litres an hour  Water arrives (min:s)
+    Shop      2 → 1  77.8 → 52.1     0:31 → 0:38
+    Office    2 → 1  77.8 → 52.1     0:31 → 0:38
+    Top       2 → 1  34.0 → 50.2     0:56 → 0:55
+
+    Slowest room today: Top, 107 min.
+    Slowest room once balanced: Top, 80 min.
+    Recommended: tighten 3 valves, as shown under Notch.
+
+    Visit  Room    Notch  Slowest room then     May stop
+        1  Office  2 → 1  Office, only 16.8 °C  no, Office is left cold
+        2  Shop    2 → 1  Shop, 115 min         no, worse than today
+        3  Top     2 → 1  Top, 80 min           yes
+
+    """)
+}
+
+test "with nothing to turn, there's no round" with scenarios {
+  expect_round(mill_json.replace(`"watts"`, `"fixed": true, "watts"`), seized_mill_report)
+}

@@ -91,7 +91,7 @@ fn draw_panel(scene: Scene, scale: Scale, heading: Str) -> Html {
   walls_x = (panel_width(scene.plan) + boiler_room - scene.plan.width) / 2
   """
     <text class="heading">{heading}</text>
-    <text class="soft" y="24">Slowest room: {unicode.truncate_start(report.slowest_room(scene.block, scene.trial), 60)}</text>
+    <text class="soft" y="24">Slowest room: {unicode.truncate_start(report.slowest_room(scene.block, scene.trial.outcomes), 60)}</text>
     <g transform="translate({walls_x} {heading_height + roof_height})">{cutaway.draw(scene)}{plumbing.draw(scene)}</g>
     <g transform="translate(0 {chart_top(scene.plan)})">{chart.draw(scene, scale, panel_width(scene.plan))}</g>
     """

@@ -3,15 +3,21 @@ import unicode
 import ./balance { Advice, Trial, Turn }
 import ./building { Building }
 import ./flow
-import ./outcome { slowest }
+import ./outcome { Outcome, slowest, worst_of }
+import ./round { Visit }
 
-pub fn write(block: Building, advice: Advice) -> Text {
-  [
+pub fn write(block: Building, advice: Advice, visits: [Visit] = []) -> Text {
+  report = [
     "{block.name}: {weather(block)}\n",
     room_table(block, advice),
     radiator_table(block, advice),
     verdict(block, advice).join("\n"),
   ].join("\n")
+  if visits.is_empty() {
+    report
+  } else {
+    "{report}\n\n{visit_table(block, advice, visits).trim_end()}"
+  }
 }
 
 pub fn weather(block: Building) -> Text {
@@ -21,12 +27,12 @@ pub fn weather(block: Building) -> Text {
 
 // Returns the conclusion, a sentence at a time.
 fn verdict(block: Building, advice: Advice) -> List<Text> {
-  today = "Slowest room today: {slowest_room(block, advice.today)}."
+  today = "Slowest room today: {slowest_room(block, advice.today.outcomes)}."
   balanced = advice.balanced
     else return [today, "Leave the valves as they are. No better setting was found."]
   [
     today,
-    "Slowest room once balanced: {slowest_room(block, balanced)}.",
+    "Slowest room once balanced: {slowest_room(block, balanced.outcomes)}.",
     "Recommended: {work(advice.turns())}, as shown under Notch.",
   ]
 }
@@ -39,8 +45,8 @@ fn work(turns: [Turn]) -> Text {
     .join(" and ")
 }
 
-pub fn slowest_room(block: Building, trial: Trial) -> Text {
-  "{block.rooms[slowest(trial.outcomes)].name}, {trial.worst().label()}"
+pub fn slowest_room(block: Building, outcomes: [Outcome]) -> Text {
+  "{block.rooms[slowest(outcomes)].name}, {worst_of(outcomes).label()}"
 }
 
 fn room_table(block: Building, advice: Advice) -> Text {
@@ -73,6 +79,30 @@ fn radiator_table(block: Building, advice: Advice) -> Text {
   }
 
   unicode.format_table(rows, [:left, :left, :left, :left])
+}
+
+fn visit_table(block: Building, advice: Advice, visits: [Visit]) -> Text {
+  var notches = List.filled(block.rooms.size, List<Text>())
+  for r, radiator in block.radiators { notches[radiator.room].push(notch_label(block, advice, r)) }
+
+  var rows: List<List<Text>> = [["Visit", "Room", "Notch", "Slowest room then", "May stop"]]
+  for index, visit in visits {
+    may_stop: Text = match visit.verdict {
+      :may_stop => "yes"
+      :leaves_cold(room) => "no, {block.rooms[room].name} is left cold"
+      :worse_than_today => "no, worse than today"
+    }
+
+    rows.push([
+      "{index + 1}",
+      block.rooms[visit.room].name,
+      notches[visit.room].join(", "),
+      slowest_room(block, visit.outcomes),
+      may_stop,
+    ])
+  }
+
+  unicode.format_table(rows, [:right, :left, :left, :left, :left])
 }
 
 fn notch_label(block: Building, advice: Advice, r: Int) -> Text {

@@ -92,3 +92,33 @@ test "setting the valves as the report says gives the morning that it reports" (
     expect ending.contains("Slowest room {heading}: {named[0]}, {side(named[2], is_balanced)}.")
   }
 }
+
+test "making the visits as the table says gives the mornings that it reports" (branches: Branches) {
+  block = grown(branches)
+  advice = balance.advise(block)
+  advised = advice.balanced else return
+  parts = write(block, advice, round.plan(block, advice)).split_text("\n\n").map(part => "{part}")
+  var notches = copy block.notches
+  for index, row in cells(parts[4]) {
+    valves = List
+      .filled_by(notches.size, r => r)
+      .filter(r => block.rooms[block.radiators[r].room].name == row[1])
+    labels = row[2].split_text(", ").list()
+    expect row[0] == "{index + 1}" and labels.size == valves.size
+    for nth, r in valves {
+      expect notch_in(labels[nth], false) == notches[r]
+      notches[r] = notch_in(labels[nth], true)
+    }
+
+    then = Trial.new(block, notches)
+    expect row[3] == "{block.rooms[slowest(then.outcomes)].name}, {then.worst().label()}"
+    is_safe = not advice.today.worst().beats(then.worst())
+      and every room, was in advice.today.outcomes {
+        was is :cold(_) or then.outcomes[room] is :comfortable(_)
+      }
+
+    expect (row[4] == "yes") == is_safe
+  }
+
+  expect notches == advised.notches
+}

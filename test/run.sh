@@ -24,5 +24,6 @@ expect_text err 'no such file or folder'
 expect_exit 0 "$PROGRAM" --help
 expect_text out usage
 
-expect_exit 0 "$PROGRAM" "$(dirname "$0")/../examples/linden-court.json" out.svg
+expect_exit 0 "$PROGRAM" "$(dirname "$0")/../examples/linden-court.json" out.svg --round
 expect_text out 'Slowest room once balanced: Flat 0D, 76 min.'
+tail -n 1 out | grep -qE '^ +22 .* Flat 0D, 76 min +yes$'
