@@ -4,6 +4,9 @@ import ./balance { Advice, Trial }
 import ./building { Building }
 import ./outcome { Outcome, worst_of }
 
+// Trying every next visit takes about n² / 2 mornings, so a larger building gets a cheaper order.
+const most_radiators_for_best_first = 40
+
 pub type Verdict = may_stop | leaves_cold(room: Int) | worse_than_today
 
 // A room whose valves are set to the advice, and how the whole building stands afterward.
@@ -12,7 +15,13 @@ pub data Visit { room: Int, notches: List<Int>, outcomes: List<Outcome>, verdict
 pub fn plan(block: Building, advice: Advice) -> List<Visit> {
   proved require identical(advice.today.block, block)
 
-  order = best_first(block, advice, rooms_to_visit(block, advice))
+  rooms = rooms_to_visit(block, advice)
+  order = if block.radiators.size <= most_radiators_for_best_first {
+    best_first(block, advice, rooms)
+  } else {
+    by_todays_results(block, advice, rooms)
+  }
+
   parallel.filled_by(order.size, v => Visit.new(block, advice, order[..v], order[v]))
 }
 
@@ -42,6 +51,22 @@ fn best_first(block: Building, advice: Advice, rooms: [Int]) -> List<Int> {
   }
 
   order
+}
+
+// Rooms with a valve to open come first, from the slowest on. The rest follow from the quickest on,
+// since those can best spare the water.
+fn by_todays_results(block: Building, advice: Advice, take rooms: List<Int>) -> List<Int> {
+  today = advice.today.outcomes
+  opened = Set.of(
+    advice.turns().filter(turn => turn.opens()).map(turn => block.radiators[turn.radiator].room)
+  )
+  rooms.sort_with((a, b) => match (opened.has(a), opened.has(b)) {
+    (true, true) => today[b].beats(today[a])
+    (false, false) => today[a].beats(today[b])
+    (is_first, _) => is_first
+  })
+
+  rooms
 }
 
 fn Visit.new(block: Building, advice: Advice, earlier: [Int], room: Int) -> Visit {

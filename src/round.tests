@@ -90,3 +90,44 @@ test "a tie goes to the name that sorts first, by code point" {
     .replace("Mid", first)
   expect checked_round(description.parse(source)) == [first, second]
 }
+
+// A terrace with some valves to open and some to tighten. Its rooms differ in size, and are low
+// enough to get comfortable in a short morning.
+fn uneven_terrace(radiators: Int) -> Description {
+  var described = samples.terrace(samples.tower_json.replace(`"at": "c"`, `"at": "c", "notch": 3`))
+  described.morning.minutes = 15
+  described.rooms = List.filled_by(radiators, index => {
+    description.Room { ..described.rooms[index], height_m: 0.1 + 0.02 * F64(index % 4) }
+  })
+
+  described
+}
+
+test "with 40 radiators, each visit is still the best" {
+  expect checked_round(uneven_terrace(40)).size > 20
+}
+
+test "with 41 radiators, the order goes by today's results, and the rows are just as true" {
+  var described = uneven_terrace(41), orders = List<List<Text>>()
+  for _ in 0..2 {
+    block = Building.new(described)
+    advice = balance.advise(block)
+    var notches = copy block.notches, keys = List<(Bool, Int, Text)>()
+    for visit in plan(block, advice) {
+      expect visit == plain_visit(block, advice, notches, visit.room) and visit.notches != notches
+      only_tightens = visit.notches.sum() < notches.sum()
+      today = score([advice.today.outcomes[visit.room]])
+      keys.push(
+        (only_tightens, if only_tightens { today } else { -today }, block.rooms[visit.room].name)
+      )
+      notches = visit.notches
+    }
+
+    expect notches == advice.best().notches
+    expect keys.is_sorted() and keys[0].0 != keys[keys.size - 1].0
+    orders.push(keys.map(key => key.2))
+    described.rooms.reverse()
+  }
+
+  expect orders[0] == orders[1]
+}

@@ -1,10 +1,11 @@
 #!/usr/bin/env python3
-"""Runs the built program on a tower of 20 floors and 240 rooms, and checks the SVG as XML.
+"""Runs the built program on a tower of 20 floors and 240 rooms, and checks its round and its SVG.
 
 For other sizes, pass the floors, the risers and the minutes.
 """
 import json
 import os
+import re
 import subprocess
 import sys
 from xml.etree import ElementTree
@@ -29,9 +30,15 @@ pump = {"head_m": 8, "max_litres_per_hour": 200 * len(rooms)}
 with open("large.json", "w") as file:
     json.dump({"name": "Large", "morning": {"minutes": minutes}, "pump": pump, "pipes": pipes, "rooms": rooms}, file)
 
-report = subprocess.check_output([os.environ["PROGRAM"], "large.json", "large.svg"], encoding="utf-8")
-print("\n".join(report.splitlines()[-3:]))
-assert "Recommended: tighten" in report
+report = subprocess.check_output([os.environ["PROGRAM"], "large.json", "large.svg", "--round"], encoding="utf-8")
+_, _, valves, verdict, visits = report.split("\n\n")
+print(verdict)
+assert "Recommended: tighten" in verdict
+
+# The visits make exactly the recommended turns, and end with the promised result.
+valves, visits = ([re.split("  +", line.strip()) for line in table.splitlines()[1:]] for table in (valves, visits))
+assert sorted(row[1:3] for row in visits) == sorted(row[:2] for row in valves if "→" in row[1])
+assert f"once balanced: {visits[-1][3]}." in verdict and visits[-1][4] == "yes"
 
 picture = ElementTree.parse("large.svg").getroot()
 assert len(picture.findall(f".//{SVG}g[@class='room']")) == 2 * len(rooms)
