@@ -104,6 +104,7 @@ fn uneven_terrace(radiators: Int) -> Description {
 }
 
 test "with 40 radiators, each visit is still the best" {
+  set_time_limit(120s)
   expect checked_round(uneven_terrace(40)).size > 20
 }
 
