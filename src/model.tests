@@ -80,7 +80,8 @@ fn Model.run_a_second(edit self) {
     for r in 0..@radiators.size {
       if @block.radiators[r].room != index { continue }
       @radiators[r].take_in(from_celsius(supply[@block.radiators[r].junction]))
-      joules += @radiators[r].give_heat(from_celsius(@rooms_c[index]))
+      air = from_celsius(@rooms_c[index])
+      joules += @radiators[r].give_heat(air, @radiators[r].output(air))
     }
 
     room = @block.rooms[index]

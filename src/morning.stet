@@ -235,9 +235,12 @@ fn heat_rooms(block: Building, edit radiators: [Radiator], edit rooms_c: [F64]) 
       and heater.is_reached == (old radiators)[r].is_reached
   }
 
+  // As separate passes, these let the processor work on several radiators at once.
+  air = block.radiators.map(shape => from_celsius(rooms_c[shape.room]))
+  outputs = List.filled_by(air.size, r => radiators[r].output(air[r]))
   var gains = List.filled(rooms_c.size, 0.0)
   for r, shape in block.radiators {
-    gains[shape.room] += radiators[r].give_heat(from_celsius(rooms_c[shape.room]))
+    gains[shape.room] += radiators[r].give_heat(air[r], outputs[r])
   }
 
   // The loss goes by the temperature at the end of the second, so that even the draughtiest room

@@ -82,14 +82,19 @@ pub fn Radiator.take_in(edit self, parcel: Temperature) {
   @outlet = upstream
 }
 
-// Warms the air for one second, and returns the joules given up. Air never warms a radiator.
-pub fn Radiator.give_heat(edit self, air: Temperature) -> F64 {
+// The watts that it gives just now for each degree that it's above the air.
+pub fn Radiator.output(self, air: Temperature) -> F64 {
+  difference = celsius(@sections.sum(section => max(section - air, 0))) / F64(section_count)
+  @rated_watts_per_k * (difference / rated_difference).pow(output_exponent - 1.0)
+}
+
+// Warms the air for one second at that output, and returns the joules given up. Air never warms a
+// radiator.
+pub fn Radiator.give_heat(edit self, air: Temperature, output: F64) -> F64 {
   claim is_no_warmer(@sections, old @sections)
   claim @cold == old @cold, @is_reached == old @is_reached
 
   before = @sections.sum()
-  difference = celsius(@sections.sum(section => max(section - air, 0))) / F64(section_count)
-  output = @rated_watts_per_k * (difference / rated_difference).pow(output_exponent - 1.0)
 
   // Going by the gap that's left at the end of the second keeps a tiny room from overshooting.
   cooling = share_of(output / (1.0 + output * @k_per_joule) / @joules_per_k)

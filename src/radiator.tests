@@ -13,7 +13,7 @@ fn Radiator.run(edit self, seconds: Int) -> F64 {
   var given = 0.0
   for _ in 0..seconds {
     @take_in(hot)
-    given += @give_heat(air)
+    given += @give_heat(air, @output(air))
   }
 
   given
@@ -37,7 +37,7 @@ test "the heat that the water leaves behind is in the room or in the radiator" (
   for _ in 0..200 {
     radiator.take_in(hot)
     brought += F64(flow) * 4186e-6 * celsius(hot - radiator.outlet)
-    given += radiator.give_heat(air)
+    given += radiator.give_heat(air, radiator.output(air))
   }
 
   // Rounding can lose a millionth of a degree a second, which comes to 7.4 joules.
@@ -47,5 +47,7 @@ test "the heat that the water leaves behind is in the room or in the radiator" (
 
 test "a warm room doesn't warm a cold radiator" {
   var radiator = kilowatt(0)
-  expect radiator.give_heat(from_celsius(25.0)) == 0.0 and radiator.sections == [air; 4]
+  warmer = from_celsius(25.0)
+  expect radiator.give_heat(warmer, radiator.output(warmer)) == 0.0
+    and radiator.sections == [air; 4]
 }
