@@ -41,7 +41,7 @@ pub type Advice { pub readonly today: Trial, pub readonly balanced: Trial? }
   }
 
 // Each valve is at a notch that it has, and no fixed one is turned.
-spec fn can_be_set(block: Building, notches: [Int]) -> Bool {
+pub spec fn can_be_set(block: Building, notches: [Int]) -> Bool {
   notches.size == block.notches.size and every r, notch in notches {
     1 <= notch <= block.valve_kv.size
       and if block.radiators[r].is_fixed { notch == block.notches[r] }
@@ -49,7 +49,7 @@ spec fn can_be_set(block: Building, notches: [Int]) -> Bool {
 }
 
 // Some room used to do worse than any room does now.
-spec fn improves_the_slowest(before: [Outcome], after: [Outcome]) -> Bool {
+pub spec fn improves_the_slowest(before: [Outcome], after: [Outcome]) -> Bool {
   any was in before {
     every now in after {
       match was {
@@ -60,7 +60,7 @@ spec fn improves_the_slowest(before: [Outcome], after: [Outcome]) -> Bool {
   }
 }
 
-spec fn leaves_nobody_cold(before: [Outcome], after: [Outcome]) -> Bool {
+pub spec fn leaves_nobody_cold(before: [Outcome], after: [Outcome]) -> Bool {
   after.size == before.size
     and every room, was in before { was is :cold(_) or after[room] is :comfortable(_) }
 }
@@ -116,7 +116,6 @@ pub fn Advice.turns(self) -> List<Turn> {
 }
 
 pub fn advise(block: Building) -> Advice {
-  claim terminates
   claim identical(result.today.block, block), result.today.notches == block.notches
   claim if result.balanced is some(advised) { can_be_set(block, advised.notches) }
 
@@ -141,6 +140,7 @@ pub fn advise(block: Building) -> Advice {
 
 fn search(block: Building, start: Advice, reach: Reach) -> Advice {
   proved require identical(block, start.today.block)
+  claim terminates
   claim identical(result.today, start.today)
   claim if reach is :widest_notch and block.notches.size <= 40 {
     every r in 0..block.notches.size { no_notch_helps(block, result, r) }
