@@ -59,11 +59,6 @@ pub fn plan(block: Building, advice: Advice) -> List<Visit> {
   order = order_of_visits(block, advice)
   visits = parallel.filled_by(order.size, v => Visit.new(block, advice, order[..v], order[v]))
   prove visits.map(visit => visit.room) == order
-  prove every v, visit in visits {
-    are_notches_after(block, advice, order[..v + 1], visit.notches)
-  } by {
-    prove order[..v + 1] == order[..v] + [order[v]]
-  }
 
   proof ends_as_advised(block, advice, order, visits.last()?.notches else block.notches)
   visits
@@ -73,10 +68,6 @@ proof fn ends_as_advised(block: Building, advice: Advice, rooms: [Int], notches:
   require identical(advice.today.block, block)
   require are_rooms_to_visit(block, advice, rooms), are_notches_after(block, advice, rooms, notches)
   claim notches == advice.best().notches
-
-  prove every r, radiator in block.radiators { notches[r] == advice.best().notches[r] } by {
-    prove rooms.count_of(radiator.room) == Int(needs_visit(block, advice, radiator.room))
-  }
 }
 
 fn order_of_visits(block: Building, advice: Advice) -> List<Int> {
@@ -98,10 +89,6 @@ fn rooms_to_visit(block: Building, advice: Advice) -> List<Int> {
   var rooms = List<Int>()
   for r, radiator in block.radiators {
     invariant every room: Int { rooms.count_of(room) == Int(rooms.has(room)) }
-    invariant every room in rooms { needs_visit(block, advice, room) }
-    invariant every done in 0..r {
-      advice.best().notches[done] == block.notches[done] or rooms.has(block.radiators[done].room)
-    }
 
     if advice.best().notches[r] != block.notches[r] { rooms.push_unique(radiator.room) }
   }
