@@ -1,7 +1,9 @@
 # Notes
 
 ## Open questions
-None.
+- **Does the time limit for the 240 rooms cover a building with many valves to open?** It's taken to
+  mean the tower in test/large.py, whose valves start fully open. From random notches, that tower
+  takes about four times as long, since the slowest rooms are opened a few at a time.
 
 ## Rules that must always hold
 1. The water that enters each junction equals the water that leaves it, on its way out and back.
@@ -35,7 +37,7 @@ None.
   then does the legend explain the mark.
 - A radiator's greed is its flow for each rated watt. A step tightens by one notch all that are
   within a fifth of the greediest. It spares the slowest room's, and those of any that tie with it,
-  unless that gains nothing.
+  unless that gains nothing. A radiator with a fixed valve doesn't count as the greediest.
 - If no step gains, and there are at most 40 radiators, each valve is tried alone, in the order of
   the rooms' names.
 - At first, and after each gain, the search opens the slowest room's valves a notch at a time. It

@@ -1,10 +1,10 @@
 # Heat Climbs the Building
 
 Shows residents why the top floor warms last. From a description of a building's heating, it solves
-how the pump's flow divides, follows the hot water through a cold morning, and tightens the
-greediest radiators' valves in steps. With up to 40 radiators, it also tries each valve alone. It
-prints the notches that it recommends, and saves an animated SVG of both mornings, with the minute
-that each room gets comfortable.
+how the pump's flow divides, follows the hot water through a cold morning, and in steps, opens the
+slowest rooms' valves and tightens the greediest radiators'. With up to 40 radiators, it also tries
+each valve alone. It prints the notches that it recommends, and saves an animated SVG of both
+mornings, with the minute that each room gets comfortable.
 
     stet build
     tmp/main examples/linden-court.json tmp/morning.svg
@@ -19,8 +19,30 @@ lists each room and radiator as `today → balanced`, and ends:
 The slowest room comes first. Rooms that get comfortable today still do, but one that's cold today
 may stay cold, or get colder, if the slowest room does better for it.
 
-Those 24 rooms take about two seconds, 240 about 20 seconds, and 1,000 about four minutes. The exit
-code is 1 for a mistake in the description, and 2 for a wrong command or a file that can't be used.
+Those 24 rooms take about a second, and 240 about 8 seconds, or 30 if many of their valves need
+opening. The exit code is 1 for a mistake in the description, and 2 for a wrong command or a file
+that can't be used.
+
+## Planning the round
+
+If the work takes days, add `--round` for a table of visits. A visit sets all of one room's valves
+to the advice, and its row gives the morning with only the visits so far made.
+
+    Visit  Room    Notch  Slowest room then     May stop
+        1  Office  2 → 1  Office, only 16.8 °C  no, Office is left cold
+        2  Shop    2 → 1  Shop, 115 min         no, worse than today
+        3  Top     2 → 1  Top, 80 min           yes
+
+The caretaker may stop where every room that gets comfortable today still does, and the slowest
+result is no worse than today's.
+
+- With up to 40 radiators, the next visit is the one that gives the best slowest result, out of those
+  after which he may stop, or out of all that remain if there are none.
+- A larger building goes by today's results. Rooms with a valve to open come first, from the slowest
+  to the quickest. The rest follow, from the quickest to the slowest.
+
+In both, a tie goes to the name that sorts first, by code point. With their round, the 24 rooms take
+under 3 seconds on four cores, 240 about 17 seconds, and 500 about a minute.
 
 ## Describing a building
 
@@ -60,6 +82,7 @@ These fields are optional:
 | a room | `loss_w_per_k` | the heat that it loses to the outside | 0.7 for each m³ |
 | a radiator | `litres` | the water that it holds | 6 for each kW |
 | a radiator | `notch` | where its valve stands today | fully open |
+| a radiator | `fixed` | `true` if its valve can't be turned. It's listed as `8 (fixed)`, and drawn as a black square | `false` |
 
 The model is meant to explain, and hasn't been compared with a real building. It has one friction
 factor for all pipes, and leaves out buoyancy, thermostats, sunshine and heat between rooms.
@@ -80,19 +103,28 @@ These hold for any building, on every run that doesn't stop at one of the run-ti
   is only tested.
 
 **The advice**
-- Every suggested setting is a whole notch that the valve has, and none is wider than today's.
+- Every suggested setting is a whole notch that the valve has, and no fixed valve is turned.
 - Today's results come from this building's morning at today's notches, and the balanced results
   from its morning at the suggested ones.
 - Each room is judged by its own temperatures. Its minute is the first from which it's comfortable
   at every whole minute to the end. If it ends the morning too cold, its result is that temperature.
 - With recommended settings, every room's result is better than the slowest room's is today, no room
   that gets comfortable today is left cold, and at least one valve is turned.
-- With up to 40 radiators, one notch on one valve, tighter or back toward today's setting, can't
+- With up to 40 radiators, one notch tighter or wider on one valve that isn't fixed can't
   better the slowest room's result without leaving cold a room that gets comfortable today. That
   goes for the advice to leave the valves too. A larger building's valves aren't tried one by one.
-- The search ends. When it weighs settings that meet those terms, it keeps them or ones that are at
+- Each search ends. When it weighs settings that meet those terms, it keeps them or ones that are at
   least as good. It doesn't weigh a step that it takes back for going too far for some room. Which
-  settings it weighs is only tested, and it can miss the best.
+  settings it weighs is only tested, and it can miss the best. If any valve can be opened, a second
+  search goes no wider than today's notches. Taking the better of the two is only tested.
+
+**The round,** in a building of any size
+- Each room with a valve to turn is visited once, and no other room is.
+- A visit's results come from the morning with the rooms visited so far set to the advice, and all
+  the others at today's notches.
+- He may stop after a visit exactly when, on that morning, every room that gets comfortable today
+  still does and the slowest result is no worse than today's.
+- The visits together make exactly the recommended settings, and none turns a fixed valve.
 
 **The picture**
 - The colors that are worked out for a radiator start with the night's blue, and don't move until
@@ -108,12 +140,15 @@ These hold for any building, on every run that doesn't stop at one of the run-ti
 - That the search finds an improvement, that the order of the rooms doesn't change it, and that once
   it's followed, the search has nothing to add. That a step isn't passed over for the sake of a room
   that's cold today.
+- The order of the visits and the reason given for a "no", against a plain model, and that the order
+  of the rooms doesn't change the order of the visits.
 - Reading the description, and joining each radiator to the room and the pipes that it names.
-- The report. Tests read its tables back, set the valves as it says, and compare the morning.
+- The report, with its table of visits. Tests read its tables back, set the valves as it says, and
+  compare the morning.
 - The rest of the picture. Tests play the finished SVG back, and compare both sides with their
-  mornings: the clock, radiators, notches, pipes, thermometers, smiles, badges and charts. They use
-  a small viewer of their own, and not a browser. The file rounds its times to about 4 ms of the
-  loop, and leaves out changes of color that are too small to see.
+  mornings: the clock, radiators, notches, fixed valves, pipes, thermometers, smiles, badges and
+  charts. They use a small viewer of their own, and not a browser. The file rounds its times to about
+  4 ms of the loop, and leaves out changes of color that are too small to see.
 - That in the SVG, pipes which run alongside have a gap, touch only at their own junctions, have a
   break where they cross, and keep out of the rooms.
 
