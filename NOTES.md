@@ -1,26 +1,30 @@
 # Notes
 
 ## Open questions
-- **Does the time limit for the 240 rooms cover a building with many valves to open?** It's taken to
-  mean the tower in test/large.py, whose valves start fully open. From random notches, that tower
-  takes about four times as long, since the slowest rooms are opened a few at a time.
+- **What should `--visits N` say when so few visits can't help?** Each start of the round may leave a
+  room cold or gain nothing, and rules 4 and 5 then forbid them all. For now the report and the
+  picture show today's morning, and the verdict is "Leave the valves as they are. No better setting
+  was found in so few visits." It's followed by "That's 0 of 3 visits. Slowest room after all 3: …".
 
 ## Rules that must always hold
 1. The water that enters each junction equals the water that leaves it, on its way out and back.
 2. No radiator warms before hot water reaches it, and none is drawn warming before then.
 3. Every suggested setting is a whole notch that the valve has, and no valve is shut. A fixed valve
    is never turned.
-4. Settings are recommended only if they improve the slowest room's result.
-5. Nobody whose room gets comfortable today is left cold by the advice, though they may wait longer.
+4. Settings are recommended only if they improve the slowest room's result, with `--visits` too.
+5. Nobody whose room gets comfortable today is left cold by the advice, whole or shortened, though
+   they may wait longer.
 6. The minute given for a room is the one from which it's comfortable at every reading.
 7. The picture and the report show each side's own morning, and nobody smiles in a cold room.
-8. With up to 40 radiators, one notch either way on one valve that isn't fixed can't better the
-   slowest room's result without leaving cold a room that gets comfortable today.
+8. With up to 40 radiators, one notch either way on one valve that isn't fixed can't better the whole
+   advice's slowest result without leaving cold a room that gets comfortable today.
 9. No supply pipe is drawn along the top of another, and a radiator looks joined only to its own.
    A radiator's branch counts as a supply pipe.
 10. Wherever the round says that the caretaker may stop, every room that gets comfortable today still
     does, and the slowest result is no worse than today's.
 11. The visits together make exactly the recommended settings.
+12. With `--visits N`, valves are turned in at most N rooms, and each of those rooms is set just as
+    the whole advice sets it.
 
 ## Other rules
 - Pipes branch like a tree, and a ring is refused.
@@ -46,6 +50,8 @@
   that it found.
 - The advice is never worse than what the search finds without going wider than today's notches.
 - `--round` changes neither the advice nor the picture, and adds nothing if there's nothing to turn.
+- `--visits` passes over a stopping place that leaves a room cold, however good its slowest result.
+  The shorter round may still go through a visit after which he may not stop.
 - Reordering the file's rooms changes neither the advice nor the order of visits.
 - With nothing to recommend, the picture shows today's morning on both sides, and says so.
 - The heat that pipes lose warms no room. Neither a warm room nor the night's water warms a radiator
