@@ -138,6 +138,15 @@ pub fn advise(block: Building) -> Advice {
   search(block, tightened, :widest_notch)
 }
 
+// Recommends these notches in place of the advice's, if they help, and otherwise nothing.
+pub fn Advice.with_notches(self, block: Building, notches: [Int]) -> Advice {
+  proved require identical(block, @today.block), can_be_set(block, notches)
+
+  var advice = Advice { today: @today, balanced: none }
+  advice.consider(Trial.new(block, notches))
+  advice
+}
+
 fn search(block: Building, start: Advice, reach: Reach) -> Advice {
   proved require identical(block, start.today.block)
   claim terminates

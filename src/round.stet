@@ -12,6 +12,12 @@ pub type Verdict = may_stop | leaves_cold(room: Int) | worse_than_today
 // A room whose valves are set to the advice, and how the whole building stands afterward.
 pub data Visit { room: Int, notches: List<Int>, outcomes: List<Outcome>, verdict: Verdict }
 
+// What the caretaker is asked to do. It has a cut if that's only the start of the round.
+pub data Job { advice: Advice, visits: List<Visit>, cut: Cut? = none }
+
+// How many of the round's visits are kept, and how the rooms would do after all of them.
+pub data Cut { kept: Int, total: Int, final_outcomes: List<Outcome> }
+
 // Every room that gets comfortable today still does, and today's slowest result is no better.
 spec fn harms_nobody(today: [Outcome], then: [Outcome]) -> Bool {
   balance.leaves_nobody_cold(today, then) and not balance.improves_the_slowest(then, today)
@@ -68,6 +74,34 @@ proof fn ends_as_advised(block: Building, advice: Advice, rooms: [Int], notches:
   require identical(advice.today.block, block)
   require are_rooms_to_visit(block, advice, rooms), are_notches_after(block, advice, rooms, notches)
   claim notches == advice.best().notches
+}
+
+// Limits the advice to the best start of its round that has at most `most` visits.
+pub fn limit(block: Building, take whole: Advice, most: Size) -> Job {
+  proved require identical(whole.today.block, block)
+
+  visits = plan(block, whole)
+  if visits.size <= most { return Job { advice: whole, visits } }
+  kept = visits[..best_stop(whole.today.outcomes, visits[..most])]
+  Job {
+    advice: whole.with_notches(block, kept.last()?.notches else block.notches),
+    visits: kept,
+    cut: Cut { kept: kept.size, total: visits.size, final_outcomes: whole.best().outcomes },
+  }
+}
+
+// Returns how many of these visits to make. That's 0 unless he may stop after one with a gain.
+fn best_stop(today: [Outcome], visits: [Visit]) -> Int {
+  var count = 0, best = worst_of(today)
+  for v, visit in visits {
+    worst = worst_of(visit.outcomes)
+    if visit.verdict is :may_stop and worst.beats(best) {
+      count = v + 1
+      best = worst
+    }
+  }
+
+  count
 }
 
 fn order_of_visits(block: Building, advice: Advice) -> List<Int> {
