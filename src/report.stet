@@ -4,14 +4,14 @@ import ./balance { Advice, Trial, Turn }
 import ./building { Building }
 import ./flow
 import ./outcome { Outcome, slowest, worst_of }
-import ./round { Visit }
+import ./round { Cut, Visit }
 
-pub fn write(block: Building, advice: Advice, visits: [Visit] = []) -> Text {
+pub fn write(block: Building, advice: Advice, visits: [Visit] = [], cut: Cut? = none) -> Text {
   report = [
     "{block.name}: {weather(block)}\n",
     room_table(block, advice),
     radiator_table(block, advice),
-    verdict(block, advice).join("\n"),
+    verdict(block, advice, cut).join("\n"),
   ].join("\n")
   if visits.is_empty() {
     report
@@ -26,15 +26,23 @@ pub fn weather(block: Building) -> Text {
 }
 
 // Returns the conclusion, a sentence at a time.
-fn verdict(block: Building, advice: Advice) -> List<Text> {
-  today = "Slowest room today: {slowest_room(block, advice.today.outcomes)}."
-  balanced = advice.balanced
-    else return [today, "Leave the valves as they are. No better setting was found."]
-  [
-    today,
-    "Slowest room once balanced: {slowest_room(block, balanced.outcomes)}.",
-    "Recommended: {work(advice.turns())}, as shown under Notch.",
-  ]
+fn verdict(block: Building, advice: Advice, cut: Cut?) -> List<Text> {
+  var lines: List<Text> = ["Slowest room today: {slowest_room(block, advice.today.outcomes)}."]
+  if advice.balanced is some(balanced) {
+    lines.push("Slowest room once balanced: {slowest_room(block, balanced.outcomes)}.")
+    lines.push("Recommended: {work(advice.turns())}, as shown under Notch.")
+  } else if cut is none {
+    lines.push("Leave the valves as they are. No better setting was found.")
+  } else {
+    lines.push("Leave the valves as they are. No better setting was found in so few visits.")
+  }
+
+  if cut is some(Cut { kept, total, final_outcomes }) {
+    at_the_end = slowest_room(block, final_outcomes)
+    lines.push("That's {kept} of {total} visits. Slowest room after all {total}: {at_the_end}.")
+  }
+
+  lines
 }
 
 fn work(turns: [Turn]) -> Text {
