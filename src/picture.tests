@@ -2,6 +2,7 @@ import ./balance { Trial }
 import ./description
 import ./morning { Snapshot }
 import ./outcome
+import ./round
 import ./samples { Branches, grown, mews, tower, tower_with }
 import ./temperature { Temperature }
 import ./viewer { Element, number }
@@ -55,8 +56,9 @@ test "any numbers that the file allows can be balanced, drawn and reported" (
 // One side of the finished picture, with the morning that it ought to show.
 data Side { block: Building, trial: Trial, panel: Frozen<Element> }
 
-fn sides(block: Building) -> List<Side> {
-  advice = balance.advise(block)
+fn sides(block: Building, visits: Size? = none) -> List<Side> {
+  var advice = balance.advise(block)
+  if visits is some(most) { advice = round.limit(block, advice, most).advice }
   panels = viewer.open(draw(block, advice))
     .find(group => group.children.any(child => child.still("class") == "heading"))
   expect panels.size == 2 and panels[0].offset().0 < panels[1].offset().0
@@ -455,8 +457,8 @@ fn Side.check_chart(self) {
   }
 }
 
-fn check_picture(block: Building) {
-  for side in sides(block) {
+fn check_picture(block: Building, visits: Size? = none) {
+  for side in sides(block, visits) {
     side.check_rooms()
     side.check_radiators()
     side.check_pipes()
@@ -631,4 +633,11 @@ test "a fixed valve is marked on both sides, and only then does the legend expla
 
 test "the heading speaks of turning if any valve is opened" {
   expect drawn(building.parse(samples.two_risers_json)).contains(">After turning 2 valves<")
+}
+
+test "the second side shows the morning after a few visits" {
+  second = sides(tower(), visits: 1)[1]
+  expect second.trial.notches == [8, 5, 8]
+  expect second.panel.children[0].words == "After tightening 1 valve"
+  check_picture(tower(), visits: 1)
 }

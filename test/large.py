@@ -1,5 +1,5 @@
 #!/usr/bin/env python3
-"""Runs the built program on a tower of 20 floors and 240 rooms, and checks its round and its SVG.
+"""Runs the built program on a tower of 20 floors and 240 rooms, and checks its rounds and its SVG.
 
 For other sizes, pass the floors, the risers and the minutes.
 """
@@ -12,6 +12,11 @@ from xml.etree import ElementTree
 
 SVG = "{http://www.w3.org/2000/svg}"
 floors, risers, minutes = map(int, sys.argv[1:] or (20, 6, 180))
+
+
+def rows(table):
+    return [re.split("  +", line.strip()) for line in table.splitlines()[1:]]
+
 
 pipes, rooms = [], []
 for riser in range(risers):
@@ -36,7 +41,7 @@ print(verdict)
 assert "Recommended: tighten" in verdict
 
 # The visits make exactly the recommended turns, and end with the promised result.
-valves, visits = ([re.split("  +", line.strip()) for line in table.splitlines()[1:]] for table in (valves, visits))
+valves, visits = rows(valves), rows(visits)
 assert sorted(row[1:3] for row in visits) == sorted(row[:2] for row in valves if "→" in row[1])
 assert f"once balanced: {visits[-1][3]}." in verdict and visits[-1][4] == "yes"
 
@@ -48,3 +53,13 @@ for animation in picture.iter(f"{SVG}animate"):
     times = [float(time) for time in animation.get("keyTimes").split(";")]
     assert times[0] == 0 and times[-1] == 1 and times == sorted(times), times
     assert len(times) == len(animation.get("values").split(";"))
+
+# With time for half of the visits, the advice is a start of that round, and makes just its turns.
+most = len(visits) // 2
+command = [os.environ["PROGRAM"], "large.json", "short.svg", "--round", "--visits", str(most)]
+_, _, valves, verdict, kept = subprocess.check_output(command, encoding="utf-8").split("\n\n")
+valves, kept = rows(valves), rows(kept)
+assert len(kept) <= most and kept == visits[:len(kept)] and kept[-1][4] == "yes"
+assert sorted(row[1:3] for row in kept) == sorted(row[:2] for row in valves if "→" in row[1])
+assert f"once balanced: {kept[-1][3]}." in verdict
+assert verdict.endswith(f"That's {len(kept)} of {len(visits)} visits. Slowest room after all {len(visits)}: {visits[-1][3]}.")

@@ -24,6 +24,19 @@ expect_text err 'no such file or folder'
 expect_exit 0 "$PROGRAM" --help
 expect_text out usage
 
-expect_exit 0 "$PROGRAM" "$(dirname "$0")/../examples/linden-court.json" out.svg --round
+linden_court=$(dirname "$0")/../examples/linden-court.json
+expect_exit 0 "$PROGRAM" "$linden_court" out.svg --round
 expect_text out 'Slowest room once balanced: Flat 0D, 76 min.'
 tail -n 1 out | grep -qE '^ +22 .* Flat 0D, 76 min +yes$'
+
+# Takes a limit, how many visits it should recommend, and their slowest room.
+expect_visits() {
+  expect_exit 0 "$PROGRAM" "$linden_court" out.svg --visits "$1"
+  expect_text out "Slowest room once balanced: $3."
+  expect_text out "That's $2 of 22 visits. Slowest room after all 22: Flat 0D, 76 min."
+  expect_text out.svg ">After tightening $2 valves<"
+}
+
+expect_visits 5 5 'Flat 5A, 168 min'
+expect_visits 17 15 'Flat 2B, 83 min'
+expect_visits 21 21 'Flat 3B, 81 min'
