@@ -141,6 +141,11 @@ pub fn advise(block: Building) -> Advice {
 // Recommends these notches in place of the advice's, if they help, and otherwise nothing.
 pub fn Advice.with_notches(self, block: Building, notches: [Int]) -> Advice {
   proved require identical(block, @today.block), can_be_set(block, notches)
+  claim identical(result.today, @today)
+  spec then = Trial.new(block, notches).outcomes
+  spec helps =
+    improves_the_slowest(@today.outcomes, then) and leaves_nobody_cold(@today.outcomes, then)
+  claim result.best().notches == if helps { notches } else { block.notches }
 
   var advice = Advice { today: @today, balanced: none }
   advice.consider(Trial.new(block, notches))

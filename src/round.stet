@@ -76,9 +76,48 @@ proof fn ends_as_advised(block: Building, advice: Advice, rooms: [Int], notches:
   claim notches == advice.best().notches
 }
 
+// Stopping after this visit helps the slowest room, and leaves nobody cold.
+spec fn helps(today: [Outcome], visit: Visit) -> Bool {
+  balance.improves_the_slowest(today, visit.outcomes)
+    and balance.leaves_nobody_cold(today, visit.outcomes)
+}
+
+// Of the stops that help, none does better than the one after `count` visits, and any earlier one
+// does worse. The count is 0 only if none helps.
+spec fn is_best_stop(today: [Outcome], visits: [Visit], count: Int) -> Bool {
+  if count == 0 {
+    return every visit in visits { not helps(today, visit) }
+  }
+
+  visits.get(count - 1) is some(last) and helps(today, last) and every v, other in visits {
+    if helps(today, other) {
+      not balance.improves_the_slowest(last.outcomes, other.outcomes)
+        and if v < count - 1 { balance.improves_the_slowest(other.outcomes, last.outcomes) }
+    }
+  }
+}
+
 // Limits the advice to the best start of its round that has at most `most` visits.
-pub fn limit(block: Building, take whole: Advice, most: Size) -> Job {
+pub fn limit(block: Building, whole: Advice, most: Size) -> Job {
   proved require identical(whole.today.block, block)
+  claim identical(result.advice.today, whole.today)
+
+  // Valves are turned in at most that many rooms, and each is set just as the whole advice sets it.
+  claim result.visits.size <= most
+  claim are_notches_after(
+    block,
+    whole,
+    result.visits.map(visit => visit.room),
+    result.advice.best().notches,
+  )
+
+  spec usual = plan(block, whole)
+  claim if usual.size <= most {
+    identical(result.advice, whole) and result.visits == usual and result.cut is none
+  } else {
+    result.visits == usual[..result.visits.size]
+      and is_best_stop(result.advice.today.outcomes, usual[..most], result.visits.size)
+  }
 
   visits = plan(block, whole)
   if visits.size <= most { return Job { advice: whole, visits } }
@@ -92,8 +131,17 @@ pub fn limit(block: Building, take whole: Advice, most: Size) -> Job {
 
 // Returns how many of these visits to make. That's 0 unless he may stop after one with a gain.
 fn best_stop(today: [Outcome], visits: [Visit]) -> Int {
+  proved require every visit in visits {
+    (visit.verdict is :may_stop) == harms_nobody(today, visit.outcomes)
+  }
+
+  claim is_best_stop(today, visits, result)
+
   var count = 0, best = worst_of(today)
   for v, visit in visits {
+    invariant 0 <= count <= v and is_best_stop(today, visits[..v], count)
+    invariant best == worst_of(if count == 0 { today } else { visits[count - 1].outcomes })
+
     worst = worst_of(visit.outcomes)
     if visit.verdict is :may_stop and worst.beats(best) {
       count = v + 1
