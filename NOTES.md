@@ -52,6 +52,7 @@
 - `--round` changes neither the advice nor the picture, and adds nothing if there's nothing to turn.
 - `--visits` passes over a stopping place that leaves a room cold, however good its slowest result.
   The shorter round may still go through a visit after which he may not stop.
+- The N of `--visits` is written in digits alone, with no sign, and may be any size.
 - Reordering the file's rooms changes neither the advice nor the order of visits.
 - With nothing to recommend, the picture shows today's morning on both sides, and says so.
 - The heat that pipes lose warms no room. Neither a warm room nor the night's water warms a radiator

@@ -44,6 +44,25 @@ result is no worse than today's.
 In both, a tie goes to the name that sorts first, by code point. With their round, the 24 rooms take
 under 3 seconds on four cores, 240 about 17 seconds, and 500 about a minute.
 
+## Making only a few visits
+
+`--visits N` limits the advice to at most N visits, where N is a whole number from 1 up. They're the
+start of the usual round, with none skipped, and other rooms keep today's notches. The report, the
+picture and any table of visits all show that shorter advice. With `--visits 5`, Linden Court gets:
+
+    Slowest room once balanced: Flat 5A, 168 min.
+    Recommended: tighten 5 valves, as shown under Notch.
+    That's 5 of 22 visits. Slowest room after all 22: Flat 0D, 76 min.
+
+It only stops where the slowest result is better than today's, and every room that gets comfortable
+today still does. Of those places, it takes the best slowest result, and then the fewest visits, so
+`--visits 17` recommends 15. If there's no such place, it says to leave the valves, and what the
+whole round would do. If the round has N visits or fewer, the option changes nothing. A run takes
+about as long as one with `--round`.
+
+Asking again after following the shorter advice may find more to turn. It's a new search, so it
+needn't give the rest of the same round.
+
 ## Describing a building
 
 ```json
@@ -112,7 +131,8 @@ These hold for any building, on every run that doesn't stop at one of the run-ti
   that gets comfortable today is left cold, and at least one valve is turned.
 - With up to 40 radiators, one notch tighter or wider on one valve that isn't fixed can't
   better the slowest room's result without leaving cold a room that gets comfortable today. That
-  goes for the advice to leave the valves too. A larger building's valves aren't tried one by one.
+  goes for the advice to leave the valves too, but not for any that `--visits` cuts short. A larger
+  building's valves aren't tried one by one.
 - Each search ends. When it weighs settings that meet those terms, it keeps them or ones that are at
   least as good. It doesn't weigh a step that it takes back for going too far for some room. Which
   settings it weighs is only tested, and it can miss the best. If any valve can be opened, a second
@@ -125,6 +145,13 @@ These hold for any building, on every run that doesn't stop at one of the run-ti
 - He may stop after a visit exactly when, on that morning, every room that gets comfortable today
   still does and the slowest result is no worse than today's.
 - The visits together make exactly the recommended settings, and none turns a fixed valve.
+
+**With `--visits N`,** in a building of any size
+- Valves are turned in at most N rooms, and each of those is set just as the whole advice sets it.
+- Those rooms are the start of the usual round. If it has N visits or fewer, the advice is whole.
+- Otherwise, of the starts within N visits that help the slowest room and leave cold no room that
+  gets comfortable today, none does better than the one recommended, and any shorter one does worse.
+  The valves are left alone only if there's no such start.
 
 **The picture**
 - The colors that are worked out for a radiator start with the night's blue, and don't move until
@@ -145,6 +172,8 @@ These hold for any building, on every run that doesn't stop at one of the run-ti
 - Reading the description, and joining each radiator to the room and the pipes that it names.
 - The report, with its table of visits. Tests read its tables back, set the valves as it says, and
   compare the morning.
+- Reading `--visits`, that the report and the picture show the shorter advice, and the line that
+  compares it with the whole round.
 - The rest of the picture. Tests play the finished SVG back, and compare both sides with their
   mornings: the clock, radiators, notches, fixed valves, pipes, thermometers, smiles, badges and
   charts. They use a small viewer of their own, and not a browser. The file rounds its times to about
