@@ -18,6 +18,12 @@ def rows(table):
     return [re.split("  +", line.strip()) for line in table.splitlines()[1:]]
 
 
+def score(result):
+    """A room's result as a number. Lower is better."""
+    *_, number, unit = result.split()
+    return float(number) if unit.startswith("min") else 10_000 - float(number)
+
+
 pipes, rooms = [], []
 for riser in range(risers):
     below = f"cellar {riser}"
@@ -54,12 +60,15 @@ for animation in picture.iter(f"{SVG}animate"):
     assert times[0] == 0 and times[-1] == 1 and times == sorted(times), times
     assert len(times) == len(animation.get("values").split(";"))
 
-# With time for half of the visits, the advice is a start of that round, and makes just its turns.
-most = len(visits) // 2
+# With time for half of the visits, the advice is the best safe start of that round, which may be empty.
+most, total = len(visits) // 2, len(visits)
+stops = [(score(row[3]), int(row[0])) for row in visits[:most] if row[4] == "yes"]
+_, count = min(stops + [(score(verdict.splitlines()[0]), 0)])
 command = [os.environ["PROGRAM"], "large.json", "short.svg", "--round", "--visits", str(most)]
-_, _, valves, verdict, kept = subprocess.check_output(command, encoding="utf-8").split("\n\n")
+_, _, valves, ending = subprocess.check_output(command, encoding="utf-8").split("\n\n", 3)
+verdict, _, kept = ending.partition("\n\n")
 valves, kept = rows(valves), rows(kept)
-assert len(kept) <= most and kept == visits[:len(kept)] and kept[-1][4] == "yes"
+assert kept == visits[:count]
 assert sorted(row[1:3] for row in kept) == sorted(row[:2] for row in valves if "→" in row[1])
-assert f"once balanced: {kept[-1][3]}." in verdict
-assert verdict.endswith(f"That's {len(kept)} of {len(visits)} visits. Slowest room after all {len(visits)}: {visits[-1][3]}.")
+assert (f"once balanced: {kept[-1][3]}." if kept else "Leave the valves as they are.") in verdict
+assert f"That's {count} of {total} visits. Slowest room after all {total}: {visits[-1][3]}." in verdict
