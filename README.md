@@ -109,6 +109,8 @@ factor for all pipes, and leaves out buoyancy, thermostats, sunshine and heat be
 ## What's proved
 
 These hold for any building, on every run that doesn't stop at one of the run-time checks below.
+They're about what the program works out. Reading the description, the physics of the morning, and
+writing the report and the SVG are only tested.
 
 **The water**
 - The flow that enters each junction exactly equals the flow that leaves by its pipes and radiators.
@@ -126,17 +128,17 @@ These hold for any building, on every run that doesn't stop at one of the run-ti
 - Today's results come from this building's morning at today's notches, and the balanced results
   from its morning at the suggested ones.
 - Each room is judged by its own temperatures. Its minute is the first from which it's comfortable
-  at every whole minute to the end. If it ends the morning too cold, its result is that temperature.
+  at every whole minute to the end. If it ends the morning too cold, its result is that temperature,
+  rounded down to a tenth of a degree. "Better" and "worse" below go by these results.
 - With recommended settings, every room's result is better than the slowest room's is today, no room
   that gets comfortable today is left cold, and at least one valve is turned.
 - With up to 40 radiators, one notch tighter or wider on one valve that isn't fixed can't
   better the slowest room's result without leaving cold a room that gets comfortable today. That
   goes for the advice to leave the valves too, but not for any that `--visits` cuts short. A larger
   building's valves aren't tried one by one.
-- Each search ends. When it weighs settings that meet those terms, it keeps them or ones that are at
-  least as good. It doesn't weigh a step that it takes back for going too far for some room. Which
-  settings it weighs is only tested, and it can miss the best. If any valve can be opened, a second
-  search goes no wider than today's notches. Taking the better of the two is only tested.
+- The search ends. Each time that it compares two settings that it could recommend, it keeps the
+  better. Which ones it compares, and that the best of them ends up as the advice, are only tested.
+  It can miss much better settings, even when it says to leave the valves.
 
 **The round,** in a building of any size
 - Each room with a valve to turn is visited once, and no other room is.
@@ -151,11 +153,12 @@ These hold for any building, on every run that doesn't stop at one of the run-ti
 - Those rooms are the start of the usual round. If it has N visits or fewer, the advice is whole.
 - Otherwise, of the starts within N visits that help the slowest room and leave cold no room that
   gets comfortable today, none does better than the one recommended, and any shorter one does worse.
-  The valves are left alone only if there's no such start.
+  The valves are left alone only if there's no such start. Other rooms or other notches may do
+  better in as few visits.
 
 **The picture**
 - The colors that are worked out for a radiator start with the night's blue, and don't move until
-  its own water arrives. Writing them into the SVG is only tested.
+  its own water arrives.
 - No two straight stretches of pipe that meet in a wall, a slab or the cellar are given the same
   lane. Working out those stretches, and drawing the pipes in their lanes, is only tested.
 
