@@ -1,5 +1,65 @@
 # Reviews
 
+## 2027-01-08, at 02f47ef
+
+**One small bug, in the picture.** Four things that the rules allow are listed for the owner, and
+the first of them matters more than the bug.
+
+### The bug: a room's name in capitals is printed over its temperature
+
+```json
+{"name": "House", "pump": {"head_m": 1, "max_litres_per_hour": 400}, "pipes": [],
+ "rooms": [{"name": "MAIN BEDROOM WEST", "floor": 0, "area_m2": 16,
+            "radiators": [{"at": "boiler", "watts": 1500}]}]}
+```
+
+- **Right answer:** the name stops short of the room's temperature, which residents have to be able
+  to read. NOTES.md says that long names are cut short.
+- **What it did:** in Chromium, "MAIN BEDROOM WE…" runs through "28°" in the same color, on both
+  sides, and garbles the number. "MASTER BEDROOM" isn't cut at all, and runs into the first digit.
+  "Master bedroom" is fine. The font was Liberation Sans, which has Arial's widths.
+
+### What was tried
+This went where the review below didn't. All of it was run on the built program.
+
+- The physics, against a separate model with the same constants and another way of solving, on both
+  mornings of 400 drawn buildings. Flows agreed to 0.06 litres an hour, final temperatures to about
+  0.1 °C, and each room's minute to one. Arrivals agreed to 35 seconds, except in four buildings
+  where a trickle takes ten hours or more.
+- Four pictures played in Chromium, with mornings of 1 to 1,440 minutes. At 174 moments of each, one
+  clock and one temperature for each room showed, and each green badge agreed with the clock. With
+  no GPU, Linden Court played at 51 frames a second, and 240 rooms at 5.
+- 600 buildings with their pipes reordered and a dead end added, which changed no report. Reordering
+  a room's radiators changed the slowest room or its result in 8, by at most 3 minutes or 0.3 °C.
+  No rule forbids that.
+- Sweeps of the boiler's power and temperature, and of the morning's length.
+- A byte-order mark, other encodings, repeated keys, and characters that XML forbids. A picture that's
+  a folder, a pipe or a hard link to the description, and six runs saving one picture at once.
+- Time: valves of up to 100 notches, and 240 pipes from one manifold. The 240 rooms took 11 s, 32 s
+  from notch 1, and 26 s fully open with rooms and radiators of mixed sizes.
+
+### For the owner to decide
+The towers are those of test/large.py, with `"boiler": {"power_kw": …}` added.
+
+1. **With a weak boiler, it says to leave the valves where a simple setting gains 7 degrees.** Take 11
+   floors, 2 risers and 43 kW. The verdict is "Leave the valves as they are", with the slowest room
+   at 8.1 °C. Leave open the one room that gets comfortable today, and set the rest to notch 2. That
+   room still does, and no room ends below 15.6 °C. The 240 rooms at 201 kW are left at 5.7 °C,
+   where the same recipe with notch 1 gives 13.5. It bettered 15 of the 16 towers that got this
+   verdict, including six of 40 radiators. README.md warns that the search can miss much better
+   settings, but an earlier ticket called a smaller miss a fault. Is this one too?
+2. **Two barely comfortable rooms can hold back a whole tower, and the report doesn't say so.** At
+   199 kW, none of the 240 rooms gets comfortable, and the advice takes the slowest from 5.7 to
+   14.2 °C. At 200 kW, two do, at minutes 178 and 180. The verdict is then to leave the valves, with
+   57 rooms under 10 °C. Every better setting that I tried left those two cold. Should the verdict
+   name the rooms that it's protecting, or say that the boiler is too small?
+3. **The picture can replace another building's description.** In a folder with east.json and
+   west.json, `tmp/main *.json` overwrites west.json with an SVG, and exits with 0. NOTES.md protects
+   only the description that's being read. Should it refuse to replace a file that isn't an SVG?
+4. **Rooms can all get the same label.** Put "Living room, " before each of Linden Court's names, and
+   all 24 are drawn as "Living room, Fl…". Only hovering tells them apart, so a resident can't find
+   a flat by name on a projector or on paper. Should a name that's cut short keep its end?
+
 ## 2027-01-08, at ad6ef50
 
 **No bug found.** Five things that the rules allow could hurt a user, and are listed for the owner.
