@@ -274,6 +274,111 @@ test "a fixed valve stays as it is, however greedy" with scenarios {
     """)
 }
 
+test "every valve goes to one notch, where that warms the building" with scenarios {
+  source = """
+    \{"name": "Oak House", "pump": \{"head_m": 2, "max_litres_per_hour": 150},
+    "valve_kv": [0.2, 0.5, 1.5],
+    "pipes": [
+      \{"from": "boiler", "to": "a", "length_m": 8, "bore_mm": 12},
+      \{"from": "a", "to": "b", "length_m": 8, "bore_mm": 12},
+      \{"from": "b", "to": "c", "length_m": 8, "bore_mm": 12}],
+    "rooms": [
+      \{"name": "Low", "floor": 0, "area_m2": 16, "radiators": [\{"at": "a", "watts": 1000}]},
+      \{"name": "Mid", "floor": 1, "area_m2": 16, "radiators": [\{"at": "b", "watts": 2000}]},
+      \{"name": "Top", "floor": 2, "area_m2": 16, "radiators": [\{"at": "c", "watts": 2000}]}]}
+    """
+  expect_report(source, """
+    Oak House: -5 °C outside. Rooms start at 16 °C and are comfortable at 20 °C.
+
+    Room  Floor  Comfortable after       °C at 180 min
+    Low       0  125 min → 171 min       21.0 → 20.1
+    Mid       1  131 min → 88 min        21.3 → 23.5
+    Top       2  only 13.4 °C → 142 min  13.4 → 20.9
+
+    Radiator  Notch  Litres an hour  Water arrives (min:s)
+    Low       3 → 2  92.6 → 61.5     0:25 → 0:26
+    Mid       3 → 2  29.0 → 37.7     1:44 → 1:14
+    Top       3 → 2  12.3 → 30.8     6:09 → 3:00
+
+    Slowest room today: Top, only 13.4 °C.
+    Slowest room once balanced: Low, 171 min.
+    Recommended: tighten 3 valves, as shown under Notch.
+
+    """)
+}
+
+test "the cold rooms' valves go to one notch, and the comfortable room's stays" with scenarios {
+  source = """
+    \{"name": "Pine House", "pump": \{"head_m": 2, "max_litres_per_hour": 400},
+    "boiler": \{"power_kw": 2.5}, "valve_kv": [0.2, 0.5, 1.5],
+    "pipes": [
+      \{"from": "boiler", "to": "a", "length_m": 8, "bore_mm": 12},
+      \{"from": "a", "to": "b", "length_m": 8, "bore_mm": 12},
+      \{"from": "b", "to": "c", "length_m": 8, "bore_mm": 12}],
+    "rooms": [
+      \{"name": "Low", "floor": 0, "area_m2": 16, "radiators": [\{"at": "a", "watts": 2000}]},
+      \{"name": "Mid", "floor": 1, "area_m2": 16, "radiators": [\{"at": "b", "watts": 2000}]},
+      \{"name": "Top", "floor": 2, "area_m2": 16, "radiators": [
+        \{"at": "c", "watts": 2000, "notch": 2}]}]}
+    """
+  expect_report(source, """
+    Pine House: -5 °C outside. Rooms start at 16 °C and are comfortable at 20 °C.
+
+    Room  Floor  Comfortable after            °C at 180 min
+    Low       0  174 min → 137 min            20.1 → 21.4
+    Mid       1  only 17.3 °C → only 14.0 °C  17.3 → 14.0
+    Top       2  only 11.2 °C → only 13.0 °C  11.2 → 13.0
+
+    Radiator  Notch  Litres an hour  Water arrives (min:s)
+    Low       3      165.5 → 191.8   0:14
+    Mid       3 → 1  57.4 → 22.4     0:59 → 1:29
+    Top       2 → 1  15.6 → 21.5     4:28 → 4:01
+
+    Slowest room today: Top, only 11.2 °C.
+    Slowest room once balanced: Top, only 13.0 °C.
+    Recommended: tighten 2 valves, as shown under Notch.
+
+    """)
+}
+
+test "the search goes on from a plain setting, which leaves a fixed valve alone" with scenarios {
+  source = """
+    \{"name": "Rowan House", "pump": \{"head_m": 2, "max_litres_per_hour": 150},
+    "valve_kv": [0.2, 0.5, 1.5],
+    "pipes": [
+      \{"from": "boiler", "to": "a", "length_m": 8, "bore_mm": 12},
+      \{"from": "a", "to": "b", "length_m": 8, "bore_mm": 12},
+      \{"from": "b", "to": "c", "length_m": 8, "bore_mm": 12},
+      \{"from": "c", "to": "d", "length_m": 3, "bore_mm": 12}],
+    "rooms": [
+      \{"name": "Low", "floor": 0, "area_m2": 16, "radiators": [\{"at": "a", "watts": 1000}]},
+      \{"name": "Mid", "floor": 1, "area_m2": 16, "radiators": [\{"at": "b", "watts": 2000}]},
+      \{"name": "Top", "floor": 2, "area_m2": 16, "radiators": [\{"at": "c", "watts": 1500}]},
+      \{"name": "Attic", "floor": 3, "area_m2": 10, "radiators": [
+        \{"at": "d", "watts": 1000, "fixed": true}]}]}
+    """
+  expect_report(source, """
+    Rowan House: -5 °C outside. Rooms start at 16 °C and are comfortable at 20 °C.
+
+    Room   Floor  Comfortable after            °C at 180 min
+    Low        0  125 min → 178 min            21.0 → 20.0
+    Mid        1  134 min → 115 min            21.2 → 22.0
+    Top        2  only 10.9 °C → only 18.4 °C  10.9 → 18.4
+    Attic      3  only 10.0 °C → only 17.9 °C  10.0 → 17.9
+
+    Radiator  Notch      Litres an hour  Water arrives (min:s)
+    Low       3 → 2      92.5 → 59.0     0:25
+    Mid       3 → 2      28.5 → 30.3     1:44 → 1:11
+    Top       3          8.0 → 25.5      5:58 → 2:31
+    Attic     3 (fixed)  4.9 → 15.5      10:09 → 3:50
+
+    Slowest room today: Attic, only 10.0 °C.
+    Slowest room once balanced: Attic, only 17.9 °C.
+    Recommended: tighten 2 valves, as shown under Notch.
+
+    """)
+}
+
 const mill_json = """
   \{"name": "Mill House", "pump": \{"head_m": 1, "max_litres_per_hour": 400},
   "valve_kv": [0.05, 0.2, 1.5],

@@ -10,6 +10,8 @@ import subprocess
 import sys
 from xml.etree import ElementTree
 
+from towers import tower
+
 SVG = "{http://www.w3.org/2000/svg}"
 floors, risers, minutes = map(int, sys.argv[1:] or (20, 6, 180))
 
@@ -24,22 +26,9 @@ def score(result):
     return float(number) if unit.startswith("min") else 10_000 - float(number)
 
 
-pipes, rooms = [], []
-for riser in range(risers):
-    below = f"cellar {riser}"
-    feed = f"cellar {riser - 1}" if riser else "boiler"
-    pipes.append({"from": feed, "to": below, "length_m": 9, "bore_mm": 40 * (risers - riser) ** 0.5})
-    for floor in range(floors):
-        here = f"{riser}/{floor}"
-        pipes.append({"from": below, "to": here, "length_m": 3, "bore_mm": 14 * (floors - floor) ** 0.35})
-        below = here
-        for side, area in (("A", 16), ("B", 24)):
-            radiators = [{"at": here, "watts": 100 * area}]
-            rooms.append({"name": here + side, "floor": floor, "area_m2": area, "radiators": radiators})
-
-pump = {"head_m": 8, "max_litres_per_hour": 200 * len(rooms)}
+building = tower(floors, risers, minutes)
 with open("large.json", "w") as file:
-    json.dump({"name": "Large", "morning": {"minutes": minutes}, "pump": pump, "pipes": pipes, "rooms": rooms}, file)
+    json.dump(building, file)
 
 report = subprocess.check_output([os.environ["PROGRAM"], "large.json", "large.svg", "--round"], encoding="utf-8")
 _, _, valves, verdict, visits = report.split("\n\n")
@@ -52,7 +41,7 @@ assert sorted(row[1:3] for row in visits) == sorted(row[:2] for row in valves if
 assert f"once balanced: {visits[-1][3]}." in verdict and visits[-1][4] == "yes"
 
 picture = ElementTree.parse("large.svg").getroot()
-assert len(picture.findall(f".//{SVG}g[@class='room']")) == 2 * len(rooms)
+assert len(picture.findall(f".//{SVG}g[@class='room']")) == 2 * len(building["rooms"])
 
 # A browser silently drops an animation whose times are out of order or don't match its values.
 for animation in picture.iter(f"{SVG}animate"):
