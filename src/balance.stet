@@ -19,6 +19,9 @@ type Spared = slowest_rooms | nobody
 // How far a search may open each valve.
 type Reach = todays_notch | widest_notch
 
+// Whose valves a plain setting puts at its notch.
+type Scope = cold_rooms | all_rooms
+
 // A morning with the valves at some settings.
 pub type Trial {
   pub readonly notches: List<Int>,
@@ -76,6 +79,14 @@ spec fn no_notch_helps(block: Building, advice: Advice, r: Int) -> Bool {
   }
 }
 
+// At each plain setting that's made from `base`, either the slowest room does no better than with
+// the advice, or a room that gets comfortable today is left cold.
+spec fn no_plain_setting_helps(block: Building, advice: Advice, base: Trial, scope: Scope) -> Bool {
+  every notch in 1..=block.valve_kv.size {
+    gains_nothing(advice, Trial.new(block, plain_setting(block, base, scope, notch)))
+  }
+}
+
 spec fn gains_nothing(advice: Advice, turned: Trial) -> Bool {
   not (improves_the_slowest(advice.best().outcomes, turned.outcomes)
     and leaves_nobody_cold(advice.today.outcomes, turned.outcomes))
@@ -123,6 +134,10 @@ pub fn advise(block: Building) -> Advice {
   claim if block.notches.size <= 40 {
     every r in 0..block.notches.size { no_notch_helps(block, result, r) }
   }
+
+  // In a building of any size, no plain setting can do better.
+  claim no_plain_setting_helps(block, result, result.today, :all_rooms)
+  claim no_plain_setting_helps(block, result, result.today, :cold_rooms)
 
   start = Advice { today: Trial.new(block, block.notches), balanced: none }
   has_valve_to_open = any r, notch in block.notches { can_open(block, :widest_notch, r, notch) }
@@ -372,6 +387,14 @@ fn with_notch(notches: [Int], radiator: Int, notch: Int) -> List<Int> {
   var turned = copy notches
   turned[radiator] = notch
   turned
+}
+
+// Puts the valves at one notch. Those that are fixed or out of scope stay as they are in `base`.
+fn plain_setting(block: Building, base: Trial, scope: Scope, notch: Int) -> List<Int> {
+  List.filled_by(block.radiators.size, r => {
+    is_in_scope = scope is :all_rooms or base.outcomes[block.radiators[r].room] is :cold(_)
+    if is_in_scope and not block.radiators[r].is_fixed { notch } else { base.notches[r] }
+  })
 }
 
 fn goes_too_far(protected: [Outcome], before: Trial, after: Trial, room: Int) -> Bool {

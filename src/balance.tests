@@ -306,3 +306,33 @@ test "with too little heat and coarse valves that stand anywhere, the advice kee
 test "asking again finds nothing in a large building whose valves were opened" {
   expect_nothing_more_to_turn(samples.terrace(samples.two_risers_json))
 }
+
+// Works out both plain settings for each notch, from the ticket's words.
+fn expect_no_better_plain_setting(block: Building) {
+  advice = advise(block)
+  today = advice.today.outcomes
+  for notch in 1..=block.valve_kv.size {
+    for spares_comfortable in [false, true] {
+      var notches = copy block.notches
+      for r, radiator in block.radiators {
+        is_spared = spares_comfortable and today[radiator.room] is :comfortable(_)
+        if not radiator.is_fixed and not is_spared { notches[r] = notch }
+      }
+
+      after = outcome.of_rooms(block, morning.simulate(block, notches))
+      if keeps_comfort(today, after) {
+        expect after.any(room => score(room) >= score(advice.best().worst()))
+      }
+    }
+  }
+}
+
+test "no plain setting betters the advice" (branches: Branches) {
+  expect_no_better_plain_setting(grown(branches))
+}
+
+test "with too little heat, no plain setting betters the advice" (seed: u64) {
+  expect_no_better_plain_setting(
+    Building.new(each(samples.short_of_heat(seed), samples.badly_set(seed)))
+  )
+}
