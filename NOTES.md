@@ -25,6 +25,8 @@
 11. The visits together make exactly the recommended settings.
 12. With `--visits N`, valves are turned in at most N rooms, and each of those rooms is set just as
     the whole advice sets it.
+13. No plain setting betters the whole advice's slowest result without leaving cold a room that gets
+    comfortable today. README.md says which settings are plain.
 
 ## Other rules
 - Pipes branch like a tree, and a ring is refused.
@@ -48,6 +50,9 @@
   starts again from its best settings until that gains nothing, so a caretaker who follows the whole
   advice and asks again has nothing more to turn. Of equally good settings, it recommends the first
   that it found.
+- The plain settings are tried after that search, and only replace what it found if they do better.
+  Those that spare the comfortable rooms come first, and each kind goes from notch 1 up. The search
+  goes on from the best. It also tries the plain settings that asking again would give.
 - The advice is never worse than what the search finds without going wider than today's notches.
 - `--round` changes neither the advice nor the picture, and adds nothing if there's nothing to turn.
 - `--visits` passes over a stopping place that leaves a room cold, however good its slowest result.

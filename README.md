@@ -19,6 +19,11 @@ lists each room and radiator as `today → balanced`, and ends:
 The slowest room comes first. Rooms that get comfortable today still do, but one that's cold today
 may stay cold, or get colder, if the slowest room does better for it.
 
+It also tries two *plain settings* for each notch. One puts every valve that isn't fixed at that
+notch. The other does the same, but leaves today's notches in the rooms that get comfortable today.
+It doesn't try every setting, so the advice needn't be the best of all, even when it's to leave the
+valves.
+
 Those 24 rooms take about a second, and 240 about 8 seconds, or 30 if many of their valves need
 opening. The exit code is 1 for a mistake in the description, and 2 for a wrong command or a file
 that can't be used.
@@ -136,9 +141,12 @@ writing the report and the SVG are only tested.
   better the slowest room's result without leaving cold a room that gets comfortable today. That
   goes for the advice to leave the valves too, but not for any that `--visits` cuts short. A larger
   building's valves aren't tried one by one.
+- In a building of any size, no plain setting betters the slowest room's result without leaving cold
+  a room that gets comfortable today. That too goes for the advice to leave the valves, but not for
+  any that `--visits` cuts short. Trying the plain settings never makes the slowest result worse.
 - The search ends. Each time that it compares two settings that it could recommend, it keeps the
-  better. Which ones it compares, and that the best of them ends up as the advice, are only tested.
-  It can miss much better settings, even when it says to leave the valves.
+  better. Which other settings it compares, and that the best of them ends up as the advice, are only
+  tested. It can miss much better settings that aren't plain.
 
 **The round,** in a building of any size
 - Each room with a valve to turn is visited once, and no other room is.
@@ -170,6 +178,7 @@ writing the report and the SVG are only tested.
 - That the search finds an improvement, that the order of the rooms doesn't change it, and that once
   it's followed, the search has nothing to add. That a step isn't passed over for the sake of a room
   that's cold today.
+- That the plain settings in the proof are those described above, against a model of their own.
 - The order of the visits and the reason given for a "no", against a plain model, and that the order
   of the rooms doesn't change the order of the visits.
 - Reading the description, and joining each radiator to the room and the pipes that it names.

@@ -1,5 +1,5 @@
 // Opens the slowest rooms' valves and tightens the greediest radiators' in steps, tries each valve
-// alone, and decides whether to recommend the result.
+// alone and the plain settings, and decides whether to recommend the result.
 import parallel
 import ./building { Building }
 import ./morning { Morning }
@@ -79,6 +79,10 @@ spec fn no_notch_helps(block: Building, advice: Advice, r: Int) -> Bool {
   }
 }
 
+spec fn keeps_one_notch_promise(block: Building, advice: Advice) -> Bool {
+  block.notches.size > 40 or every r in 0..block.notches.size { no_notch_helps(block, advice, r) }
+}
+
 // At each plain setting that's made from `base`, either the slowest room does no better than with
 // the advice, or a room that gets comfortable today is left cold.
 spec fn no_plain_setting_helps(block: Building, advice: Advice, base: Trial, scope: Scope) -> Bool {
@@ -139,6 +143,49 @@ pub fn advise(block: Building) -> Advice {
   claim no_plain_setting_helps(block, result, result.today, :all_rooms)
   claim no_plain_setting_helps(block, result, result.today, :cold_rooms)
 
+  // The plain settings come second, so they can't lead the search away from anything better.
+  claim not search_from_today(block).best().worst().beats(result.best().worst())
+
+  var advice = search_from_today(block)
+  searched = advice.best().worst()
+  advice.try_plain_settings(block, advice.today, :cold_rooms)
+  advice.try_plain_settings(block, advice.today, :all_rooms)
+  spec plain = advice
+  if advice.best().worst().beats(searched) { advice = search(block, advice, :widest_notch) }
+  advice.retry_cold_rooms(block)
+  proof plain_settings_stay_behind(block, plain, advice, :cold_rooms)
+  proof plain_settings_stay_behind(block, plain, advice, :all_rooms)
+  advice
+}
+
+proof fn plain_settings_stay_behind(block: Building, earlier: Advice, later: Advice, scope: Scope) {
+  require identical(block, earlier.today.block), identical(later.today, earlier.today)
+  require no_plain_setting_helps(block, earlier, earlier.today, scope)
+  require not earlier.best().worst().beats(later.best().worst())
+  claim no_plain_setting_helps(block, later, later.today, scope)
+}
+
+// A caretaker who followed the advice and asked again would get new plain settings for the rooms
+// that are still cold. So those are tried too, until they gain nothing.
+fn Advice.retry_cold_rooms(edit self, block: Building) {
+  proved require identical(block, @today.block), keeps_one_notch_promise(block, self)
+  claim identical(@today, old @today), not (old self).best().worst().beats(@best().worst())
+  claim keeps_one_notch_promise(block, self)
+  claim terminates
+
+  while @balanced is not none and @best().worst() is :cold(_) {
+    decreases left_to_gain(@best().worst())
+
+    so_far = @best().worst()
+    @try_plain_settings(block, @best(), :cold_rooms)
+    if @best().worst() == so_far { return }
+    self = search(block, self, :widest_notch)
+  }
+}
+
+fn search_from_today(block: Building) -> Advice {
+  claim identical(result.today.block, block), keeps_one_notch_promise(block, result)
+
   start = Advice { today: Trial.new(block, block.notches), balanced: none }
   has_valve_to_open = any r, notch in block.notches { can_open(block, :widest_notch, r, notch) }
   if not has_valve_to_open { return search(block, start, :widest_notch) }
@@ -167,10 +214,11 @@ pub fn Advice.with_notches(self, block: Building, notches: [Int]) -> Advice {
   advice
 }
 
-fn search(block: Building, start: Advice, reach: Reach) -> Advice {
+fn search(block: Building, take start: Advice, reach: Reach) -> Advice {
   proved require identical(block, start.today.block)
   claim terminates
-  claim identical(result.today, start.today)
+  claim identical(result.today, (old start).today)
+  claim not (old start).best().worst().beats(result.best().worst())
   claim if reach is :widest_notch and block.notches.size <= 40 {
     every r in 0..block.notches.size { no_notch_helps(block, result, r) }
   }
@@ -333,6 +381,22 @@ fn Advice.try_notch(edit self, block: Building, r: Int, notch: Int) {
       and gains_nothing(self, Trial.new(block, with_notch(@best().notches, r, notch)))
 
   @consider(Trial.new(block, with_notch(@best().notches, r, notch)))
+}
+
+fn Advice.try_plain_settings(edit self, block: Building, base: Trial, scope: Scope) {
+  proved require identical(block, @today.block), can_be_set(block, base.notches)
+  claim identical(@today, old @today)
+  claim @best().worst().beats((old self).best().worst()) or identical(self, old self)
+  claim no_plain_setting_helps(block, self, base, scope)
+
+  for notch in 1..block.valve_kv.size + 1 {
+    invariant @best().worst().beats((old self).best().worst()) or identical(self, old self)
+    invariant every tried in 1..notch {
+      gains_nothing(self, Trial.new(block, plain_setting(block, base, scope, tried)))
+    }
+
+    @consider(Trial.new(block, plain_setting(block, base, scope, notch)))
+  }
 }
 
 fn can_open(block: Building, reach: Reach, r: Int, notch: Int) -> Bool {

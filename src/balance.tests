@@ -336,3 +336,20 @@ test "with too little heat, no plain setting betters the advice" (seed: u64) {
     Building.new(each(samples.short_of_heat(seed), samples.badly_set(seed)))
   )
 }
+
+test "asking again finds nothing, though the advice has plain settings of its own" {
+  expect_nothing_more_to_turn(description.parse("""
+    \{"name": "Again", "pump": \{"head_m": 2, "max_litres_per_hour": 150},
+    "boiler": \{"power_kw": 2.5}, "valve_kv": [0.2, 0.5, 1.5],
+    "pipes": [
+      \{"from": "boiler", "to": "a", "length_m": 3, "bore_mm": 12},
+      \{"from": "a", "to": "b", "length_m": 8, "bore_mm": 12},
+      \{"from": "b", "to": "c", "length_m": 3, "bore_mm": 12},
+      \{"from": "c", "to": "d", "length_m": 3, "bore_mm": 12}],
+    "rooms": [
+      \{"name": "A", "floor": 0, "area_m2": 10, "radiators": [\{"at": "a", "watts": 1000}]},
+      \{"name": "B", "floor": 1, "area_m2": 16, "radiators": [\{"at": "b", "watts": 1000}]},
+      \{"name": "C", "floor": 2, "area_m2": 16, "radiators": [\{"at": "c", "watts": 1000}]},
+      \{"name": "D", "floor": 3, "area_m2": 16, "radiators": [\{"at": "d", "watts": 2000}]}]}
+    """))
+}
