@@ -74,6 +74,31 @@ pub const two_risers_json = """
     \{"name": "Flat 2", "floor": 2, "area_m2": 16, "radiators": [\{"at": "second", "watts": 1500}]}]}
   """
 
+// These two have long names, and a radiator right at the boiler.
+pub const east_json = """
+  \{"name": "East House", "pump": \{"head_m": 2, "max_litres_per_hour": 400},
+  "valve_kv": [0.2, 0.5, 1.5],
+  "pipes": [
+    \{"from": "boiler", "to": "a", "length_m": 8, "bore_mm": 12},
+    \{"from": "a", "to": "b", "length_m": 8, "bore_mm": 12},
+    \{"from": "b", "to": "c", "length_m": 8, "bore_mm": 12}],
+  "rooms": [
+    \{"name": "Living room, Flat 0A", "floor": 0, "area_m2": 16, "radiators": [
+      \{"at": "boiler", "watts": 1500}]},
+    \{"name": "Living room, Flat 1A", "floor": 1, "area_m2": 16, "radiators": [
+      \{"at": "b", "watts": 1500}]},
+    \{"name": "Living room, Flat 2A", "floor": 2, "area_m2": 16, "radiators": [
+      \{"at": "c", "watts": 1500}]}]}
+  """
+
+pub const west_json = """
+  \{"name": "West House", "pump": \{"head_m": 1, "max_litres_per_hour": 400},
+  "pipes": [],
+  "rooms": [
+    \{"name": "MAIN BEDROOM WEST", "floor": 0, "area_m2": 16, "radiators": [
+      \{"at": "boiler", "watts": 1500}]}]}
+  """
+
 // Fourteen copies of a house on one boiler. With three radiators each, that's just over 40.
 pub fn terrace(house_json: Str) -> Description {
   house = description.parse(house_json)
