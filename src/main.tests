@@ -121,6 +121,28 @@ test "the picture replaces an earlier one, but not another building's descriptio
   })
 }
 
+test "whatever its name, a file is replaced only if it's empty or begins with <svg" (rest: List<u8>)
+    with scenarios {
+  name = each("out.svg", "notes")
+  with_tool(() => {
+    write_file(
+      "brief.json",
+      samples.west_json.replace(`"pump"`, `"morning": {"minutes": 1}, "pump"`),
+    )
+    for start in ["", "<sv", "<svg", "<SVG", " <svg", "<?xml?><svg"] {
+      held = concat([start, rest])
+      write_file(name, held)
+      ran = run_command("brief.json {name}")
+      if held.is_empty() or held.starts_with("<svg") {
+        expect ran.exit_code == 0 and read_file(name)?.contains("West House") == true
+      } else {
+        expect ran.exit_code == 2 and ran.stdout == "" and ran.stderr.contains(name)
+        expect scenarios.read_file_bytes(name) == held
+      }
+    }
+  })
+}
+
 fn expect_report(source: Str, stdout: Str) {
   with_tool(() => {
     write_file("building.json", source)
