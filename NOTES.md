@@ -27,6 +27,7 @@
     the whole advice sets it.
 13. No plain setting betters the whole advice's slowest result without leaving cold a room that gets
     comfortable today. README.md says which settings are plain.
+14. Saving the picture never destroys a file that holds anything but an SVG.
 
 ## Other rules
 - Pipes branch like a tree, and a ring is refused.
@@ -73,4 +74,5 @@
   junctions at one corner are drawn a little apart, so that the pipe between them shows. Pipes that
   are only joined end to end stay in one line, and each takes a part of it, however short.
 - Where two supply pipes cross, one is drawn with a break, as if it passed behind the other.
-- The picture replaces a file of the same name, unless that file is the description.
+- A file that can't be read isn't replaced by the picture, and nor is an SVG with anything before its
+  `<svg`, such as an XML declaration. A mistake in the description is reported first.

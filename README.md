@@ -28,6 +28,9 @@ Those 24 rooms take about a second, and 240 about 8 seconds, or 30 if many of th
 opening. The exit code is 1 for a mistake in the description, and 2 for a wrong command or a file
 that can't be used.
 
+The picture replaces an existing file only if that's empty or begins with `<svg`, whatever its name.
+Otherwise the file is untouched, no report is printed, and the exit code is 2.
+
 ## Planning the round
 
 If the work takes days, add `--round` for a table of visits. A visit sets all of one room's valves
@@ -169,6 +172,9 @@ writing the report and the SVG are only tested.
   its own water arrives.
 - No two straight stretches of pipe that meet in a wall, a slab or the cellar are given the same
   lane. Working out those stretches, and drawing the pipes in their lanes, is only tested.
+- No file is changed except by a save, and none is saved over unless it has passed the check that
+  it's missing, empty or an SVG. That check is only tested, and can't see what another program writes
+  while the picture is being saved.
 
 ## What's only tested
 

@@ -37,11 +37,28 @@ VisitLimit is FromText {
   }
 }
 
-data WouldOverwrite {}
+data WouldOverwrite { what: LogLine }
+
+const svg_start = "<svg"
+
+// No file is changed in any way, unless it has passed this check.
+claim before io.save(saved, _, _) { last check_replaceable(saved) returned _ }
+claim never uses files except [files.read, io.save]
+
+// Fails for an ordinary file that holds anything but an SVG. Reading a pipe or a device could hang.
+fn check_replaceable(target: Path) {
+  if io.stat(target)?.kind != :file { return }
+  var start = List.filled(svg_start.size, u8(0))
+  size = io.open(target).read_at(0, edit start)
+  if size > 0 and start != svg_start.bytes {
+    fail WouldOverwrite { what: "a file that isn't an SVG" }
+  }
+}
 
 fn run(source: Path, target: Path, wants_round: Bool, limit: VisitLimit?) {
-  if io.is_same_file(source, target) { fail WouldOverwrite {} }
+  if io.is_same_file(source, target) { fail WouldOverwrite { what: "the description" } }
   block = building.parse(io.read_text(source))
+  check_replaceable(target)
   advice = balance.advise(block)
   job = if limit?.most is some(most) {
     round.limit(block, advice, most)
@@ -49,7 +66,9 @@ fn run(source: Path, target: Path, wants_round: Bool, limit: VisitLimit?) {
     Job { visits: if wants_round { round.plan(block, advice) } else { [] }, advice }
   }
 
-  io.save(target, picture.draw(block, job.advice))
+  svg = picture.draw(block, job.advice)
+  check_replaceable(target)  // It may have changed during a long search.
+  io.save(target, svg)
   Console.print(report.write(block, job.advice, if wants_round { job.visits } else { [] }, job.cut))
 }
 
@@ -58,7 +77,10 @@ fn main() -> u8 {
   run(options.description.path(), options.picture.path(), options.round, options.visits) catch e {
     return match e {
       Invalid(invalid) => io.report(1, "heat-climbs: {system.unquoted_line(invalid.message)}")
-      WouldOverwrite(_) => io.report(2, "heat-climbs: the picture would overwrite the description")
+      WouldOverwrite(refused) => io.report(
+        2,
+        "heat-climbs: \"{options.picture}\": the picture would overwrite {refused.what}",
+      )
       io.Error(reason) => io.report(2, "heat-climbs: {reason}")
     }
   }

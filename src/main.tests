@@ -62,7 +62,7 @@ test "the picture is saved, but never over the description" with scenarios {
     expect read_file("out.svg") == picture.draw(tower(), balance.advise(tower()))
     expect run_command("tower.json ./tower.json") == CommandResult {
       exit_code: 2,
-      stderr: "heat-climbs: the picture would overwrite the description\n",
+      stderr: "heat-climbs: \"./tower.json\": the picture would overwrite the description\n",
     }
 
     expect run_command("out.svg tower.json").exit_code == 1

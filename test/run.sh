@@ -29,6 +29,16 @@ expect_exit 0 "$PROGRAM" "$linden_court" out.svg --round
 expect_text out 'Slowest room once balanced: Flat 0D, 76 min.'
 tail -n 1 out | grep -qE '^ +22 .* Flat 0D, 76 min +yes$'
 
+# A link is judged by the file that it leads to, and a device or a pipe isn't read.
+echo 'Bleed Flat 3A' > notes
+ln -s notes link.svg
+expect_exit 2 "$PROGRAM" "$linden_court" link.svg
+expect_text err link.svg
+expect_text notes 'Bleed Flat 3A'
+expect_exit 0 "$PROGRAM" "$linden_court" /dev/null
+mkfifo pipe
+expect_exit 2 "$PROGRAM" "$linden_court" pipe
+
 # Takes a limit, how many visits it should recommend, and their slowest room.
 expect_visits() {
   expect_exit 0 "$PROGRAM" "$linden_court" out.svg --visits "$1"
