@@ -641,3 +641,15 @@ test "the second side shows the morning after a few visits" {
   expect second.panel.children[0].words == "After tightening 1 valve"
   check_picture(tower(), visits: 1)
 }
+
+fn Side.labels(self) -> List<Text> { @panel.of_class("room").map(room => room.children[2].words) }
+
+test "a name in capitals is cut short of the temperature" {
+  for side in sides(building.parse(samples.west_json)) { expect side.labels() == ["MAIN B…M WEST"] }
+}
+
+test "long names that start alike keep their ends" {
+  for side in sides(building.parse(samples.east_json)) {
+    expect side.labels() == ["Living ro…, Flat 0A", "Living ro…, Flat 1A", "Living ro…, Flat 2A"]
+  }
+}
