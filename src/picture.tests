@@ -1,3 +1,4 @@
+import random
 import ./balance { Trial }
 import ./description
 import ./morning { Snapshot }
@@ -652,4 +653,67 @@ test "long names that start alike keep their ends" {
   for side in sides(building.parse(samples.east_json)) {
     expect side.labels() == ["Living ro…, Flat 0A", "Living ro…, Flat 1A", "Living ro…, Flat 2A"]
   }
+}
+
+// The last few aren't in Arial, or are made of several characters.
+const letters: List<Text> = [
+  "W",
+  "i",
+  " ",
+  "M",
+  "l",
+  "0",
+  "é",
+  "Æ",
+  "Ю",
+  "г",
+  "寝",
+  "﷽",
+  "e\u{301}",
+  "👩‍👧",
+]
+
+fn drawn_name(seed: u64) -> Text {
+  var rng = random.new(seed)
+  kinds = 1 + rng.below(letters.size)
+  "S" + List.filled_by(rng.below(30), _ => letters[rng.below(kinds)]).join("")
+}
+
+// One room on a short morning.
+fn bedsit(name: Str, start_c: F64 = 16.0) -> Building {
+  var described = description.parse(samples.west_json)
+  described.morning = description.Conditions { start_c, minutes: 5 }
+  described.rooms[0].name = name
+  Building.new(described)
+}
+
+test "any label stops short of every temperature, and keeps what it can of both ends" (seed: u64) {
+  name = drawn_name(seed)
+  for side in sides(bedsit(name, start_c: each(16.0, 2.0, 9.4, -9.6, -40.0))) {
+    room = side.panel.of_class("room")[0]
+    (hover, label) = (room.children[0], room.children[2])
+    edges = room.children[3]
+      .find(part => part.tag.name == "text")
+      .map(reading => number(reading.still("x")) - reading.text_width(15))
+    space = (edges.min() else panic("no temperature")) - number(label.still("x"))
+    expect label.text_width(13) <= space - 3.0 and hover.words == name
+
+    (start, some(end)) = label.words.cut_text("…") else {
+      expect label.words == name
+      continue
+    }
+
+    // The name didn't fit, and there's no room for much more than a letter of what was lost.
+    expect viewer.natural_width(name, 13) > space - 9.0 and label.text_width(13) > space - 24.0
+    shown = name.words().list().join(" ")
+    expect shown.starts_with(start) and shown.ends_with(end)
+    expect (unicode.grapheme_count(start) - unicode.grapheme_count(end)).abs() <= 1
+    expect unicode.graphemes(start[1..] + end).all(letter => letters.has(letter))
+  }
+}
+
+test "however wide its name, the slowest room's line stays on its own side" {
+  both = sides(bedsit(each("W", "M", "e").repeat(each(10, 45, 80))))
+  expect both[0].panel.children[1].text_width(14)
+    < both[1].panel.offset().0 - both[0].panel.offset().0
 }
