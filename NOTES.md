@@ -28,6 +28,7 @@
 13. No plain setting betters the whole advice's slowest result without leaving cold a room that gets
     comfortable today. README.md says which settings are plain.
 14. Saving the picture never destroys a file that holds anything but an SVG.
+15. No room's name is drawn over its temperature.
 
 ## Other rules
 - Pipes branch like a tree, and a ring is refused.
@@ -66,8 +67,11 @@
 - Rooms need different names and at least one radiator each. An unknown field is refused, and so is
   a number far outside what a building could have, or a boiler no hotter than the night's water.
 - A pipe that leads to no radiator is allowed. It carries nothing and isn't drawn.
-- The picture isn't to scale. A floor's rooms go from left to right in the file's order, floors with
-  no rooms are left out, and long names are cut short.
+- The picture isn't to scale. A floor's rooms go from left to right in the file's order, and floors
+  with no rooms are left out.
+- A room's label leaves a small gap before the widest temperature of that side's morning. One with
+  characters beyond the usual Latin, Greek and Cyrillic is squeezed or stretched to a set width.
+- In the headings, a long building's name loses its end, and the slowest room's loses its start.
 - Pipes that share a wall, a slab or the cellar are drawn side by side with a gap, and so are their
   returns. That wall, slab or cellar is widened along its whole length, and no room is drawn over.
 - Pipes that leave a junction in the same direction start from a manifold, which fills at once. Two

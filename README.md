@@ -31,6 +31,9 @@ that can't be used.
 The picture replaces an existing file only if that's empty or begins with `<svg`, whatever its name.
 Otherwise the file is untouched, no report is printed, and the exit code is 2.
 
+A room's name that's too long for its label loses its middle, as in "Living ro…, Flat 2A". So names
+that differ only in the middle may look alike. Hovering over a room shows its whole name.
+
 ## Planning the round
 
 If the work takes days, add `--round` for a table of visits. A visit sets all of one room's valves
@@ -196,6 +199,7 @@ writing the report and the SVG are only tested.
   mornings: the clock, radiators, notches, fixed valves, pipes, thermometers, smiles, badges and
   charts. They use a small viewer of their own, and not a browser. The file rounds its times to about
   4 ms of the loop, and leaves out changes of color that are too small to see.
+- That a room's label stops short of its temperature, by the widths of Arial's letters.
 - That in the SVG, pipes which run alongside have a gap, touch only at their own junctions, have a
   break where they cross, and keep out of the rooms.
 

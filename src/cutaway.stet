@@ -1,10 +1,10 @@
 // Draws a building's walls and rooms through one morning.
 import markup
-import unicode
 import ./animation { Timeline, final_value, tint }
 import ./balance { Trial }
 import ./building { Building }
 import ./layout { Layout, room_height }
+import ./lettering
 import ./outcome { slowest }
 import ./palette
 
@@ -12,6 +12,14 @@ pub const roof_height = 34
 
 // The cellar reaches this far to the left of the walls, to hold the boiler.
 pub const boiler_room = 110
+
+// These are the sizes that style.html gives a room's name and its temperature.
+const name_size = 13
+const reading_size = 15
+
+// A room's name starts this far in, and leaves a gap before the temperature.
+const name_x = 8
+const name_gap = 4
 
 pub type Scene {
   pub readonly block: read Building,
@@ -84,16 +92,19 @@ fn draw_room(scene: Scene, room: Int) -> Html {
   name = scene.block.rooms[room].name
   readings = scene.trial.morning.minutes.map(snapshot => snapshot.rooms_c[room])
   air = tint(readings.map(degrees => palette.air(scene.block, degrees)), 0)
-  thermometer = scene.timeline.caption(
-    width - 7,
-    18,
-    readings.map(degrees => reading(degrees, scene.block.conditions.comfortable_c)),
-  )
+  captions = readings.map(degrees => reading(degrees, scene.block.conditions.comfortable_c))
+  reading_x = width - 7
+  thermometer = scene.timeline.caption(reading_x, 18, captions)
+
+  // The temperature is in bold, which makes none of its characters any wider.
+  widest = captions.map(caption => lettering.width(caption, reading_size)).max()
+    else panic("a morning has a minute")
+  label = lettering.fit(name, name_x, 17, name_size, space: reading_x - widest - name_gap - name_x)
   """
 
     <g class="room" transform="translate({corner.x} {corner.y})"><title>{name}</title>
     <rect width="{width}" height="{room_height}" rx="3" fill="{final_value(air)}">{scene.timeline.animate("fill", :smooth, air)}</rect>
-    <text x="8" y="17">{unicode.truncate(name, (width - 44) / 7)}</text>
+    {label}
     <g class="reading end">{thermometer}</g>
     <g transform="translate({width / 2} 35)">{draw_resident(scene, room)}</g></g>
     """

@@ -9,6 +9,7 @@ import ./chart { Scale }
 import ./crossings
 import ./cutaway { Scene, boiler_room, roof_height }
 import ./layout { Layout }
+import ./lettering
 import ./palette
 import ./plumbing
 import ./report
@@ -20,6 +21,9 @@ const margin = 40
 const header_height = 130
 const heading_height = 48
 const narrowest_panel = 560
+
+// This is the size that style.html gives soft text.
+const soft_size = 14
 
 fn panel_width(plan: Layout) -> Int { max(boiler_room + plan.width, narrowest_panel) }
 
@@ -91,10 +95,21 @@ fn draw_panel(scene: Scene, scale: Scale, heading: Str) -> Html {
   walls_x = (panel_width(scene.plan) + boiler_room - scene.plan.width) / 2
   """
     <text class="heading">{heading}</text>
-    <text class="soft" y="24">Slowest room: {unicode.truncate_start(report.slowest_room(scene.block, scene.trial.outcomes), 60)}</text>
+    <text class="soft" y="24">{slowest_line(scene)}</text>
     <g transform="translate({walls_x} {heading_height + roof_height})">{cutaway.draw(scene)}{plumbing.draw(scene)}</g>
     <g transform="translate(0 {chart_top(scene.plan)})">{chart.draw(scene, scale, panel_width(scene.plan))}</g>
     """
+}
+
+// A long name loses its start, and loses more if its letters would reach the other side.
+fn slowest_line(scene: Scene) -> Text {
+  slowest = report.slowest_room(scene.block, scene.trial.outcomes)
+  var columns = 60
+  loop {
+    line = "Slowest room: {unicode.truncate_start(slowest, columns)}"
+    if lettering.width(line, soft_size) < panel_width(scene.plan) + margin { return line }
+    columns -= 1
+  }
 }
 
 fn draw_legend(block: Building) -> Html {

@@ -170,20 +170,20 @@ pub fn Element.lets_through(self, place: (Int, Int)) -> Bool {
 // Some of Arial's widths, in thousandths of the font's size. Those of a temperature are the same in
 // bold. This font has nothing else, and a letter from another may be far wider than any of these.
 table letter_width(letter: Char) -> Int {
-  'i' or 'l'                             => 222
-  ' ' or ',' or '.' or ':' or 't'        => 278
-  '-' or 'r'                             => 333
-  'г'                                    => 365
-  '°'                                    => 400
-  's' or 'y'                             => 500
-  '0'..='9' or 'e' or 'é' or 'n' or 'o'  => 556
-  'S'                                    => 667
-  'C' or 'w'                             => 722
-  'M' or 'm'                             => 833
-  'W'                                    => 944
-  'Æ' or '…'                             => 1000
-  'Ю'                                    => 1010
-  else                                   => 3000
+  'i' or 'l'                            => 222
+  ' ' or ',' or '.' or ':' or 't'       => 278
+  '-' or 'r'                            => 333
+  'г'                                   => 365
+  '°'                                   => 400
+  's' or 'y'                            => 500
+  '0'..='9' or 'e' or 'é' or 'n' or 'o' => 556
+  'S'                                   => 667
+  'C' or 'w'                            => 722
+  'M' or 'm'                            => 833
+  'W'                                   => 944
+  'Æ' or '…'                            => 1000
+  'Ю'                                   => 1010
+  else                                  => 3000
 }
 
 // How wide a browser draws a line of text, in a font of this size.
