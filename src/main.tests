@@ -879,7 +879,7 @@ test "a visit that helps the slowest room isn't recommended if it leaves another
   expect_visits(
     larch_json,
     1,
-    "No change is recommended",
+    "Too few visits to help, but all 2 would",
     """
       Larch House: -5 °C outside. Rooms start at 16 °C and are comfortable at 20 °C.
 
@@ -911,6 +911,32 @@ test "visits that make the morning worse aren't recommended, or listed" with sce
 
       """)
   })
+}
+
+test "the picture says that the whole round would help, where a few visits can't" with scenarios {
+  expect_visits(
+    maple_json,
+    2,
+    "Too few visits to help, but all 3 would",
+    """
+      Maple House: -5 °C outside. Rooms start at 16 °C and are comfortable at 20 °C.
+
+      Room    Floor  Comfortable after  °C at 180 min
+      Shop        0  56 min             25.9
+      Office      0  56 min             25.9
+      Top         1  107 min            21.8
+
+      Radiator  Notch  Litres an hour  Water arrives (min:s)
+      Shop      2      77.8            0:31
+      Office    2      77.8            0:31
+      Top       2      34.0            0:56
+
+      Slowest room today: Top, 107 min.
+      Leave the valves as they are. No better setting was found in so few visits.
+      That's 0 of 3 visits. Slowest room after all 3: Top, 80 min.
+
+      """,
+  )
 }
 
 fn expect_no_cut(source: Str, most: Str, stdout: Str) {
