@@ -1,4 +1,5 @@
 // These tests run the real main on a simulated machine.
+import json
 import server/scenarios { CommandResult, read_file, run_command, write_file }
 import ./samples { tower, tower_json }
 
@@ -937,6 +938,24 @@ test "the picture says that the whole round would help, where a few visits can't
 
       """,
   )
+}
+
+test "however few the visits, the picture says that no change is recommended only if none is" (
+  seed: u64,
+) with scenarios {
+  with_tool(() => {
+    write_file("building.json", json.encode(samples.badly_set(seed)))
+    (_, rows) = run_command("building.json out.svg --round").stdout.cut_text("May stop\n")
+    total = rows?.count("\n") else 0
+    for most in 1..=2 {
+      helps = run_command("building.json out.svg --visits {most}").stdout.contains("Recommended:")
+      svg = read_file("out.svg") else panic("no picture")
+      expect svg.contains(">No change is recommended<") == (total == 0)
+      expect svg.contains(">After ") == helps
+      expect svg.contains(">Too few visits to help, but all {total} would<")
+        == (total > 0 and not helps)
+    }
+  })
 }
 
 fn expect_no_cut(source: Str, most: Str, stdout: Str) {
