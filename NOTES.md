@@ -1,11 +1,5 @@
 # Notes
 
-## Open questions
-- **What should `--visits N` say when so few visits can't help?** Each start of the round may leave a
-  room cold or gain nothing, and rules 4 and 5 then forbid them all. For now the report and the
-  picture show today's morning, and the verdict is "Leave the valves as they are. No better setting
-  was found in so few visits." It's followed by "That's 0 of 3 visits. Slowest room after all 3: …".
-
 ## Rules that must always hold
 1. The water that enters each junction equals the water that leaves it, on its way out and back.
 2. No radiator warms before hot water reaches it, and none is drawn warming before then.

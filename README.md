@@ -45,7 +45,8 @@ to the advice, and its row gives the morning with only the visits so far made.
         3  Top     2 → 1  Top, 80 min           yes
 
 The caretaker may stop where every room that gets comfortable today still does, and the slowest
-result is no worse than today's.
+result is no worse than today's. **A round may have no safe stop before its last visit,** as this one
+shows, so read the table before starting the work.
 
 - With up to 40 radiators, the next visit is the one that gives the best slowest result, out of those
   after which he may stop, or out of all that remain if there are none.
@@ -68,8 +69,9 @@ picture and any table of visits all show that shorter advice. With `--visits 5`,
 It only stops where the slowest result is better than today's, and every room that gets comfortable
 today still does. Of those places, it takes the best slowest result, and then the fewest visits, so
 `--visits 17` recommends 15. If there's no such place, it says to leave the valves, and what the
-whole round would do. If the round has N visits or fewer, the option changes nothing. A run takes
-about as long as one with `--round`.
+whole round would do. The picture's second side then shows today's morning, under a heading such as
+"Too few visits to help, but all 3 would". If the round has N visits or fewer, the option changes
+nothing. A run takes about as long as one with `--round`.
 
 Asking again after following the shorter advice may find more to turn. It's a new search, so it
 needn't give the rest of the same round.

@@ -66,7 +66,7 @@ fn run(source: Path, target: Path, wants_round: Bool, limit: VisitLimit?) {
     Job { visits: if wants_round { round.plan(block, advice) } else { [] }, advice }
   }
 
-  svg = picture.draw(block, job.advice)
+  svg = picture.draw(block, job.advice, job.cut)
   check_replaceable(target)  // It may have changed during a long search.
   io.save(target, svg)
   Console.print(report.write(block, job.advice, if wants_round { job.visits } else { [] }, job.cut))

@@ -1,7 +1,7 @@
 // These tests run the real main on a simulated machine.
 import json
 import server/scenarios { CommandResult, read_file, run_command, write_file }
-import ./samples { tower, tower_json }
+import ./samples { maple_json, tower, tower_json }
 
 fn with_tool(scene: fn()) {
   scenarios.run(main, autostart: false, files: [("tower.json", tower_json)], scene)
@@ -645,18 +645,6 @@ test "he may not stop while a room is left cold" with scenarios {
 
     """)
 }
-
-const maple_json = """
-  \{"name": "Maple House", "pump": \{"head_m": 2, "max_litres_per_hour": 200},
-  "valve_kv": [0.2, 1.5],
-  "pipes": [
-    \{"from": "boiler", "to": "a", "length_m": 8, "bore_mm": 16},
-    \{"from": "a", "to": "b", "length_m": 3, "bore_mm": 10}],
-  "rooms": [
-    \{"name": "Shop", "floor": 0, "area_m2": 16, "radiators": [\{"at": "a", "watts": 1600}]},
-    \{"name": "Office", "floor": 0, "area_m2": 16, "radiators": [\{"at": "a", "watts": 1600}]},
-    \{"name": "Top", "floor": 1, "area_m2": 10, "radiators": [\{"at": "b", "watts": 800}]}]}
-  """
 
 test "he may not stop while the morning is worse than today's" with scenarios {
   expect_round(maple_json, """

@@ -13,6 +13,7 @@ import ./lettering
 import ./palette
 import ./plumbing
 import ./report
+import ./round { Cut }
 import ./temperature { from_celsius }
 
 const style: Html = embed "style.html"
@@ -37,7 +38,7 @@ fn legend_height(block: Building) -> Int {
   if has_fixed_valve(block) { 102 } else { 80 }
 }
 
-pub fn draw(block: Building, advice: Advice) -> Text {
+pub fn draw(block: Building, advice: Advice, cut: Cut? = none) -> Text {
   proved require identical(advice.today.block, block)
 
   plan = Layout.new(block)
@@ -60,6 +61,8 @@ pub fn draw(block: Building, advice: Advice) -> Text {
       scale,
       "After {work} {turns.size.with_noun("valve", "valves")}",
     )
+  } else if cut is some(Cut { total, .. }) {
+    draw_panel(before, scale, "Too few visits to help, but all {total} would")
   } else {
     draw_panel(before, scale, "No change is recommended")
   }

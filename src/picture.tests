@@ -58,9 +58,10 @@ test "any numbers that the file allows can be balanced, drawn and reported" (
 data Side { block: Building, trial: Trial, panel: Frozen<Element> }
 
 fn sides(block: Building, visits: Size? = none) -> List<Side> {
-  var advice = balance.advise(block)
-  if visits is some(most) { advice = round.limit(block, advice, most).advice }
-  panels = viewer.open(draw(block, advice))
+  var job = round.Job { advice: balance.advise(block), visits: [] }
+  if visits is some(most) { job = round.limit(block, job.advice, most) }
+  advice = job.advice
+  panels = viewer.open(draw(block, advice, job.cut))
     .find(group => group.children.any(child => child.still("class") == "heading"))
   expect panels.size == 2 and panels[0].offset().0 < panels[1].offset().0
   [
@@ -641,6 +642,14 @@ test "the second side shows the morning after a few visits" {
   expect second.trial.notches == [8, 5, 8]
   expect second.panel.children[0].words == "After tightening 1 valve"
   check_picture(tower(), visits: 1)
+}
+
+test "with too few visits to help, the second side shows today's morning" {
+  block = building.parse(samples.maple_json)
+  second = sides(block, visits: 2)[1]
+  expect second.trial.notches == block.notches
+  expect second.panel.children[0].words == "Too few visits to help, but all 3 would"
+  check_picture(block, visits: 2)
 }
 
 fn Side.labels(self) -> List<Text> { @panel.of_class("room").map(room => room.children[2].words) }

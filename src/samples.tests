@@ -74,6 +74,19 @@ pub const two_risers_json = """
     \{"name": "Flat 2", "floor": 2, "area_m2": 16, "radiators": [\{"at": "second", "watts": 1500}]}]}
   """
 
+// Its round has three visits, and the first two make the morning worse.
+pub const maple_json = """
+  \{"name": "Maple House", "pump": \{"head_m": 2, "max_litres_per_hour": 200},
+  "valve_kv": [0.2, 1.5],
+  "pipes": [
+    \{"from": "boiler", "to": "a", "length_m": 8, "bore_mm": 16},
+    \{"from": "a", "to": "b", "length_m": 3, "bore_mm": 10}],
+  "rooms": [
+    \{"name": "Shop", "floor": 0, "area_m2": 16, "radiators": [\{"at": "a", "watts": 1600}]},
+    \{"name": "Office", "floor": 0, "area_m2": 16, "radiators": [\{"at": "a", "watts": 1600}]},
+    \{"name": "Top", "floor": 1, "area_m2": 10, "radiators": [\{"at": "b", "watts": 800}]}]}
+  """
+
 // These two have long names, and a radiator right at the boiler.
 pub const east_json = """
   \{"name": "East House", "pump": \{"head_m": 2, "max_litres_per_hour": 400},
