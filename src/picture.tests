@@ -726,3 +726,9 @@ test "however wide its name, the slowest room's line stays on its own side" {
   expect both[0].panel.children[1].text_width(14)
     < both[1].panel.offset().0 - both[0].panel.offset().0
 }
+
+test "the branch of a radiator at the boiler starts beyond the pump, under the walls" {
+  plan = Layout.new(building.parse(each(samples.west_json, samples.east_json)))
+  branch = plan.legs.first_where(leg => leg.radiator == 0) else panic("no branch")
+  expect branch.start.x > 0
+}
