@@ -408,6 +408,46 @@ fn Side.check_rooms_are_clear(self) {
   }
 }
 
+fn Side.supply_places(self) -> Set<(Int, Int)> {
+  Set.of(
+    @pipe_paths().filter(path => path.still("transform") == "").flat_map(path => path.course())
+  )
+}
+
+// The places that water can get to from `source`, if it keeps to `pipes`.
+fn reached(source: (Int, Int), pipes: Set<(Int, Int)>) -> Set<(Int, Int)> {
+  var wet = Set<(Int, Int)>(), waiting: List<(Int, Int)> = [source]
+  while waiting.pop() is some((x, y)) {
+    if wet.has((x, y)) or not pipes.has((x, y)) { continue }
+    wet.add((x, y))
+    waiting.extend([(x - 1, y), (x + 1, y), (x, y - 1), (x, y + 1)])
+  }
+
+  wet
+}
+
+// The supply pipes join the boiler to every valve, and to none once they're cut at the pump.
+fn Side.check_pump_feeds_all(self) {
+  boiler = @panel.find(group => group.children.any(child => child.words == "Pump"))[0]
+  (x, y) = boiler.place()
+  pump_x = x + viewer.whole(boiler.find(part => part.tag.name == "circle")[0].still("cx"))
+  valves = @panel
+    .find(group => group.children.any(child => child.still("class") == "section"))
+    .map(radiator => radiator.place())
+  var pipes = @supply_places()
+  expect reached((x, y), pipes).has_all(Set.of(valves))
+  pipes.retain(place => place != (pump_x, y))
+  expect not reached((x, y), pipes).has_any(Set.of(valves))
+}
+
+fn Side.check_pipes_are_indoors(self) {
+  [cellar, walls] = @panel.children[2].children.filter(part => part.tag.name == "rect") else {
+    panic("a building has a cellar and walls")
+  }
+
+  for place in @supply_places() { expect cellar.covers(place) or walls.covers(place) }
+}
+
 fn Side.check_floors(self) {
   flows = @trial.morning.flows.radiators
   for label in @panel.find(
@@ -466,6 +506,8 @@ fn check_picture(block: Building, visits: Size? = none) {
     side.check_pipes()
     side.check_pipes_are_apart()
     side.check_rooms_are_clear()
+    side.check_pump_feeds_all()
+    side.check_pipes_are_indoors()
     side.check_floors()
     side.check_chart()
   }

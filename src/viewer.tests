@@ -121,6 +121,18 @@ pub fn Element.offset(self) -> (F64, F64) {
   (number(x), number(y else ""))
 }
 
+// The same, as a place on a path.
+pub fn Element.place(self) -> (Int, Int) {
+  (x, y) = @offset()
+  (whole("{x}"), whole("{y}"))
+}
+
+// Whether a place is within a rectangle.
+pub fn Element.covers(self, place: (Int, Int)) -> Bool {
+  (left, top) = (whole(@tag.get("x") else "0"), whole(@tag.get("y") else "0"))
+  0 <= place.0 - left <= whole(@still("width")) and 0 <= place.1 - top <= whole(@still("height"))
+}
+
 // The ends and the bends of a path that's made of an M and then only Hs and Vs.
 pub fn Element.corners(self) -> List<(Int, Int)> { corners_of(@still("d")) }
 
@@ -153,7 +165,7 @@ pub fn Element.course(self) -> List<(Int, Int)> {
   points
 }
 
-fn whole(text: Str) -> Int { text.to_int() else panic("{text} isn't a whole number") }
+pub fn whole(text: Str) -> Int { text.to_int() else panic("{text} isn't a whole number") }
 
 // Whether a clipPath lets a place show. It has to be one path of rectangles, filled even-odd.
 pub fn Element.lets_through(self, place: (Int, Int)) -> Bool {
