@@ -23,6 +23,7 @@
     comfortable today. README.md says which settings are plain.
 14. Saving the picture never destroys a file that holds anything but an SVG.
 15. No room's name is drawn over its temperature.
+16. Every radiator's supply is drawn through the pump, and stays within the cellar and the walls.
 
 ## Other rules
 - Pipes branch like a tree, and a ring is refused.

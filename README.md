@@ -203,7 +203,8 @@ writing the report and the SVG are only tested.
   4 ms of the loop, and leaves out changes of color that are too small to see.
 - That a room's label stops short of its temperature, by the widths of Arial's letters.
 - That in the SVG, pipes which run alongside have a gap, touch only at their own junctions, have a
-  break where they cross, and keep out of the rooms.
+  break where they cross, and keep out of the rooms. That each radiator's supply goes through the
+  pump, and stays within the cellar and the walls.
 
 ## What's checked at run time
 

@@ -642,8 +642,9 @@ fn check_crossings(block: Building) -> Int {
 }
 
 test "a radiator's branch doesn't look joined to a riser that it crosses" {
-  source = samples.two_risers_json.replace(`"at": "shop"`, `"at": "boiler"`)
-  expect check_crossings(building.parse(source)) == 1
+  (at, count) = each((`"at": "second"`, 1), (`"at": "boiler"`, 0))
+  source = samples.two_risers_json.replace(`"at": "shop"`, at)
+  expect check_crossings(building.parse(source)) == count
 }
 
 test "in any building, pipes that cross don't look joined" (branches: Branches) {

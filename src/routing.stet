@@ -117,9 +117,10 @@ fn Sketch.new(block: Building, boiler: Point, places: [Point?], valves: [Point])
   for p, pipe in block.pipes { pipes_from[pipe.from] += Int(places[p + 1] is not none) }
   for radiator in block.radiators { branches_from[radiator.junction] += 1 }
 
-  // The boiler has room for one pipe and one branch. More need a manifold, beyond the pump.
-  is_crowded = pipes_from[0] > 1 or branches_from[0] > 1
-  outlet = if is_crowded { Point { ..boiler, x: first_wall_x } } else { boiler }
+  // A lone pipe runs along the cellar, through the pump. Anything else would turn off before it, so
+  // it starts from a manifold under the first wall.
+  needs_manifold = pipes_from[0] > 1 or branches_from[0] > 0
+  outlet = if needs_manifold { Point { ..boiler, x: first_wall_x } } else { boiler }
   var sketch = Sketch {}
   sketch.add_junction(0, outlet, [:left])
 
