@@ -24,11 +24,11 @@ notch. The other does the same, but leaves today's notches in the rooms that get
 It doesn't try every setting, so the advice needn't be the best of all, even when it's to leave the
 valves.
 
-Those 24 rooms take about a second, and 240 about 8 seconds, or 30 if many of their valves need
-opening. The exit code is 1 for a mistake in the description, and 2 for a wrong command or a file
-that can't be used.
+Those 24 rooms take under 2 seconds, and 240 about 10, or 30 if many of their valves need opening or
+the boiler is weak. The exit code is 1 for a mistake in the description, and 2 for a wrong command
+or a file that can't be used.
 
-The picture replaces an existing file only if that's empty or begins with `<svg`, whatever its name.
+The picture replaces an ordinary file only if that's empty or begins with `<svg`, whatever its name.
 Otherwise the file is untouched, no report is printed, and the exit code is 2.
 
 A room's name that's too long for its label loses its middle, as in "Living ro…, Flat 2A". So names
@@ -177,9 +177,9 @@ writing the report and the SVG are only tested.
   its own water arrives.
 - No two straight stretches of pipe that meet in a wall, a slab or the cellar are given the same
   lane. Working out those stretches, and drawing the pipes in their lanes, is only tested.
-- No file is changed except by a save, and none is saved over unless it has passed the check that
-  it's missing, empty or an SVG. That check is only tested, and can't see what another program writes
-  while the picture is being saved.
+- No file is changed except by a save, and every save follows a check that the file may be replaced.
+  That the check refuses anything but an SVG or an empty file is only tested. It can't see what
+  another program writes while the picture is being saved.
 
 ## What's only tested
 
