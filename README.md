@@ -1,97 +1,64 @@
 # Heat Climbs the Building
 
-Shows residents why the top floor warms last. From a description of a building's heating, it solves
-how the pump's flow divides, follows the hot water through a cold morning, and in steps, opens the
-slowest rooms' valves and tightens the greediest radiators'. With up to 40 radiators, it also tries
-each valve alone. It prints the notches that it recommends, and saves an animated SVG of both
-mornings, with the minute that each room gets comfortable.
+This command helps a caretaker to show residents why the top floor warms last, and to put it right.
+You describe the building's pump, pipes, radiators and rooms. It follows the hot water through a
+cold morning, and looks for valve settings that get the slowest room comfortable sooner. It prints
+the settings that it recommends, and saves an animated picture of the morning before and after.
 
-    stet build
-    tmp/main examples/linden-court.json tmp/morning.svg
+The model is meant to explain, and hasn't been compared with a real building. It has one friction
+factor for all pipes, and leaves out buoyancy, thermostats, sunshine and heat between rooms.
 
-Open the SVG in a browser. A viewer that can't animate shows the end of the morning. The report
-lists each room and radiator as `today → balanced`, and ends:
+## A first run
 
-    Slowest room today: Flat 5D, only 16.1 °C.
-    Slowest room once balanced: Flat 0D, 76 min.
-    Recommended: tighten 22 valves, as shown under Notch.
-
-The slowest room comes first. Rooms that get comfortable today still do, but one that's cold today
-may stay cold, or get colder, if the slowest room does better for it.
-
-It also tries two *plain settings* for each notch. One puts every valve that isn't fixed at that
-notch. The other does the same, but leaves today's notches in the rooms that get comfortable today.
-It doesn't try every setting, so the advice needn't be the best of all, even when it's to leave the
-valves.
-
-Those 24 rooms take under 2 seconds, and 240 about 10, or 30 if many of their valves need opening or
-the boiler is weak. The exit code is 1 for a mistake in the description, and 2 for a wrong command
-or a file that can't be used.
-
-The picture replaces an ordinary file only if that's empty or begins with `<svg`, whatever its name.
-Otherwise the file is untouched, no report is printed, and the exit code is 2.
-
-A room's name that's too long for its label loses its middle, as in "Living ro…, Flat 2A". So names
-that differ only in the middle may look alike. Hovering over a room shows its whole name.
-
-## Planning the round
-
-If the work takes days, add `--round` for a table of visits. A visit sets all of one room's valves
-to the advice, and its row gives the morning with only the visits so far made.
-
-    Visit  Room    Notch  Slowest room then     May stop
-        1  Office  2 → 1  Office, only 16.8 °C  no, Office is left cold
-        2  Shop    2 → 1  Shop, 115 min         no, worse than today
-        3  Top     2 → 1  Top, 80 min           yes
-
-The caretaker may stop where every room that gets comfortable today still does, and the slowest
-result is no worse than today's. **A round may have no safe stop before its last visit,** as this one
-shows, so read the table before starting the work.
-
-- With up to 40 radiators, the next visit is the one that gives the best slowest result, out of those
-  after which he may stop, or out of all that remain if there are none.
-- A larger building goes by today's results. Rooms with a valve to open come first, from the slowest
-  to the quickest. The rest follow, from the quickest to the slowest.
-
-In both, a tie goes to the name that sorts first, by code point. With their round, the 24 rooms take
-under 3 seconds on four cores, 240 about 17 seconds, and 500 about a minute.
-
-## Making only a few visits
-
-`--visits N` limits the advice to at most N visits, where N is a whole number from 1 up. They're the
-start of the usual round, with none skipped, and other rooms keep today's notches. The report, the
-picture and any table of visits all show that shorter advice. With `--visits 5`, Linden Court gets:
-
-    Slowest room once balanced: Flat 5A, 168 min.
-    Recommended: tighten 5 valves, as shown under Notch.
-    That's 5 of 22 visits. Slowest room after all 22: Flat 0D, 76 min.
-
-It only stops where the slowest result is better than today's, and every room that gets comfortable
-today still does. Of those places, it takes the best slowest result, and then the fewest visits, so
-`--visits 17` recommends 15. If there's no such place, it says to leave the valves, and what the
-whole round would do. The picture's second side then shows today's morning, under a heading such as
-"Too few visits to help, but all 3 would". If the round has N visits or fewer, the option changes
-nothing. A run takes about as long as one with `--round`.
-
-Asking again after following the shorter advice may find more to turn. It's a new search, so it
-needn't give the rest of the same round.
-
-## Describing a building
+A building is described in a JSON file. This one is examples/maple-house.json. It has three rooms,
+and its valves have two notches.
 
 ```json
 {
-  "name": "Mill House",
-  "pump": {"head_m": 1, "max_litres_per_hour": 400},
+  "name": "Maple House",
+  "pump": {"head_m": 2, "max_litres_per_hour": 200},
+  "valve_kv": [0.2, 1.5],
   "pipes": [
     {"from": "boiler", "to": "hall", "length_m": 8, "bore_mm": 16},
-    {"from": "hall", "to": "landing", "length_m": 10, "bore_mm": 10}
+    {"from": "hall", "to": "landing", "length_m": 3, "bore_mm": 10}
   ],
   "rooms": [
-    {"name": "Kitchen", "floor": 0, "area_m2": 16, "radiators": [{"at": "hall", "watts": 1500}]},
-    {"name": "Attic", "floor": 1, "area_m2": 16, "radiators": [{"at": "landing", "watts": 1500}]}
+    {"name": "Shop", "floor": 0, "area_m2": 16, "radiators": [{"at": "hall", "watts": 1600}]},
+    {"name": "Office", "floor": 0, "area_m2": 16, "radiators": [{"at": "hall", "watts": 1600}]},
+    {"name": "Top", "floor": 1, "area_m2": 10, "radiators": [{"at": "landing", "watts": 800}]}
   ]
 }
 ```
+
+Build the program with `stet build`, in the project's top folder. Then give it the description, and
+a name for the picture:
+
+```console
+$ tmp/main examples/maple-house.json tmp/morning.svg
+Maple House: -5 °C outside. Rooms start at 16 °C and are comfortable at 20 °C.
+
+Room    Floor  Comfortable after  °C at 180 min
+Shop        0  56 min → 74 min    25.9 → 24.1
+Office      0  56 min → 74 min    25.9 → 24.1
+Top         1  107 min → 80 min   21.8 → 23.1
+
+Radiator  Notch  Litres an hour  Water arrives (min:s)
+Shop      2 → 1  77.8 → 52.1     0:31 → 0:38
+Office    2 → 1  77.8 → 52.1     0:31 → 0:38
+Top       2 → 1  34.0 → 50.2     0:56 → 0:55
+
+Slowest room today: Top, 107 min.
+Slowest room once balanced: Top, 80 min.
+Recommended: tighten 3 valves, as shown under Notch.
+```
+
+Each arrow leads from today's figure to the figure once the valves are balanced. A lower notch is
+tighter. Here the ground floor gives up some of its water, and the top room gains 27 minutes.
+
+Open tmp/morning.svg in a browser to watch both mornings side by side, with the minute that each
+room gets comfortable. For a larger building, try examples/linden-court.json, which has 24 flats.
+
+## Describing your building
 
 Pipes branch out from `boiler`, to junctions that you name. List only the supply pipes, since each
 is taken to have a return pipe of the same size beside it. A radiator sits right at its junction, so
@@ -116,14 +83,104 @@ These fields are optional:
 | a radiator | `notch` | where its valve stands today | fully open |
 | a radiator | `fixed` | `true` if its valve can't be turned. It's listed as `8 (fixed)`, and drawn as a black square | `false` |
 
-The model is meant to explain, and hasn't been compared with a real building. It has one friction
-factor for all pipes, and leaves out buoyancy, thermostats, sunshine and heat between rooms.
+## What the advice means
+
+A room's *result* is the minute from which it stays comfortable. If it ends the morning too cold,
+its result is its final temperature, as in "only 16.1 °C". Any comfortable room does better than any
+cold one, and the room with the worst result is called the *slowest*.
+
+The slowest room comes first. Rooms that get comfortable today still do, though they may wait
+longer. **A room that's cold today may stay cold, or get colder,** if the slowest room does better
+for it.
+
+The search opens the slowest rooms' valves and tightens the greediest radiators' valves, in steps.
+With up to 40 radiators, it also tries each valve alone. Then it tries two *plain settings* for each
+notch. One puts every valve that isn't fixed at that notch. The other does the same, but leaves
+today's notches in the rooms that get comfortable today.
+
+It doesn't try every setting, so **the advice needn't be the best of all,** even when it's to leave
+the valves. But if you follow the whole advice and ask again, there's nothing more to turn.
+
+## Planning the round
+
+If the work takes days, add `--round` to plan the caretaker's round of visits. The advice and the
+picture stay the same, and if there's anything to turn, the report ends with one more table. A visit
+sets all of one room's valves to the advice, and its row gives the morning with only the visits so
+far made.
+
+```console
+$ tmp/main examples/maple-house.json tmp/morning.svg --round
+…
+Visit  Room    Notch  Slowest room then     May stop
+    1  Office  2 → 1  Office, only 16.8 °C  no, Office is left cold
+    2  Shop    2 → 1  Shop, 115 min         no, worse than today
+    3  Top     2 → 1  Top, 80 min           yes
+```
+
+The caretaker may stop where every room that gets comfortable today still does, and the slowest
+result is no worse than today's. **A round may have no safe stop before its last visit,** as this one
+shows, so read the table before starting the work.
+
+- With up to 40 radiators, the next visit is the one that gives the best slowest result, out of those
+  after which he may stop, or out of all that remain if there are none.
+- A larger building goes by today's results. Rooms with a valve to open come first, from the slowest
+  to the quickest. The rest follow, from the quickest to the slowest.
+
+In both, a tie goes to the name that sorts first, by code point.
+
+## Making only a few visits
+
+`--visits N` limits the advice to at most N visits, where N is a whole number from 1 up. They're the
+start of the usual round, with none skipped, and other rooms keep today's notches. The report, the
+picture and any table of visits all show that shorter advice.
+
+```console
+$ tmp/main examples/linden-court.json tmp/morning.svg --visits 5
+…
+Slowest room today: Flat 5D, only 16.1 °C.
+Slowest room once balanced: Flat 5A, 168 min.
+Recommended: tighten 5 valves, as shown under Notch.
+That's 5 of 22 visits. Slowest room after all 22: Flat 0D, 76 min.
+```
+
+The advice only stops where the slowest result is better than today's, and every room that gets
+comfortable today still does. Of those places, it takes the best slowest result, and then the fewest
+visits, so `--visits 17` recommends 15 at Linden Court. If there's no such place, it says to leave
+the valves, and what the whole round would do. If the round has N visits or fewer, the option
+changes nothing.
+
+Asking again after following the shorter advice may find more to turn. It's a new search, so it
+needn't give the rest of the same round.
+
+## The picture
+
+The picture is an SVG. A viewer that can't animate it shows the end of the morning.
+
+With nothing to recommend, both sides show today's morning, and the second is headed "No change is
+recommended". If `--visits` is the reason, it has a heading such as "Too few visits to help, but all
+3 would".
+
+A room's name that's too long for its label loses its middle, as in "Living ro…, Flat 2A". So names
+that differ only in the middle may look alike. Hovering over a room shows its whole name.
+
+The picture replaces an ordinary file only if that's empty or begins with `<svg`, whatever its name.
+So an SVG that starts with an XML declaration isn't replaced. When a file is refused, it's left
+untouched, and no report is printed.
+
+## Exit codes and running times
+
+The exit code is 1 for a mistake in the description. It's 2 for a wrong command or a file that can't
+be used, including one that the picture may not replace.
+
+Linden Court's 24 rooms take under 2 seconds. A building of 240 rooms takes about 10, or 30 if many
+of its valves need opening or the boiler is weak. With `--round` or `--visits`, on four cores, the
+24 rooms take under 3 seconds, 240 about 17 seconds, and 500 about a minute.
 
 ## What's proved
 
-These hold for any building, on every run that doesn't stop at one of the run-time checks below.
-They're about what the program works out. Reading the description, the physics of the morning, and
-writing the report and the SVG are only tested.
+`stet prove` shows that the following hold for any building, on every run that doesn't stop at one
+of the run-time checks below. They're about what the program works out. Reading the description, the
+physics of the morning, and writing the report and the SVG are only tested.
 
 **The water**
 - The flow that enters each junction exactly equals the flow that leaves by its pipes and radiators.
@@ -183,30 +240,35 @@ writing the report and the SVG are only tested.
 
 ## What's only tested
 
-- The physics. The pressures around each loop are checked against the textbook's formulas, and whole
-  mornings against a slow, plain model. A radiator's output is checked against its rating and the
-  balance of heat.
-- That the search finds an improvement, that the order of the rooms doesn't change it, and that once
-  it's followed, the search has nothing to add. That a step isn't passed over for the sake of a room
-  that's cold today.
-- That the plain settings in the proof are those described above, against a model of their own.
-- The order of the visits and the reason given for a "no", against a plain model, and that the order
-  of the rooms doesn't change the order of the visits.
-- Reading the description, and joining each radiator to the room and the pipes that it names.
-- The report, with its table of visits. Tests read its tables back, set the valves as it says, and
-  compare the morning.
-- Reading `--visits`, that the report and the picture show the shorter advice, and the line that
-  compares it with the whole round.
-- The rest of the picture. Tests play the finished SVG back, and compare both sides with their
-  mornings: the clock, radiators, notches, fixed valves, pipes, thermometers, smiles, badges and
-  charts. They use a small viewer of their own, and not a browser. The file rounds its times to about
-  4 ms of the loop, and leaves out changes of color that are too small to see.
-- That a room's label stops short of its temperature, by the widths of Arial's letters.
-- That in the SVG, pipes which run alongside have a gap, touch only at their own junctions, have a
-  break where they cross, and keep out of the rooms. That each radiator's supply goes through the
-  pump, and stays within the cellar and the walls.
+`stet test --thorough --scripts` runs the tests. They try these things on sample buildings and on
+generated ones, but nothing proves them for every building.
+
+- The physics is checked in parts. The pressures around each loop are compared with the textbook's
+  formulas, and whole mornings with a slow, plain model. A radiator's output is checked against its
+  rating and the balance of heat.
+- The search finds an improvement, the order of the rooms doesn't change it, and once it's followed,
+  the search has nothing to add. A step isn't passed over for the sake of a room that's cold today.
+- The plain settings in the proof are those described above. Tests compare the advice with a model
+  of their own.
+- The order of the visits and the reason given for a "no" agree with a plain model. The order of the
+  rooms doesn't change the order of the visits.
+- The description is read correctly, and each radiator is joined to the room and the pipes that it
+  names.
+- The report is true, and so is its table of visits. Tests read its tables back, set the valves as
+  it says, and compare the morning.
+- `--visits` is read correctly, the report and the picture show the shorter advice, and the line
+  that compares it with the whole round is true.
+- The picture shows each side's morning. Tests play the finished SVG back, and check the clock,
+  radiators, notches, fixed valves, pipes, thermometers, smiles, badges and charts. They use a small
+  viewer of their own, and not a browser. The file rounds its times to about 4 ms of the loop, and
+  leaves out changes of color that are too small to see.
+- A room's label stops short of its temperature, by the widths of Arial's letters.
+- In the SVG, pipes that run alongside each other have a gap. Pipes touch only at their own
+  junctions, have a break where they cross, and keep out of the rooms. Each radiator's supply goes
+  through the pump, and stays within the cellar and the walls.
 
 ## What's checked at run time
 
-Indexes, overflow, the range of each temperature, that flows and temperatures are finite, and that
-each animation's keyframes are in order.
+As it runs, the program checks its indexes, its arithmetic for overflow, and the range of each
+temperature. It also checks that flows and temperatures are finite, and that each animation's
+keyframes are in order. It stops if one of these checks fails.
