@@ -972,3 +972,98 @@ test "a limit that isn't a whole number from 1 up is a wrong command" with scena
     expect read_file("out.svg") is none
   })
 }
+
+test "a description's optional fields reach the morning" with scenarios {
+  source = """
+    \{"name": "Willow House", "pump": \{"head_m": 2, "max_litres_per_hour": 250},
+    "morning": \{"outside_c": -8, "start_c": 14, "comfortable_c": 19, "minutes": 150},
+    "boiler": \{"flow_c": 65}, "valve_kv": [0.2, 0.5, 1.5],
+    "pipes": [
+      \{"from": "b", "to": "c", "length_m": 12, "bore_mm": 10, "loss_w_per_m_k": 0.8},
+      \{"from": "boiler", "to": "a", "length_m": 6, "bore_mm": 16, "loss_w_per_m_k": 0},
+      \{"from": "a", "to": "shed", "length_m": 9, "bore_mm": 12},
+      \{"from": "a", "to": "b", "length_m": 4, "bore_mm": 12}],
+    "rooms": [
+      \{"name": "Laundry", "floor": -1, "area_m2": 12, "height_m": 2.1, "radiators": [
+        \{"at": "a", "watts": 1200, "litres": 20}]},
+      \{"name": "Café", "floor": 0, "area_m2": 18, "height_m": 3.2, "loss_w_per_k": 24,
+        "radiators": [\{"at": "b", "watts": 2000}]},
+      \{"name": "Studio", "floor": 2, "area_m2": 14, "radiators": [
+        \{"at": "c", "watts": 1600, "litres": 4}]}]}
+    """
+  expect_report(source, """
+    Willow House: -8 °C outside. Rooms start at 14 °C and are comfortable at 19 °C.
+
+    Room     Floor  Comfortable after      °C at 150 min
+    Laundry     -1  46 min → 74 min        26.4 → 23.5
+    Café         0  80 min → 99 min        22.6 → 21.3
+    Studio       2  only 10.9 °C → 85 min  10.9 → 21.3
+
+    Radiator  Notch  Litres an hour  Water arrives (min:s)
+    Laundry   3 → 1  145.7 → 56.6    0:19 → 0:24
+    Café      3 → 1  69.0 → 50.7     0:39 → 0:37
+    Studio    3 → 2  16.3 → 74.8     4:07 → 1:23
+
+    Slowest room today: Studio, only 10.9 °C.
+    Slowest room once balanced: Café, 99 min.
+    Recommended: tighten 3 valves, as shown under Notch.
+
+    """)
+}
+
+// Its rooms start comfortable, and the attic's water takes longer than the morning lasts.
+const alder_json = """
+  \{"name": "Alder House", "pump": \{"head_m": 1, "max_litres_per_hour": 400},
+  "morning": \{"start_c": 21, "minutes": 40}, "valve_kv": [1.5],
+  "pipes": [
+    \{"from": "boiler", "to": "a", "length_m": 8, "bore_mm": 16},
+    \{"from": "a", "to": "b", "length_m": 150, "bore_mm": 40}],
+  "rooms": [
+    \{"name": "Hall", "floor": 0, "area_m2": 16, "radiators": [\{"at": "a", "watts": 1500}]},
+    \{"name": "Attic", "floor": 1, "area_m2": 16, "radiators": [\{"at": "b", "watts": 1500}]}]}
+  """
+
+test "a room that starts comfortable is cold if its water comes too late" with scenarios {
+  expect_report(alder_json, """
+    Alder House: -5 °C outside. Rooms start at 21 °C and are comfortable at 20 °C.
+
+    Room   Floor  Comfortable after  °C at 40 min
+    Hall       0  0 min              23.1
+    Attic      1  only 17.0 °C       17.0
+
+    Radiator  Notch  Litres an hour  Water arrives (min:s)
+    Hall      1      148.9           0:21
+    Attic     1      135.6           83:46
+
+    Slowest room today: Attic, only 17.0 °C.
+    Leave the valves as they are. No better setting was found.
+
+    """)
+}
+
+test "a run that's refused prints no report, and changes no file" with scenarios {
+  ring = alder_json.replace(
+    `"bore_mm": 40}`,
+    `"bore_mm": 40}, {"from": "b", "to": "boiler", "length_m": 20, "bore_mm": 16}`,
+  )
+  notes = "Bleed the attic radiator\n"
+  logo = "<?xml version=\"1.0\"?>\n<svg xmlns=\"http://www.w3.org/2000/svg\"/>\n"
+  files: List<(Text, Text)> = [
+    ("ring.json", ring),
+    ("alder.json", alder_json),
+    ("notes.txt", notes),
+    ("logo.svg", logo),
+  ]
+  (command, exit_code, reason) = each(
+    ("ring.json notes.txt", 1, "makes a ring"),
+    ("alder.json ./alder.json", 2, "the description"),
+    ("alder.json logo.svg", 2, "logo.svg"),
+  )
+  with_tool(() => {
+    for (name, contents) in files { write_file(name, contents) }
+    refused = run_command(command)
+    expect refused.exit_code == exit_code and refused.stdout == ""
+    expect refused.stderr.contains(reason)
+    for (name, contents) in files { expect read_file(name) == contents }
+  })
+}
