@@ -770,6 +770,21 @@ test "however wide its name, the slowest room's line stays on its own side" {
     < both[1].panel.offset().0 - both[0].panel.offset().0
 }
 
+test "a long name loses its end in the title" {
+  (name, shown) = each(
+    ("a".repeat(36), "a".repeat(36)),
+    ("a".repeat(37), "a".repeat(35) + "…"),
+    ("寝".repeat(19), "寝".repeat(17) + "…"),
+  )
+  expect drawn(tower_with("Tower", name)).count(">Heat climbs {shown}<") == 2
+}
+
+test "a long name loses its start in the slowest room's line, and more if its letters are wide" {
+  (letter, kept) = each(("e", 45), ("W", 30), ("寝", 22))
+  expect drawn(bedsit(letter.repeat(70)))
+    .contains(">Slowest room: …{letter.repeat(kept)}, only 16.3 °C<")
+}
+
 test "the branch of a radiator at the boiler starts beyond the pump, under the walls" {
   plan = Layout.new(building.parse(each(samples.west_json, samples.east_json)))
   branch = plan.legs.first_where(leg => leg.radiator == 0) else panic("no branch")
