@@ -2,8 +2,9 @@
 // alone and the plain settings, and decides whether to recommend the result.
 import parallel
 import ./building { Building }
-import ./morning { Morning }
-import ./outcome { Outcome, worst_of }
+import ./comparison { improves_the_slowest, keeps_comfort, leaves_nobody_cold, loses_comfort }
+import ./outcome { Outcome }
+import ./trial { Trial, can_be_set }
 
 // A step tightens every radiator that's at least this greedy, as a share of the greediest. That
 // keeps the steps few in a large building.
@@ -22,18 +23,6 @@ type Reach = todays_notch | widest_notch
 // Whose valves a plain setting puts at its notch.
 type Scope = cold_rooms | all_rooms
 
-// A morning with the valves at some settings.
-pub type Trial {
-  pub readonly notches: List<Int>,
-  pub readonly morning: Morning,
-  pub readonly outcomes: List<Outcome>,
-  pub readonly block: ProofOnly<Building>,
-} where outcomes.size > 0
-  claim every notch in @notches { 1 <= notch <= @block.valve_kv.size }
-  claim identical(@morning, morning.simulate(@block, @notches))
-  claim morning.starts_cold(@block, @morning)
-  claim outcome.are_outcomes_of(@block, @morning, @outcomes)
-
 pub type Advice { pub readonly today: Trial, pub readonly balanced: Trial? }
   claim @today.notches == @today.block.notches
   claim if @balanced is some(advised) {
@@ -42,31 +31,6 @@ pub type Advice { pub readonly today: Trial, pub readonly balanced: Trial? }
       and improves_the_slowest(@today.outcomes, advised.outcomes)
       and leaves_nobody_cold(@today.outcomes, advised.outcomes)
   }
-
-// Each valve is at a notch that it has, and no fixed one is turned.
-pub spec fn can_be_set(block: Building, notches: [Int]) -> Bool {
-  notches.size == block.notches.size and every r, notch in notches {
-    1 <= notch <= block.valve_kv.size
-      and if block.radiators[r].is_fixed { notch == block.notches[r] }
-  }
-}
-
-// Some room used to do worse than any room does now.
-pub spec fn improves_the_slowest(before: [Outcome], after: [Outcome]) -> Bool {
-  any was in before {
-    every now in after {
-      match was {
-        :comfortable(minute) => now is :comfortable(sooner) and sooner < minute
-        :cold(tenths) => if now is :cold(warmer) { warmer > tenths } else { true }
-      }
-    }
-  }
-}
-
-pub spec fn leaves_nobody_cold(before: [Outcome], after: [Outcome]) -> Bool {
-  after.size == before.size
-    and every room, was in before { was is :cold(_) or after[room] is :comfortable(_) }
-}
 
 // If valve r can be turned a notch from the advice, either the slowest room does no better or a
 // room that gets comfortable today is left cold.
@@ -95,18 +59,6 @@ spec fn gains_nothing(advice: Advice, turned: Trial) -> Bool {
   not (improves_the_slowest(advice.best().outcomes, turned.outcomes)
     and leaves_nobody_cold(advice.today.outcomes, turned.outcomes))
 }
-
-pub fn Trial.new(block: Building, take notches: List<Int>) -> Trial {
-  proved require every notch in notches { 1 <= notch <= block.valve_kv.size }
-  claim identical(result.block, block),
-    result.notches == old notches,
-    result.outcomes.size == block.rooms.size
-
-  run = morning.simulate(block, notches)
-  Trial { notches, outcomes: outcome.of_rooms(block, run), morning: run, block: proof_only(block) }
-}
-
-pub fn Trial.worst(self) -> Outcome { worst_of(@outcomes) }
 
 pub data Turn { radiator: Int, from: Int, to: Int }
 
@@ -463,15 +415,4 @@ fn plain_setting(block: Building, base: Trial, scope: Scope, notch: Int) -> List
 
 fn goes_too_far(protected: [Outcome], before: Trial, after: Trial, room: Int) -> Bool {
   before.worst().beats(after.outcomes[room]) or loses_comfort(protected[room], after.outcomes[room])
-}
-
-pub fn loses_comfort(before: Outcome, after: Outcome) -> Bool {
-  before is :comfortable(_) and after is :cold(_)
-}
-
-fn keeps_comfort(before: [Outcome], after: [Outcome]) -> Bool {
-  require after.size == before.size
-  claim result == leaves_nobody_cold(before, after)
-
-  every room, was in before { not loses_comfort(was, after[room]) }
 }

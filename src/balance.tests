@@ -1,4 +1,5 @@
 import ./description
+import ./morning
 import ./samples { Branches, grown, tower, tower_with }
 
 test "the tower's lower valves are tightened, and its top floor gets comfortable" {

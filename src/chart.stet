@@ -1,9 +1,9 @@
 // Charts every room's temperature through one morning. The lines grow as the clock runs.
 import markup
 import ./animation { Keyframe, Timeline }
-import ./balance { Trial }
 import ./cutaway { Scene }
 import ./outcome { slowest }
+import ./trial { Trial }
 
 const plot_height = 170
 const left_gutter = 44

@@ -1,12 +1,12 @@
 // Draws a building's walls and rooms through one morning.
 import markup
 import ./animation { Timeline, final_value, tint }
-import ./balance { Trial }
 import ./building { Building }
 import ./layout { Layout, room_height }
 import ./lettering
 import ./outcome { slowest }
 import ./palette
+import ./trial { Trial }
 
 pub const roof_height = 34
 

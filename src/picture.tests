@@ -1,11 +1,11 @@
 import random
-import ./balance { Trial }
 import ./description
 import ./morning { Snapshot }
 import ./outcome
 import ./round
 import ./samples { Branches, grown, mews, tower, tower_with }
 import ./temperature { Temperature }
+import ./trial { Trial }
 import ./viewer { Element, number }
 
 fn drawn(block: Building) -> Text { draw(block, balance.advise(block)) }

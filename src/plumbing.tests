@@ -1,8 +1,8 @@
 import ./animation { Timeline }
-import ./balance { Trial }
 import ./building { Building }
 import ./layout { Layout }
 import ./samples { tower, tower_with }
+import ./trial { Trial }
 
 fn with_scene(block: Building, look: fn(Scene)) {
   (plan, trial) = (Layout.new(block), Trial.new(block, block.notches))

@@ -1,10 +1,11 @@
 // Puts the advice into words.
 import unicode
-import ./balance { Advice, Trial, Turn }
+import ./balance { Advice, Turn }
 import ./building { Building }
 import ./flow
 import ./outcome { Outcome, slowest, worst_of }
 import ./round { Cut, Visit }
+import ./trial { Trial }
 
 pub fn write(block: Building, advice: Advice, visits: [Visit] = [], cut: Cut? = none) -> Text {
   report = [

@@ -1,8 +1,10 @@
 // Plans the caretaker's round: which room to visit next, and whether he may stop after it.
 import parallel
-import ./balance { Advice, Trial }
+import ./balance { Advice }
 import ./building { Building }
+import ./comparison { improves_the_slowest, leaves_nobody_cold, loses_comfort }
 import ./outcome { Outcome, worst_of }
+import ./trial { Trial, can_be_set }
 
 // Trying every next visit takes about n² / 2 mornings, so a larger building gets a cheaper order.
 const most_radiators_for_best_first = 40
@@ -20,12 +22,12 @@ pub data Cut { kept: Int, total: Int, final_outcomes: List<Outcome> }
 
 // Every room that gets comfortable today still does, and today's slowest result is no better.
 spec fn harms_nobody(today: [Outcome], then: [Outcome]) -> Bool {
-  balance.leaves_nobody_cold(today, then) and not balance.improves_the_slowest(then, today)
+  leaves_nobody_cold(today, then) and not improves_the_slowest(then, today)
 }
 
 // A visit's results are those of the morning at its notches, and its verdict follows from them.
 spec fn is_truthful(block: Building, advice: Advice, visit: Visit) -> Bool {
-  balance.can_be_set(block, visit.notches)
+  can_be_set(block, visit.notches)
     and visit.outcomes == Trial.new(block, visit.notches).outcomes
     and (visit.verdict is :may_stop) == harms_nobody(advice.today.outcomes, visit.outcomes)
 }
@@ -78,8 +80,7 @@ proof fn ends_as_advised(block: Building, advice: Advice, rooms: [Int], notches:
 
 // Stopping after this visit helps the slowest room, and leaves nobody cold.
 spec fn helps(today: [Outcome], visit: Visit) -> Bool {
-  balance.improves_the_slowest(today, visit.outcomes)
-    and balance.leaves_nobody_cold(today, visit.outcomes)
+  improves_the_slowest(today, visit.outcomes) and leaves_nobody_cold(today, visit.outcomes)
 }
 
 // Of the stops that help, none does better than the one after `count` visits, and any earlier one
@@ -91,8 +92,8 @@ spec fn is_best_stop(today: [Outcome], visits: [Visit], count: Int) -> Bool {
 
   visits.get(count - 1) is some(last) and helps(today, last) and every v, other in visits {
     if helps(today, other) {
-      not balance.improves_the_slowest(last.outcomes, other.outcomes)
-        and if v < count - 1 { balance.improves_the_slowest(other.outcomes, last.outcomes) }
+      not improves_the_slowest(last.outcomes, other.outcomes)
+        and if v < count - 1 { improves_the_slowest(other.outcomes, last.outcomes) }
     }
   }
 }
@@ -240,10 +241,10 @@ fn Visit.beats(self, other: Visit) -> Bool {
 fn judge(today: [Outcome], then: [Outcome]) -> Verdict {
   require then.size == today.size
   claim (result is :may_stop) == harms_nobody(today, then)
-  claim (result is :leaves_cold(_)) != balance.leaves_nobody_cold(today, then)
+  claim (result is :leaves_cold(_)) != leaves_nobody_cold(today, then)
 
   for room, was in today {
-    if balance.loses_comfort(was, then[room]) { return :leaves_cold(room) }
+    if loses_comfort(was, then[room]) { return :leaves_cold(room) }
   }
 
   if worst_of(today).beats(worst_of(then)) { :worse_than_today } else { :may_stop }
