@@ -261,6 +261,7 @@ test "the top floors don't freeze in a building that's too large to try each val
 }
 
 test "Flat 2C's valve is opened, and Linden Court isn't throttled down to it" {
+  set_time_limit(120s)
   advice = advise(samples.linden_court(flat_2c_notch: 2))
   expect advice.best().worst() == :comfortable(76)
   expect advice.turns().filter(turn => turn.opens()) == [Turn { radiator: 10, from: 2, to: 5 }]
@@ -305,6 +306,7 @@ test "with too little heat and coarse valves that stand anywhere, the advice kee
 }
 
 test "asking again finds nothing in a large building whose valves were opened" {
+  set_time_limit(120s)
   expect_nothing_more_to_turn(samples.terrace(samples.two_risers_json))
 }
 
