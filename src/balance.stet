@@ -1,6 +1,7 @@
 // Opens the slowest rooms' valves and tightens the greediest radiators' in steps, tries each valve
 // alone and the plain settings, and decides whether to recommend the result.
 import parallel
+import ./advice { Advice }
 import ./building { Building }
 import ./comparison { improves_the_slowest, keeps_comfort, leaves_nobody_cold, loses_comfort }
 import ./outcome { Outcome }
@@ -23,22 +24,13 @@ type Reach = todays_notch | widest_notch
 // Whose valves a plain setting puts at its notch.
 type Scope = cold_rooms | all_rooms
 
-pub type Advice { pub readonly today: Trial, pub readonly balanced: Trial? }
-  claim @today.notches == @today.block.notches
-  claim if @balanced is some(advised) {
-    identical(advised.block, @today.block)
-      and can_be_set(@today.block, advised.notches)
-      and improves_the_slowest(@today.outcomes, advised.outcomes)
-      and leaves_nobody_cold(@today.outcomes, advised.outcomes)
-  }
-
 // If valve r can be turned a notch from the advice, either the slowest room does no better or a
 // room that gets comfortable today is left cold.
 spec fn no_notch_helps(block: Building, advice: Advice, r: Int) -> Bool {
   notches = advice.best().notches
   block.radiators[r].is_fixed or every notch in 1..=block.valve_kv.size {
     if (notch - notches[r]).abs() == 1 {
-      gains_nothing(advice, Trial.new(block, with_notch(notches, r, notch)))
+      gains_nothing(advice, Trial.new(block, turn_one_valve(notches, r, notch)))
     }
   }
 }
@@ -60,28 +52,6 @@ spec fn gains_nothing(advice: Advice, turned: Trial) -> Bool {
     and leaves_nobody_cold(advice.today.outcomes, turned.outcomes))
 }
 
-pub data Turn { radiator: Int, from: Int, to: Int }
-
-pub fn Turn.opens(self) -> Bool { @to > @from }
-
-// The valves that the caretaker should turn.
-pub fn Advice.turns(self) -> List<Turn> {
-  claim result.is_empty() == (@balanced is none)
-  claim if @balanced is some(advised) {
-    result.size
-      == range_list(0, advised.notches.size).count(r => advised.notches[r] != @today.notches[r])
-  }
-
-  advised = @balanced else return []
-  List
-    .filled_by(advised.notches.size, r => Turn {
-      radiator: r,
-      from: @today.notches[r],
-      to: advised.notches[r],
-    })
-    .filter(turn => turn.to != turn.from)
-}
-
 pub fn advise(block: Building) -> Advice {
   claim identical(result.today.block, block), result.today.notches == block.notches
   claim if result.balanced is some(advised) { can_be_set(block, advised.notches) }
@@ -96,15 +66,15 @@ pub fn advise(block: Building) -> Advice {
   claim no_plain_setting_helps(block, result, result.today, :cold_rooms)
 
   // The plain settings come second, so they can't lead the search away from anything better.
-  claim not search_from_today(block).best().worst().beats(result.best().worst())
+  claim not search_from_today(block).worst().beats(result.worst())
 
   var advice = search_from_today(block)
-  searched = advice.best().worst()
-  advice.try_plain_settings(block, advice.today, :cold_rooms)
-  advice.try_plain_settings(block, advice.today, :all_rooms)
+  searched = advice.worst()
+  try_plain_settings(edit advice, block, advice.today, :cold_rooms)
+  try_plain_settings(edit advice, block, advice.today, :all_rooms)
   spec plain = advice
-  if advice.best().worst().beats(searched) { advice = search(block, advice, :widest_notch) }
-  advice.retry_cold_rooms(block)
+  if advice.worst().beats(searched) { advice = search(block, advice, :widest_notch) }
+  retry_cold_rooms(edit advice, block)
   proof plain_settings_stay_behind(block, plain, advice, :cold_rooms)
   proof plain_settings_stay_behind(block, plain, advice, :all_rooms)
   advice
@@ -113,32 +83,32 @@ pub fn advise(block: Building) -> Advice {
 proof fn plain_settings_stay_behind(block: Building, earlier: Advice, later: Advice, scope: Scope) {
   require identical(block, earlier.today.block), identical(later.today, earlier.today)
   require no_plain_setting_helps(block, earlier, earlier.today, scope)
-  require not earlier.best().worst().beats(later.best().worst())
+  require not earlier.worst().beats(later.worst())
   claim no_plain_setting_helps(block, later, later.today, scope)
 }
 
 // A caretaker who followed the advice and asked again would get new plain settings for the rooms
 // that are still cold. So those are tried too, until they gain nothing.
-fn Advice.retry_cold_rooms(edit self, block: Building) {
-  proved require identical(block, @today.block), keeps_one_notch_promise(block, self)
-  claim identical(@today, old @today), not (old self).best().worst().beats(@best().worst())
-  claim keeps_one_notch_promise(block, self)
+fn retry_cold_rooms(edit advice: Advice, block: Building) {
+  proved require identical(block, advice.today.block), keeps_one_notch_promise(block, advice)
+  claim identical(advice.today, old advice.today), not (old advice).worst().beats(advice.worst())
+  claim keeps_one_notch_promise(block, advice)
   claim terminates
 
-  while @balanced is not none and @best().worst() is :cold(_) {
-    decreases left_to_gain(@best().worst())
+  while advice.balanced is not none and advice.worst() is :cold(_) {
+    decreases left_to_gain(advice.worst())
 
-    so_far = @best().worst()
-    @try_plain_settings(block, @best(), :cold_rooms)
-    if @best().worst() == so_far { return }
-    self = search(block, self, :widest_notch)
+    so_far = advice.worst()
+    try_plain_settings(edit advice, block, advice.best(), :cold_rooms)
+    if advice.worst() == so_far { return }
+    advice = search(block, advice, :widest_notch)
   }
 }
 
 fn search_from_today(block: Building) -> Advice {
   claim identical(result.today.block, block), keeps_one_notch_promise(block, result)
 
-  start = Advice { today: Trial.new(block, block.notches), balanced: none }
+  start = Advice.new(Trial.new(block, block.notches))
   has_valve_to_open = any r, notch in block.notches { can_open(block, :widest_notch, r, notch) }
   if not has_valve_to_open { return search(block, start, :widest_notch) }
 
@@ -148,56 +118,45 @@ fn search_from_today(block: Building) -> Advice {
     () => search(block, start, :widest_notch),
     () => search(block, start, :todays_notch),
   )
-  if not tightened.best().worst().beats(opened.best().worst()) { return opened }
+  if not tightened.worst().beats(opened.worst()) { return opened }
   search(block, tightened, :widest_notch)
-}
-
-// Recommends these notches in place of the advice's, if they help, and otherwise nothing.
-pub fn Advice.with_notches(self, block: Building, notches: [Int]) -> Advice {
-  proved require identical(block, @today.block), can_be_set(block, notches)
-  claim identical(result.today, @today)
-  spec then = Trial.new(block, notches).outcomes
-  spec helps =
-    improves_the_slowest(@today.outcomes, then) and leaves_nobody_cold(@today.outcomes, then)
-  claim result.best().notches == if helps { notches } else { block.notches }
-
-  var advice = Advice { today: @today, balanced: none }
-  advice.consider(Trial.new(block, notches))
-  advice
 }
 
 fn search(block: Building, take start: Advice, reach: Reach) -> Advice {
   proved require identical(block, start.today.block)
   claim terminates
   claim identical(result.today, (old start).today)
-  claim not (old start).best().worst().beats(result.best().worst())
+  claim not (old start).worst().beats(result.worst())
   claim if reach is :widest_notch and block.notches.size <= 40 {
     every r in 0..block.notches.size { no_notch_helps(block, result, r) }
   }
 
   var advice = start
-  advice.open_in_steps(block, reach)
+  open_in_steps(edit advice, block, reach)
 
   // A step that was taken back may help once other valves have moved. So the search starts again
   // from its best settings, until that gains nothing.
   loop {
-    decreases left_to_gain(advice.best().worst())
+    decreases left_to_gain(advice.worst())
 
-    so_far = advice.best().worst()
+    so_far = advice.worst()
 
     // While some room is still cold, one that the search has warmed may have to give that up.
-    if so_far is :cold(_) and advice.warms_a_cold_room() {
-      advice.tighten_greediest(block, advice.today.outcomes)
+    if so_far is :cold(_) and warms_a_cold_room(advice) {
+      tighten_greediest(edit advice, block, advice.today.outcomes)
     }
 
     // These are the steps that a caretaker would get if he followed the advice and asked again.
-    if advice.best().worst() == so_far { advice.tighten_greediest(block, advice.best().outcomes) }
-    if advice.best().worst() == so_far and block.notches.size <= most_valves_tried_alone {
-      advice.turn_each_valve(block, reach)
+    if advice.worst() == so_far {
+      tighten_greediest(edit advice, block, advice.best().outcomes)
     }
 
-    if advice.best().worst() == so_far { return advice }
-    advice.open_in_steps(block, reach)
+    if advice.worst() == so_far and block.notches.size <= most_valves_tried_alone {
+      turn_each_valve(edit advice, block, reach)
+    }
+
+    if advice.worst() == so_far { return advice }
+    open_in_steps(edit advice, block, reach)
   }
 }
 
@@ -209,45 +168,25 @@ spec fn left_to_gain(ending: Outcome) -> Int {
   }
 }
 
-pub fn Advice.best(self) -> read Trial { @balanced else @today }
-
-fn Advice.warms_a_cold_room(self) -> Bool { not keeps_comfort(@best().outcomes, @today.outcomes) }
-
-// Recommends these settings if they're the best so far. Nothing else changes the recommendation.
-fn Advice.consider(edit self, trial: Trial) {
-  proved require identical(trial.block, @today.block), can_be_set(trial.block, trial.notches)
-
-  // If these settings help, they're only passed over for ones that help at least as much.
-  claim if improves_the_slowest(@today.outcomes, trial.outcomes)
-      and leaves_nobody_cold(@today.outcomes, trial.outcomes) {
-    @balanced is some(best) and not trial.worst().beats(best.worst())
-  }
-
-  claim if old @balanced is some(earlier) {
-    @balanced is some(best) and not earlier.worst().beats(best.worst())
-  }
-
-  if @balanced is some(best) and not trial.worst().beats(best.worst()) { return }
-  if trial.worst().beats(@today.worst()) and keeps_comfort(@today.outcomes, trial.outcomes) {
-    @balanced = trial
-  }
+fn warms_a_cold_room(advice: Advice) -> Bool {
+  not keeps_comfort(advice.best().outcomes, advice.today.outcomes)
 }
 
 // These steps don't tighten a room out of the comfort that it has in `protected`.
-fn Advice.tighten_greediest(edit self, block: Building, protected: [Outcome]) {
-  proved require identical(block, @today.block)
-  claim identical(@today, old @today), not (old self).best().worst().beats(@best().worst())
+fn tighten_greediest(edit advice: Advice, block: Building, protected: [Outcome]) {
+  proved require identical(block, advice.today.block)
+  claim identical(advice.today, old advice.today), not (old advice).worst().beats(advice.worst())
 
-  so_far = @best().worst()
-  @tighten_in_steps(block, protected, :slowest_rooms)
-  if @best().worst() == so_far { @tighten_in_steps(block, protected, :nobody) }
+  so_far = advice.worst()
+  tighten_in_steps(edit advice, block, protected, :slowest_rooms)
+  if advice.worst() == so_far { tighten_in_steps(edit advice, block, protected, :nobody) }
 }
 
-fn Advice.tighten_in_steps(edit self, block: Building, protected: [Outcome], spared: Spared) {
-  proved require identical(block, @today.block)
-  claim identical(@today, old @today), not (old self).best().worst().beats(@best().worst())
+fn tighten_in_steps(edit advice: Advice, block: Building, protected: [Outcome], spared: Spared) {
+  proved require identical(block, advice.today.block)
+  claim identical(advice.today, old advice.today), not (old advice).worst().beats(advice.worst())
 
-  var current: Trial = @best(), is_settled = List.filled(block.radiators.size, false)
+  var current: Trial = advice.best(), is_settled = List.filled(block.radiators.size, false)
   loop {
     decreases (is_settled.count(done => not done), current.notches.sum())
 
@@ -268,7 +207,7 @@ fn Advice.tighten_in_steps(edit self, block: Building, protected: [Outcome], spa
     if not starved.is_empty() { continue }
 
     // A step may gain nothing until later ones join it, so the search carries on either way.
-    @consider(next)
+    advice.consider(next)
     current = next
   }
 }
@@ -276,11 +215,11 @@ fn Advice.tighten_in_steps(edit self, block: Building, protected: [Outcome], spa
 // Opens the slowest room's valves by a notch, until the slowest room has none to open. They may be
 // too tight today, or an early step may have been one too many, now that other rooms have caught
 // up.
-fn Advice.open_in_steps(edit self, block: Building, reach: Reach) {
-  proved require identical(block, @today.block)
-  claim identical(@today, old @today), not (old self).best().worst().beats(@best().worst())
+fn open_in_steps(edit advice: Advice, block: Building, reach: Reach) {
+  proved require identical(block, advice.today.block)
+  claim identical(advice.today, old advice.today), not (old advice).worst().beats(advice.worst())
 
-  var current: Trial = @best()
+  var current: Trial = advice.best()
   loop {
     decreases block.valve_kv.size * current.notches.size - current.notches.sum()
 
@@ -293,61 +232,61 @@ fn Advice.open_in_steps(edit self, block: Building, reach: Reach) {
 
     if opened == current.notches { return }
     current = Trial.new(block, opened)
-    @consider(current)
+    advice.consider(current)
   }
 }
 
 // Tries each valve a notch tighter and a notch wider, and keeps every turn that gains.
-fn Advice.turn_each_valve(edit self, block: Building, reach: Reach) {
-  proved require identical(block, @today.block)
-  claim identical(@today, old @today)
-  claim @best().worst().beats((old self).best().worst()) or identical(self, old self)
-  claim if reach is :widest_notch and identical(self, old self) {
-    every r in 0..@today.notches.size { no_notch_helps(block, self, r) }
+fn turn_each_valve(edit advice: Advice, block: Building, reach: Reach) {
+  proved require identical(block, advice.today.block)
+  claim identical(advice.today, old advice.today)
+  claim advice.worst().beats((old advice).worst()) or identical(advice, old advice)
+  claim if reach is :widest_notch and identical(advice, old advice) {
+    every r in 0..advice.today.notches.size { no_notch_helps(block, advice, r) }
   }
 
   // Going by the rooms' names keeps their order in the file from changing the advice.
   valves = List
-    .filled_by(@today.notches.size, r => r)
+    .filled_by(advice.today.notches.size, r => r)
     .sorted_by(r => block.rooms[block.radiators[r].room].name[..])
   for done, r in valves {
-    invariant @best().worst().beats((old self).best().worst()) or identical(self, old self)
-    invariant if reach is :widest_notch and identical(self, old self) {
-      every tried in valves[..done] { no_notch_helps(block, old self, tried) }
+    invariant advice.worst().beats((old advice).worst()) or identical(advice, old advice)
+    invariant if reach is :widest_notch and identical(advice, old advice) {
+      every tried in valves[..done] { no_notch_helps(block, old advice, tried) }
     }
 
     if block.radiators[r].is_fixed { continue }
-    advised = @best().notches[r]
-    if advised > 1 { @try_notch(block, r, advised - 1) }
-    if can_open(block, reach, r, advised) { @try_notch(block, r, advised + 1) }
+    advised = advice.best().notches[r]
+    if advised > 1 { try_notch(edit advice, block, r, advised - 1) }
+    if can_open(block, reach, r, advised) { try_notch(edit advice, block, r, advised + 1) }
   }
 }
 
-fn Advice.try_notch(edit self, block: Building, r: Int, notch: Int) {
-  proved require identical(block, @today.block)
+fn try_notch(edit advice: Advice, block: Building, r: Int, notch: Int) {
+  proved require identical(block, advice.today.block)
   proved require 0 <= r < block.radiators.size and not block.radiators[r].is_fixed
   proved require 1 <= notch <= block.valve_kv.size
-  claim identical(@today, old @today)
-  claim @best().worst().beats((old self).best().worst())
-    or identical(self, old self)
-      and gains_nothing(self, Trial.new(block, with_notch(@best().notches, r, notch)))
+  claim identical(advice.today, old advice.today)
+  claim advice.worst().beats((old advice).worst())
+    or identical(advice, old advice)
+      and gains_nothing(advice, Trial.new(block, turn_one_valve(advice.best().notches, r, notch)))
 
-  @consider(Trial.new(block, with_notch(@best().notches, r, notch)))
+  advice.consider(Trial.new(block, turn_one_valve(advice.best().notches, r, notch)))
 }
 
-fn Advice.try_plain_settings(edit self, block: Building, base: Trial, scope: Scope) {
-  proved require identical(block, @today.block), can_be_set(block, base.notches)
-  claim identical(@today, old @today)
-  claim @best().worst().beats((old self).best().worst()) or identical(self, old self)
-  claim no_plain_setting_helps(block, self, base, scope)
+fn try_plain_settings(edit advice: Advice, block: Building, base: Trial, scope: Scope) {
+  proved require identical(block, advice.today.block), can_be_set(block, base.notches)
+  claim identical(advice.today, old advice.today)
+  claim advice.worst().beats((old advice).worst()) or identical(advice, old advice)
+  claim no_plain_setting_helps(block, advice, base, scope)
 
   for notch in 1..block.valve_kv.size + 1 {
-    invariant @best().worst().beats((old self).best().worst()) or identical(self, old self)
+    invariant advice.worst().beats((old advice).worst()) or identical(advice, old advice)
     invariant every tried in 1..notch {
-      gains_nothing(self, Trial.new(block, plain_setting(block, base, scope, tried)))
+      gains_nothing(advice, Trial.new(block, plain_setting(block, base, scope, tried)))
     }
 
-    @consider(Trial.new(block, plain_setting(block, base, scope, notch)))
+    advice.consider(Trial.new(block, plain_setting(block, base, scope, notch)))
   }
 }
 
@@ -394,7 +333,7 @@ fn tighten(notches: [Int], chosen: [Int]) -> List<Int> {
   tighter
 }
 
-fn with_notch(notches: [Int], radiator: Int, notch: Int) -> List<Int> {
+fn turn_one_valve(notches: [Int], radiator: Int, notch: Int) -> List<Int> {
   claim result.size == notches.size
   claim every r, setting in result {
     setting == if r == radiator { notch } else { notches[r] }

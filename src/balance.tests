@@ -1,3 +1,4 @@
+import ./advice { Turn }
 import ./description
 import ./morning
 import ./samples { Branches, grown, tower, tower_with }
@@ -54,10 +55,10 @@ test "a caretaker who follows the advice gets the better morning that it promise
 
 test "easing back gains on what tightening alone finds" {
   block = samples.linden_court()
-  var advice = Advice { today: Trial.new(block, block.notches), balanced: none }
-  advice.tighten_in_steps(block, advice.today.outcomes, :slowest_rooms)
+  var advice = Advice.new(Trial.new(block, block.notches))
+  tighten_in_steps(edit advice, block, advice.today.outcomes, :slowest_rooms)
   expect advice.balanced?.worst() == :comfortable(79)
-  advice.open_in_steps(block, :widest_notch)
+  open_in_steps(edit advice, block, :widest_notch)
   expect advice.balanced?.worst() == :comfortable(76)
 }
 
@@ -297,7 +298,7 @@ test "with too little heat and coarse valves that stand anywhere, the advice kee
   var described = samples.badly_set(seed)
   block = Building.new(described)
   advice = advise(block)
-  tightened = search(block, Advice { today: advice.today, balanced: none }, :todays_notch)
+  tightened = search(block, Advice.new(advice.today), :todays_notch)
   expect score(advice.best().worst()) <= score(tightened.best().worst())
   expect_no_better_notch(block)
   expect_nothing_more_to_turn(described)

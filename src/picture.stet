@@ -2,8 +2,8 @@
 import colors { Color }
 import markup
 import unicode
+import ./advice { Advice }
 import ./animation { Timeline, Value }
-import ./balance { Advice }
 import ./building { Building }
 import ./chart { Scale }
 import ./crossings

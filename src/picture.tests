@@ -1,4 +1,5 @@
 import random
+import ./balance
 import ./description
 import ./morning { Snapshot }
 import ./outcome

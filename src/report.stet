@@ -1,6 +1,6 @@
 // Puts the advice into words.
 import unicode
-import ./balance { Advice, Turn }
+import ./advice { Advice, Turn }
 import ./building { Building }
 import ./flow
 import ./outcome { Outcome, slowest, worst_of }

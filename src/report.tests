@@ -1,3 +1,4 @@
+import ./balance
 import ./samples { Branches, grown, mews }
 
 const mews_report = """

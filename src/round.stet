@@ -1,6 +1,6 @@
 // Plans the caretaker's round: which room to visit next, and whether he may stop after it.
 import parallel
-import ./balance { Advice }
+import ./advice { Advice }
 import ./building { Building }
 import ./comparison { improves_the_slowest, leaves_nobody_cold, loses_comfort }
 import ./outcome { Outcome, worst_of }
@@ -124,7 +124,7 @@ pub fn limit(block: Building, whole: Advice, most: Size) -> Job {
   if visits.size <= most { return Job { advice: whole, visits } }
   kept = visits[..best_stop(whole.today.outcomes, visits[..most])]
   Job {
-    advice: whole.with_notches(block, kept.last()?.notches else block.notches),
+    advice: whole.replaced_by(block, kept.last()?.notches else block.notches),
     visits: kept,
     cut: Cut { kept: kept.size, total: visits.size, final_outcomes: whole.best().outcomes },
   }

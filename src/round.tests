@@ -1,3 +1,4 @@
+import ./balance
 import ./description { Description }
 import ./morning
 import ./samples { Branches }
