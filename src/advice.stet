@@ -26,6 +26,21 @@ pub fn Advice.best(self) -> read Trial { @balanced else @today }
 // The slowest room's result if the advice is followed.
 pub fn Advice.worst(self) -> Outcome { @best().worst() }
 
+pub spec fn Advice.is_no_worse_than(self, earlier: Advice) -> Bool {
+  not earlier.worst().beats(@worst())
+}
+
+pub spec fn Advice.is_better_or_unchanged(self, earlier: Advice) -> Bool {
+  @worst().beats(earlier.worst()) or identical(self, earlier)
+}
+
+// In this trial, either the slowest room does no better than with the advice, or a room that gets
+// comfortable today is left cold.
+pub spec fn Advice.gains_nothing_from(self, trial: Trial) -> Bool {
+  not (improves_the_slowest(@best().outcomes, trial.outcomes)
+    and leaves_nobody_cold(@today.outcomes, trial.outcomes))
+}
+
 // Recommends these settings if they're the best so far. Nothing else changes the recommendation.
 pub fn Advice.consider(edit self, trial: Trial) {
   proved require identical(trial.block, @today.block), can_be_set(trial.block, trial.notches)

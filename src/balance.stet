@@ -3,7 +3,7 @@
 import parallel
 import ./advice { Advice }
 import ./building { Building }
-import ./comparison { improves_the_slowest, keeps_comfort, leaves_nobody_cold, loses_comfort }
+import ./comparison { keeps_comfort, loses_comfort }
 import ./outcome { Outcome }
 import ./trial { Trial, can_be_set }
 
@@ -24,52 +24,45 @@ type Reach = todays_notch | widest_notch
 // Whose valves a plain setting puts at its notch.
 type Scope = cold_rooms | all_rooms
 
-// If valve r can be turned a notch from the advice, either the slowest room does no better or a
-// room that gets comfortable today is left cold.
+// The advice gains nothing if valve r is turned a notch either way.
 spec fn no_notch_helps(block: Building, advice: Advice, r: Int) -> Bool {
   notches = advice.best().notches
   block.radiators[r].is_fixed or every notch in 1..=block.valve_kv.size {
     if (notch - notches[r]).abs() == 1 {
-      gains_nothing(advice, Trial.new(block, turn_one_valve(notches, r, notch)))
+      advice.gains_nothing_from(Trial.new(block, turn_one_valve(notches, r, notch)))
     }
   }
 }
 
+// With up to 40 radiators, one notch either way on one valve that isn't fixed can't do better.
 spec fn keeps_one_notch_promise(block: Building, advice: Advice) -> Bool {
   block.notches.size > 40 or every r in 0..block.notches.size { no_notch_helps(block, advice, r) }
 }
 
-// At each plain setting that's made from `base`, either the slowest room does no better than with
-// the advice, or a room that gets comfortable today is left cold.
+// The advice gains nothing from any plain setting that's made from `base`.
 spec fn no_plain_setting_helps(block: Building, advice: Advice, base: Trial, scope: Scope) -> Bool {
   every notch in 1..=block.valve_kv.size {
-    gains_nothing(advice, Trial.new(block, plain_setting(block, base, scope, notch)))
+    advice.gains_nothing_from(Trial.new(block, plain_setting(block, base, scope, notch)))
   }
-}
-
-spec fn gains_nothing(advice: Advice, turned: Trial) -> Bool {
-  not (improves_the_slowest(advice.best().outcomes, turned.outcomes)
-    and leaves_nobody_cold(advice.today.outcomes, turned.outcomes))
 }
 
 pub fn advise(block: Building) -> Advice {
   claim identical(result.today.block, block), result.today.notches == block.notches
   claim if result.balanced is some(advised) { can_be_set(block, advised.notches) }
-
-  // With up to 40 radiators, one notch either way on one valve that isn't fixed can't do better.
-  claim if block.notches.size <= 40 {
-    every r in 0..block.notches.size { no_notch_helps(block, result, r) }
-  }
+  claim keeps_one_notch_promise(block, result)
 
   // In a building of any size, no plain setting can do better.
   claim no_plain_setting_helps(block, result, result.today, :all_rooms)
   claim no_plain_setting_helps(block, result, result.today, :cold_rooms)
 
   // The plain settings come second, so they can't lead the search away from anything better.
-  claim not search_from_today(block).worst().beats(result.worst())
+  claim result.is_no_worse_than(search_from_today(block))
 
   var advice = search_from_today(block)
   searched = advice.worst()
+
+  // Of equally good settings the first is kept, so those that leave the comfortable rooms' valves
+  // alone go first.
   try_plain_settings(edit advice, block, advice.today, :cold_rooms)
   try_plain_settings(edit advice, block, advice.today, :all_rooms)
   spec plain = advice
@@ -83,7 +76,7 @@ pub fn advise(block: Building) -> Advice {
 proof fn plain_settings_stay_behind(block: Building, earlier: Advice, later: Advice, scope: Scope) {
   require identical(block, earlier.today.block), identical(later.today, earlier.today)
   require no_plain_setting_helps(block, earlier, earlier.today, scope)
-  require not earlier.worst().beats(later.worst())
+  require later.is_no_worse_than(earlier)
   claim no_plain_setting_helps(block, later, later.today, scope)
 }
 
@@ -91,7 +84,7 @@ proof fn plain_settings_stay_behind(block: Building, earlier: Advice, later: Adv
 // that are still cold. So those are tried too, until they gain nothing.
 fn retry_cold_rooms(edit advice: Advice, block: Building) {
   proved require identical(block, advice.today.block), keeps_one_notch_promise(block, advice)
-  claim identical(advice.today, old advice.today), not (old advice).worst().beats(advice.worst())
+  claim identical(advice.today, old advice.today), advice.is_no_worse_than(old advice)
   claim keeps_one_notch_promise(block, advice)
   claim terminates
 
@@ -126,10 +119,8 @@ fn search(block: Building, take start: Advice, reach: Reach) -> Advice {
   proved require identical(block, start.today.block)
   claim terminates
   claim identical(result.today, (old start).today)
-  claim not (old start).worst().beats(result.worst())
-  claim if reach is :widest_notch and block.notches.size <= 40 {
-    every r in 0..block.notches.size { no_notch_helps(block, result, r) }
-  }
+  claim result.is_no_worse_than(old start)
+  claim if reach is :widest_notch { keeps_one_notch_promise(block, result) }
 
   var advice = start
   open_in_steps(edit advice, block, reach)
@@ -175,7 +166,7 @@ fn warms_a_cold_room(advice: Advice) -> Bool {
 // These steps don't tighten a room out of the comfort that it has in `protected`.
 fn tighten_greediest(edit advice: Advice, block: Building, protected: [Outcome]) {
   proved require identical(block, advice.today.block)
-  claim identical(advice.today, old advice.today), not (old advice).worst().beats(advice.worst())
+  claim identical(advice.today, old advice.today), advice.is_no_worse_than(old advice)
 
   so_far = advice.worst()
   tighten_in_steps(edit advice, block, protected, :slowest_rooms)
@@ -184,7 +175,7 @@ fn tighten_greediest(edit advice: Advice, block: Building, protected: [Outcome])
 
 fn tighten_in_steps(edit advice: Advice, block: Building, protected: [Outcome], spared: Spared) {
   proved require identical(block, advice.today.block)
-  claim identical(advice.today, old advice.today), not (old advice).worst().beats(advice.worst())
+  claim identical(advice.today, old advice.today), advice.is_no_worse_than(old advice)
 
   var current: Trial = advice.best(), is_settled = List.filled(block.radiators.size, false)
   loop {
@@ -194,7 +185,8 @@ fn tighten_in_steps(edit advice: Advice, block: Building, protected: [Outcome], 
     if chosen.is_empty() { return }
     next = Trial.new(block, tighten(current.notches, chosen))
 
-    // A step that goes too far for a room is taken back, and that room's valves sit out this round.
+    // A step that goes too far for a room is taken back. The valves that it turned in that room are
+    // then settled, so this loop doesn't choose them again.
     starved = chosen.filter(r => goes_too_far(protected, current, next, block.radiators[r].room))
     spec before = is_settled
     for done, r in starved {
@@ -217,7 +209,7 @@ fn tighten_in_steps(edit advice: Advice, block: Building, protected: [Outcome], 
 // up.
 fn open_in_steps(edit advice: Advice, block: Building, reach: Reach) {
   proved require identical(block, advice.today.block)
-  claim identical(advice.today, old advice.today), not (old advice).worst().beats(advice.worst())
+  claim identical(advice.today, old advice.today), advice.is_no_worse_than(old advice)
 
   var current: Trial = advice.best()
   loop {
@@ -240,7 +232,7 @@ fn open_in_steps(edit advice: Advice, block: Building, reach: Reach) {
 fn turn_each_valve(edit advice: Advice, block: Building, reach: Reach) {
   proved require identical(block, advice.today.block)
   claim identical(advice.today, old advice.today)
-  claim advice.worst().beats((old advice).worst()) or identical(advice, old advice)
+  claim advice.is_better_or_unchanged(old advice)
   claim if reach is :widest_notch and identical(advice, old advice) {
     every r in 0..advice.today.notches.size { no_notch_helps(block, advice, r) }
   }
@@ -250,7 +242,7 @@ fn turn_each_valve(edit advice: Advice, block: Building, reach: Reach) {
     .filled_by(advice.today.notches.size, r => r)
     .sorted_by(r => block.rooms[block.radiators[r].room].name[..])
   for done, r in valves {
-    invariant advice.worst().beats((old advice).worst()) or identical(advice, old advice)
+    invariant advice.is_better_or_unchanged(old advice)
     invariant if reach is :widest_notch and identical(advice, old advice) {
       every tried in valves[..done] { no_notch_helps(block, old advice, tried) }
     }
@@ -267,9 +259,10 @@ fn try_notch(edit advice: Advice, block: Building, r: Int, notch: Int) {
   proved require 0 <= r < block.radiators.size and not block.radiators[r].is_fixed
   proved require 1 <= notch <= block.valve_kv.size
   claim identical(advice.today, old advice.today)
-  claim advice.worst().beats((old advice).worst())
-    or identical(advice, old advice)
-      and gains_nothing(advice, Trial.new(block, turn_one_valve(advice.best().notches, r, notch)))
+  claim advice.is_better_or_unchanged(old advice)
+  claim if identical(advice, old advice) {
+    advice.gains_nothing_from(Trial.new(block, turn_one_valve(advice.best().notches, r, notch)))
+  }
 
   advice.consider(Trial.new(block, turn_one_valve(advice.best().notches, r, notch)))
 }
@@ -277,13 +270,13 @@ fn try_notch(edit advice: Advice, block: Building, r: Int, notch: Int) {
 fn try_plain_settings(edit advice: Advice, block: Building, base: Trial, scope: Scope) {
   proved require identical(block, advice.today.block), can_be_set(block, base.notches)
   claim identical(advice.today, old advice.today)
-  claim advice.worst().beats((old advice).worst()) or identical(advice, old advice)
+  claim advice.is_better_or_unchanged(old advice)
   claim no_plain_setting_helps(block, advice, base, scope)
 
   for notch in 1..block.valve_kv.size + 1 {
-    invariant advice.worst().beats((old advice).worst()) or identical(advice, old advice)
+    invariant advice.is_better_or_unchanged(old advice)
     invariant every tried in 1..notch {
-      gains_nothing(advice, Trial.new(block, plain_setting(block, base, scope, tried)))
+      advice.gains_nothing_from(Trial.new(block, plain_setting(block, base, scope, tried)))
     }
 
     advice.consider(Trial.new(block, plain_setting(block, base, scope, notch)))
