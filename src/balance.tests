@@ -2,6 +2,7 @@ import ./advice { Turn }
 import ./description
 import ./morning
 import ./samples { Branches, grown, tower, tower_with }
+import ./scores { score }
 
 test "the tower's lower valves are tightened, and its top floor gets comfortable" {
   advice = advise(tower())
@@ -28,14 +29,6 @@ test "nothing is recommended for rooms that are alike" {
 
 test "nothing is recommended for valves that have one notch" {
   expect advise(tower_with(`"pump"`, `"valve_kv": [1.5], "pump"`)).balanced is none
-}
-
-// Lower is better.
-fn score(room: Outcome) -> Int {
-  match room {
-    :comfortable(minute) => minute
-    :cold(tenths) => 10_000 - tenths
-  }
 }
 
 test "a caretaker who follows the advice gets the better morning that it promised" (
@@ -167,7 +160,7 @@ test "with too little heat, a caretaker who asks again has nothing more to turn"
 
 test "asking again finds nothing, though a room that the advice warmed is now protected" {
   expect_nothing_more_to_turn(description.parse("""
-    \{"name": "Again", "pump": \{"head_m": 2, "max_litres_per_hour": 200},
+    \{"name": "Newly Warm", "pump": \{"head_m": 2, "max_litres_per_hour": 200},
     "boiler": \{"power_kw": 4},
     "pipes": [
       \{"from": "boiler", "to": "a", "length_m": 3, "bore_mm": 11},
@@ -290,7 +283,8 @@ test "asking again finds nothing in a large building whose valves were opened" {
   expect_nothing_more_to_turn(samples.terrace(samples.two_risers_json))
 }
 
-// Works out both plain settings for each notch, from the ticket's words.
+// Works out both plain settings for each notch as README.md defines them, and not by the search's
+// own code.
 fn expect_no_better_plain_setting(block: Building) {
   advice = advise(block)
   today = advice.today.outcomes
@@ -322,7 +316,7 @@ test "with too little heat, no plain setting betters the advice" (seed: u64) {
 
 test "asking again finds nothing, though the advice has plain settings of its own" {
   expect_nothing_more_to_turn(description.parse("""
-    \{"name": "Again", "pump": \{"head_m": 2, "max_litres_per_hour": 150},
+    \{"name": "Plain Twice", "pump": \{"head_m": 2, "max_litres_per_hour": 150},
     "boiler": \{"power_kw": 2.5}, "valve_kv": [0.2, 0.5, 1.5],
     "pipes": [
       \{"from": "boiler", "to": "a", "length_m": 3, "bore_mm": 12},

@@ -2,6 +2,7 @@ import ./balance
 import ./description { Description }
 import ./morning
 import ./samples { Branches }
+import ./scores { score, worst_score }
 
 test judge {
   [:comfortable(50), :comfortable(90)], [:comfortable(90), :comfortable(60)] => :may_stop
@@ -12,17 +13,7 @@ test judge {
   [:comfortable(50), :comfortable(90)], [:cold(199), :cold(100)]             => :leaves_cold(0)
 }
 
-// The slowest result, as a number. Lower is better.
-fn score(outcomes: [Outcome]) -> Int {
-  scores = outcomes.map(room => match room {
-    :comfortable(minute) => minute
-    :cold(tenths) => 10_000 - tenths
-  })
-
-  scores.max() else panic("no rooms")
-}
-
-// A plain model of one visit, from the ticket's words.
+// A plain model of one visit, as README.md describes it.
 fn plain_visit(block: Building, advice: Advice, before: [Int], room: Int) -> Visit {
   var notches = copy before
   for turn in advice.turns() {
@@ -31,7 +22,12 @@ fn plain_visit(block: Building, advice: Advice, before: [Int], room: Int) -> Vis
 
   today = advice.today.outcomes
   outcomes = outcome.of_rooms(block, morning.simulate(block, notches))
-  var verdict: Verdict = if score(outcomes) > score(today) { :worse_than_today } else { :may_stop }
+  var verdict: Verdict = if worst_score(outcomes) > worst_score(today) {
+    :worse_than_today
+  } else {
+    :may_stop
+  }
+
   for other in reverse 0..today.size {
     if today[other] is :comfortable(_) and outcomes[other] is :cold(_) {
       verdict = :leaves_cold(other)
@@ -51,7 +47,9 @@ fn plain_round(block: Building, advice: Advice) -> List<Visit> {
       options.retain(visit => visit.verdict is :may_stop)
     }
 
-    options.sort_by(visit => (score(visit.outcomes), block.rooms[visit.room].name.char_list()))
+    options.sort_by(
+      visit => (worst_score(visit.outcomes), block.rooms[visit.room].name.char_list())
+    )
     notches = options[0].notches
     visits.push(options[0])
   }
@@ -118,7 +116,7 @@ test "with 41 radiators, the order goes by today's results, and the rows are jus
     for visit in plan(block, advice) {
       expect visit == plain_visit(block, advice, notches, visit.room) and visit.notches != notches
       only_tightens = visit.notches.sum() < notches.sum()
-      today = score([advice.today.outcomes[visit.room]])
+      today = score(advice.today.outcomes[visit.room])
       keys.push(
         (only_tightens, if only_tightens { today } else { -today }, block.rooms[visit.room].name)
       )
@@ -141,7 +139,9 @@ fn plain_count(today: [Outcome], usual: [Visit], most: Int) -> Int {
   for count in 1..=most {
     then = usual[count - 1].outcomes
     is_safe = every room, was in today { was is :cold(_) or then[room] is :comfortable(_) }
-    if is_safe and score(then) < score(today) { options.push((score(then), count)) }
+    if is_safe and worst_score(then) < worst_score(today) {
+      options.push((worst_score(then), count))
+    }
   }
 
   options.min().map(((_, count)) => count) else 0
