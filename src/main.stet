@@ -5,9 +5,9 @@ import system
 import ./balance
 import ./building
 import ./description { Invalid }
+import ./job { Job, Request }
 import ./picture
 import ./report
-import ./round { Job }
 
 // Shows hot water spreading through a building's radiators, before and after balancing its valves.
 data Options {
@@ -55,26 +55,21 @@ fn check_replaceable(target: Path) {
   }
 }
 
-fn run(source: Path, target: Path, wants_round: Bool, limit: VisitLimit?) {
+fn run(source: Path, target: Path, request: Request) {
   if io.is_same_file(source, target) { fail WouldOverwrite { what: "the description" } }
   block = building.parse(io.read_text(source))
   check_replaceable(target)
-  advice = balance.advise(block)
-  job = if limit?.most is some(most) {
-    round.limit(block, advice, most)
-  } else {
-    Job { visits: if wants_round { round.plan(block, advice) } else { [] }, advice }
-  }
-
-  svg = picture.draw(block, job.advice, job.cut)
+  job = Job.new(block, balance.advise(block), request)
+  svg = picture.draw(block, job)
   check_replaceable(target)  // It may have changed during a long search.
   io.save(target, svg)
-  Console.print(report.write(block, job.advice, if wants_round { job.visits } else { [] }, job.cut))
+  Console.print(report.write(block, job))
 }
 
 fn main() -> u8 {
   options = cli.read<Options>("heat-climbs") catch e { return cli.report(e) }
-  run(options.description.path(), options.picture.path(), options.round, options.visits) catch e {
+  request = Request { wants_round: options.round, most_visits: options.visits?.most }
+  run(options.description.path(), options.picture.path(), request) catch e {
     return match e {
       Invalid(invalid) => io.report(1, "heat-climbs: {system.unquoted_line(invalid.message)}")
       WouldOverwrite(refused) => io.report(

@@ -60,7 +60,7 @@ test "the picture is saved, but never over the description" with scenarios {
   with_tool(() => {
     expect run_command("tower.json out.svg").exit_code == 0
     expect read_file("out.svg")?.starts_with("<svg ") == true
-    expect read_file("out.svg") == picture.draw(tower(), balance.advise(tower()))
+    expect read_file("out.svg") == picture.draw(tower(), Job.new(tower(), balance.advise(tower())))
     expect run_command("tower.json ./tower.json") == CommandResult {
       exit_code: 2,
       stderr: "heat-climbs: \"./tower.json\": the picture would overwrite the description\n",

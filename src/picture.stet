@@ -2,19 +2,19 @@
 import colors { Color }
 import markup
 import unicode
-import ./advice { Advice }
 import ./animation { Timeline, Value }
 import ./building { Building }
 import ./chart { Scale }
 import ./crossings
 import ./cutaway { Scene, boiler_room, roof_height }
+import ./job { Job }
 import ./layout { Layout }
 import ./lettering
 import ./palette
 import ./plumbing
 import ./report
-import ./round { Cut }
 import ./temperature { from_celsius }
+import ./trial { Trial }
 
 const style: Html = embed "style.html"
 
@@ -38,35 +38,44 @@ fn legend_height(block: Building) -> Int {
   if has_fixed_valve(block) { 102 } else { 80 }
 }
 
-pub fn draw(block: Building, advice: Advice, cut: Cut? = none) -> Text {
-  proved require identical(advice.today.block, block)
+pub fn draw(block: Building, job: Job) -> Text {
+  proved require identical(job.advice.today.block, block)
 
+  // With nothing to recommend, the best morning is today's, so both sides show that.
+  (before, after) = (job.advice.today, job.advice.best())
   plan = Layout.new(block)
   timeline = Timeline { seconds: block.conditions.minutes * 60 }
+  (scale, widest_flow) = shared_scales(block, before, after)
+  left =
+    draw_panel(Scene.new(block, plan, before, timeline, widest_flow), scale, "Before balancing")
+  right =
+    draw_panel(Scene.new(block, plan, after, timeline, widest_flow), scale, second_heading(job))
+  draw_page(block, plan, timeline, left, right).xml()
+}
+
+// Both sides use one scale for their charts, and one widest flow for their pipes, so that they can
+// be compared by eye.
+fn shared_scales(block: Building, before: Trial, after: Trial) -> (Scale, Int) {
   var scale = Scale.around(block.conditions.comfortable_c)
-  scale.include(advice.today)
-  var widest_flow = advice.today.morning.flows.junctions[0]
-  if advice.balanced is some(trial) {
-    scale.include(trial)
-    widest_flow = max(widest_flow, trial.morning.flows.junctions[0])
-  }
+  scale.include(before)
+  scale.include(after)
+  (scale, max(before.morning.flows.junctions[0], after.morning.flows.junctions[0]))
+}
 
-  before = Scene.new(block, plan, advice.today, timeline, widest_flow)
-  left = draw_panel(before, scale, "Before balancing")
-  right = if advice.balanced is some(trial) {
-    turns = advice.turns()
-    work = if turns.any(turn => turn.opens()) { "turning" } else { "tightening" }
-    draw_panel(
-      Scene.new(block, plan, trial, timeline, widest_flow),
-      scale,
-      "After {work} {turns.size.with_noun("valve", "valves")}",
-    )
-  } else if cut is some(Cut { total, .. }) {
-    draw_panel(before, scale, "Too few visits to help, but all {total} would")
-  } else {
-    draw_panel(before, scale, "No change is recommended")
+fn second_heading(job: Job) -> Text {
+  match job.conclusion() {
+    :turn_valves(_) => {
+      turns = job.advice.turns()
+      work = if turns.any(turn => turn.opens()) { "turning" } else { "tightening" }
+      "After {work} {turns.size.with_noun("valve", "valves")}"
+    }
+    :too_few_visits(total) => "Too few visits to help, but all {total} would"
+    :nothing_to_gain => "No change is recommended"
   }
+}
 
+// Puts the title and the clock above the two panels, and the legend below them.
+fn draw_page(block: Building, plan: Layout, timeline: Timeline, left: Html, right: Html) -> Html {
   width = 2 * panel_width(plan) + 3 * margin
   legend_y = header_height + chart_top(plan) + chart.height + margin
   height = legend_y + legend_height(block)
@@ -76,7 +85,7 @@ pub fn draw(block: Building, advice: Advice, cut: Cut? = none) -> Text {
     56,
     List.filled_by(block.conditions.minutes + 1, minute => "Minute {minute}"),
   )
-  page: Html = """
+  """
     <svg xmlns="http://www.w3.org/2000/svg" viewBox="0 0 {width} {height}">
     <title>{title}</title>
     {style}{chart.clip(timeline, panel_width(plan))}{crossings.clips(plan)}
@@ -91,7 +100,6 @@ pub fn draw(block: Building, advice: Advice, cut: Cut? = none) -> Text {
     </svg>
 
     """
-  page.xml()
 }
 
 fn draw_panel(scene: Scene, scale: Scale, heading: Str) -> Html {

@@ -1,15 +1,15 @@
 import random
 import ./balance
 import ./description
+import ./job { Request }
 import ./morning { Snapshot }
 import ./outcome
-import ./round
 import ./samples { Branches, grown, mews, tower, tower_with }
 import ./temperature { Temperature }
 import ./trial { Trial }
 import ./viewer { Element, number }
 
-fn drawn(block: Building) -> Text { draw(block, balance.advise(block)) }
+fn drawn(block: Building) -> Text { draw(block, Job.new(block, balance.advise(block))) }
 
 // The words on each room's badge, in the order that they're drawn.
 fn badges(svg: Str) -> List<Text> {
@@ -49,9 +49,8 @@ test "any numbers that the file allows can be balanced, drawn and reported" (
   numbers: samples.Numbers,
 ) {
   block = samples.extreme(numbers)
-  advice = balance.advise(block)
-  written =
-    (draw(block, advice) + report.write(block, advice)).lower_ascii().replace("infinite", "")
+  job = Job.new(block, balance.advise(block))
+  written = (draw(block, job) + report.write(block, job)).lower_ascii().replace("infinite", "")
   expect not written.contains("nan") and not written.contains("inf")
 }
 
@@ -59,10 +58,9 @@ test "any numbers that the file allows can be balanced, drawn and reported" (
 data Side { block: Building, trial: Trial, panel: Frozen<Element> }
 
 fn sides(block: Building, visits: Size? = none) -> List<Side> {
-  var job = round.Job { advice: balance.advise(block), visits: [] }
-  if visits is some(most) { job = round.limit(block, job.advice, most) }
+  job = Job.new(block, balance.advise(block), Request { most_visits: visits })
   advice = job.advice
-  panels = viewer.open(draw(block, advice, job.cut))
+  panels = viewer.open(draw(block, job))
     .find(group => group.children.any(child => child.still("class") == "heading"))
   expect panels.size == 2 and panels[0].offset().0 < panels[1].offset().0
   [

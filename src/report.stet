@@ -3,21 +3,22 @@ import unicode
 import ./advice { Advice, Turn }
 import ./building { Building }
 import ./flow
+import ./job { Itinerary, Job }
 import ./outcome { Outcome, slowest, worst_of }
-import ./round { Cut, Visit }
+import ./round { Visit }
 import ./trial { Trial }
 
-pub fn write(block: Building, advice: Advice, visits: [Visit] = [], cut: Cut? = none) -> Text {
+pub fn write(block: Building, job: Job) -> Text {
   report = [
     "{block.name}: {weather(block)}\n",
-    room_table(block, advice),
-    radiator_table(block, advice),
-    verdict(block, advice, cut).join("\n"),
+    room_table(block, job.advice),
+    radiator_table(block, job.advice),
+    verdict(block, job).join("\n"),
   ].join("\n")
-  if visits.is_empty() {
-    report
+  if job.itinerary is some(Itinerary { visits, is_listed: true, .. }) and not visits.is_empty() {
+    "{report}\n\n{visit_table(block, job.advice, visits).trim_end()}"
   } else {
-    "{report}\n\n{visit_table(block, advice, visits).trim_end()}"
+    report
   }
 }
 
@@ -27,19 +28,21 @@ pub fn weather(block: Building) -> Text {
 }
 
 // Returns the conclusion, a sentence at a time.
-fn verdict(block: Building, advice: Advice, cut: Cut?) -> List<Text> {
-  var lines: List<Text> = ["Slowest room today: {slowest_room(block, advice.today.outcomes)}."]
-  if advice.balanced is some(balanced) {
-    lines.push("Slowest room once balanced: {slowest_room(block, balanced.outcomes)}.")
-    lines.push("Recommended: {work(advice.turns())}, as shown under Notch.")
-  } else if cut is none {
-    lines.push("Leave the valves as they are. No better setting was found.")
-  } else {
-    lines.push("Leave the valves as they are. No better setting was found in so few visits.")
-  }
+fn verdict(block: Building, job: Job) -> List<Text> {
+  var lines: List<Text> = ["Slowest room today: {slowest_room(block, job.advice.today.outcomes)}."]
+  lines.append(match job.conclusion() {
+    :turn_valves(balanced) => [
+      "Slowest room once balanced: {slowest_room(block, balanced.outcomes)}.",
+      "Recommended: {work(job.advice.turns())}, as shown under Notch.",
+    ]
+    :too_few_visits(_) => [
+      "Leave the valves as they are. No better setting was found in so few visits.",
+    ]
+    :nothing_to_gain => ["Leave the valves as they are. No better setting was found."]
+  })
 
-  if cut is some(Cut { kept, total, final_outcomes }) {
-    at_the_end = slowest_room(block, final_outcomes)
+  if job.itinerary is some(Itinerary { visits, cut: some(cut), .. }) {
+    (kept, total, at_the_end) = (visits.size, cut.total, slowest_room(block, cut.final_outcomes))
     lines.push("That's {kept} of {total} visits. Slowest room after all {total}: {at_the_end}.")
   }
 

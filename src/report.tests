@@ -1,4 +1,5 @@
 import ./balance
+import ./job { Request }
 import ./samples { Branches, grown, mews }
 
 const mews_report = """
@@ -24,7 +25,7 @@ const mews_report = """
   """
 
 test "rooms, radiators and junctions aren't taken for each other" {
-  expect write(mews(), balance.advise(mews())) == mews_report
+  expect write(mews(), Job.new(mews(), balance.advise(mews()))) == mews_report
 }
 
 // The cells of a table's rows, under its heading.
@@ -48,7 +49,7 @@ test "setting the valves as the report says gives the morning that it reports" (
   branches: Branches,
 ) {
   block = grown(branches)
-  [_, room_text, radiator_text, ending] = write(block, balance.advise(block))
+  [_, room_text, radiator_text, ending] = write(block, Job.new(block, balance.advise(block)))
       .split_text("\n\n")
       .map(part => "{part}") else {
     panic("a report has four parts")
@@ -98,7 +99,8 @@ test "making the visits as the table says gives the mornings that it reports" (b
   block = grown(branches)
   advice = balance.advise(block)
   advised = advice.balanced else return
-  parts = write(block, advice, round.plan(block, advice)).split_text("\n\n").map(part => "{part}")
+  job = Job.new(block, advice, Request { wants_round: true })
+  parts = write(block, job).split_text("\n\n").map(part => "{part}")
   var notches = copy block.notches
   for index, row in cells(parts[4]) {
     valves = List

@@ -14,14 +14,8 @@ pub type Verdict = may_stop | leaves_cold(room: Int) | worse_than_today
 // A room whose valves are set to the advice, and how the whole building stands afterward.
 pub data Visit { room: Int, notches: List<Int>, outcomes: List<Outcome>, verdict: Verdict }
 
-// What the caretaker is asked to do. It has a cut if that's only the start of the round.
-pub data Job { advice: Advice, visits: List<Visit>, cut: Cut? = none }
-
-// How many of the round's visits are kept, and how the rooms would do after all of them.
-pub data Cut { kept: Int, total: Int, final_outcomes: List<Outcome> }
-
 // Every room that gets comfortable today still does, and today's slowest result is no better.
-spec fn harms_nobody(today: [Outcome], then: [Outcome]) -> Bool {
+pub spec fn harms_nobody(today: [Outcome], then: [Outcome]) -> Bool {
   leaves_nobody_cold(today, then) and not improves_the_slowest(then, today)
 }
 
@@ -33,7 +27,12 @@ spec fn is_truthful(block: Building, advice: Advice, visit: Visit) -> Bool {
 }
 
 // The valves of the visited rooms stand as advised, and all the others as they do today.
-spec fn are_notches_after(block: Building, advice: Advice, visited: [Int], notches: [Int]) -> Bool {
+pub spec fn are_notches_after(
+  block: Building,
+  advice: Advice,
+  visited: [Int],
+  notches: [Int],
+) -> Bool {
   notches.size == block.radiators.size and every r, radiator in block.radiators {
     wanted = if visited.has(radiator.room) { advice.best().notches } else { block.notches }
     wanted.get(r) == notches[r]
@@ -76,81 +75,6 @@ proof fn ends_as_advised(block: Building, advice: Advice, rooms: [Int], notches:
   require identical(advice.today.block, block)
   require are_rooms_to_visit(block, advice, rooms), are_notches_after(block, advice, rooms, notches)
   claim notches == advice.best().notches
-}
-
-// Stopping after this visit helps the slowest room, and leaves nobody cold.
-spec fn helps(today: [Outcome], visit: Visit) -> Bool {
-  improves_the_slowest(today, visit.outcomes) and leaves_nobody_cold(today, visit.outcomes)
-}
-
-// Of the stops that help, none does better than the one after `count` visits, and any earlier one
-// does worse. The count is 0 only if none helps.
-spec fn is_best_stop(today: [Outcome], visits: [Visit], count: Int) -> Bool {
-  if count == 0 {
-    return every visit in visits { not helps(today, visit) }
-  }
-
-  visits.get(count - 1) is some(last) and helps(today, last) and every v, other in visits {
-    if helps(today, other) {
-      not improves_the_slowest(last.outcomes, other.outcomes)
-        and if v < count - 1 { improves_the_slowest(other.outcomes, last.outcomes) }
-    }
-  }
-}
-
-// Limits the advice to the best start of its round that has at most `most` visits.
-pub fn limit(block: Building, whole: Advice, most: Size) -> Job {
-  proved require identical(whole.today.block, block)
-  claim identical(result.advice.today, whole.today)
-
-  // Valves are turned in at most that many rooms, and each is set just as the whole advice sets it.
-  claim result.visits.size <= most
-  claim are_notches_after(
-    block,
-    whole,
-    result.visits.map(visit => visit.room),
-    result.advice.best().notches,
-  )
-
-  spec usual = plan(block, whole)
-  claim if usual.size <= most {
-    identical(result.advice, whole) and result.visits == usual and result.cut is none
-  } else {
-    result.visits == usual[..result.visits.size]
-      and is_best_stop(result.advice.today.outcomes, usual[..most], result.visits.size)
-  }
-
-  visits = plan(block, whole)
-  if visits.size <= most { return Job { advice: whole, visits } }
-  kept = visits[..best_stop(whole.today.outcomes, visits[..most])]
-  Job {
-    advice: whole.replaced_by(block, kept.last()?.notches else block.notches),
-    visits: kept,
-    cut: Cut { kept: kept.size, total: visits.size, final_outcomes: whole.best().outcomes },
-  }
-}
-
-// Returns how many of these visits to make. That's 0 unless he may stop after one with a gain.
-fn best_stop(today: [Outcome], visits: [Visit]) -> Int {
-  proved require every visit in visits {
-    (visit.verdict is :may_stop) == harms_nobody(today, visit.outcomes)
-  }
-
-  claim is_best_stop(today, visits, result)
-
-  var count = 0, best = worst_of(today)
-  for v, visit in visits {
-    invariant 0 <= count <= v and is_best_stop(today, visits[..v], count)
-    invariant best == worst_of(if count == 0 { today } else { visits[count - 1].outcomes })
-
-    worst = worst_of(visit.outcomes)
-    if visit.verdict is :may_stop and worst.beats(best) {
-      count = v + 1
-      best = worst
-    }
-  }
-
-  count
 }
 
 fn order_of_visits(block: Building, advice: Advice) -> List<Int> {
@@ -238,7 +162,7 @@ fn Visit.beats(self, other: Visit) -> Bool {
   worst_of(@outcomes).beats(worst_of(other.outcomes))
 }
 
-fn judge(today: [Outcome], then: [Outcome]) -> Verdict {
+pub fn judge(today: [Outcome], then: [Outcome]) -> Verdict {
   require then.size == today.size
   claim (result is :may_stop) == harms_nobody(today, then)
   claim (result is :leaves_cold(_)) != leaves_nobody_cold(today, then)

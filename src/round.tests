@@ -90,25 +90,13 @@ test "a tie goes to the name that sorts first, by code point" {
   expect checked_round(description.parse(source)) == [first, second]
 }
 
-// A terrace with some valves to open and some to tighten. Its rooms differ in size, and are low
-// enough to get comfortable in a short morning.
-fn uneven_terrace(radiators: Int) -> Description {
-  var described = samples.terrace(samples.tower_json.replace(`"at": "c"`, `"at": "c", "notch": 3`))
-  described.morning.minutes = 15
-  described.rooms = List.filled_by(radiators, index => {
-    description.Room { ..described.rooms[index], height_m: 0.1 + 0.02 * F64(index % 4) }
-  })
-
-  described
-}
-
 test "with 40 radiators, each visit is still the best" {
   set_time_limit(120s)
-  expect checked_round(uneven_terrace(40)).size > 20
+  expect checked_round(samples.uneven_terrace(40)).size > 20
 }
 
 test "with 41 radiators, the order goes by today's results, and the rows are just as true" {
-  var described = uneven_terrace(41), orders = List<List<Text>>()
+  var described = samples.uneven_terrace(41), orders = List<List<Text>>()
   for _ in 0..2 {
     block = Building.new(described)
     advice = balance.advise(block)
@@ -130,76 +118,4 @@ test "with 41 radiators, the order goes by today's results, and the rows are jus
   }
 
   expect orders[0] == orders[1]
-}
-
-// A plain model of how many of the usual round's visits are recommended.
-fn plain_count(today: [Outcome], usual: [Visit], most: Int) -> Int {
-  if usual.size <= most { return usual.size }
-  var options = List<(Int, Int)>()
-  for count in 1..=most {
-    then = usual[count - 1].outcomes
-    is_safe = every room, was in today { was is :cold(_) or then[room] is :comfortable(_) }
-    if is_safe and worst_score(then) < worst_score(today) {
-      options.push((worst_score(then), count))
-    }
-  }
-
-  options.min().map(((_, count)) => count) else 0
-}
-
-// Compares the job for each limit with the plain model's, and returns how many visits each has.
-fn checked_limits(block: Building, limits: [Size]) -> List<Int> {
-  whole = balance.advise(block)
-  usual = plan(block, whole)
-  limits.map(most => {
-    job = limit(block, whole, most)
-    kept = plain_count(whole.today.outcomes, usual, most)
-    expect job.visits == usual[..kept] and (job.advice.balanced is none) == (kept == 0)
-    expect job.cut
-      == if usual.size <= most {
-        none
-      } else {
-        Cut { kept, total: usual.size, final_outcomes: whole.best().outcomes }
-      }
-
-    for r, radiator in block.radiators {
-      is_visited = job.visits.any(visit => visit.room == radiator.room)
-      expect job.advice.best().notches[r]
-        == if is_visited { whole.best().notches[r] } else { block.notches[r] }
-    }
-
-    kept
-  })
-}
-
-test "any building's shorter advice is the plain model's" (branches: Branches) {
-  _ = checked_limits(samples.grown(branches), [1, 2, 3, 4])
-}
-
-test "with too little heat, the shorter advice is the plain model's" (seed: u64, is_open: Bool) {
-  described = if is_open { samples.short_of_heat(seed) } else { samples.badly_set(seed) }
-  _ = checked_limits(Building.new(described), [1, 2, 3, 4])
-}
-
-test "with 41 radiators, the shorter advice is the start of the cheaper order" {
-  set_time_limit(120s)
-  expect checked_limits(Building.new(uneven_terrace(41)), [1, 13, 30, 41]) == [0, 13, 27, 41]
-}
-
-test "no stop is recommended that leaves a room cold, or only ties with today" {
-  today: List<Outcome> = [:comfortable(50), :cold(120)]
-  mornings: List<List<Outcome>> = [
-    [:comfortable(40), :cold(120)],
-    [:comfortable(60), :cold(130)],
-    [:cold(199), :cold(190)],
-    [:comfortable(90), :cold(140)],
-  ]
-  visits = mornings.map(then => Visit {
-    room: 0,
-    notches: [],
-    outcomes: then,
-    verdict: judge(today, then),
-  })
-
-  expect [1, 2, 3, 4].map(most => best_stop(today, visits[..most])) == [0, 2, 2, 4]
 }

@@ -134,6 +134,18 @@ pub fn terrace(house_json: Str) -> Description {
   terrace
 }
 
+// A terrace with some valves to open and some to tighten. Its rooms differ in size, and are low
+// enough to get comfortable in a short morning.
+pub fn uneven_terrace(radiators: Int) -> Description {
+  var described = terrace(tower_json.replace(`"at": "c"`, `"at": "c", "notch": 3`))
+  described.morning.minutes = 15
+  described.rooms = List.filled_by(radiators, index => {
+    description.Room { ..described.rooms[index], height_m: 0.1 + 0.02 * F64(index % 4) }
+  })
+
+  described
+}
+
 pub type Dial = Int where 0 <= it <= 7
 
 // One pipe of a generated building, and one radiator, which may hang anywhere on the pipes so far.
