@@ -260,19 +260,20 @@ test "once that one valve has been turned, the valves are left alone" with scena
     """)
 }
 
+const elm_json = """
+  \{"name": "Elm House", "pump": \{"head_m": 2, "max_litres_per_hour": 150},
+  "pipes": [
+    \{"from": "boiler", "to": "a", "length_m": 8, "bore_mm": 16},
+    \{"from": "a", "to": "b", "length_m": 3, "bore_mm": 10},
+    \{"from": "b", "to": "c", "length_m": 20, "bore_mm": 16}],
+  "rooms": [
+    \{"name": "Low", "floor": 0, "area_m2": 25, "radiators": [\{"at": "a", "watts": 2000}]},
+    \{"name": "Mid", "floor": 1, "area_m2": 20, "radiators": [\{"at": "b", "watts": 2000}]},
+    \{"name": "Top", "floor": 2, "area_m2": 20, "radiators": [\{"at": "c", "watts": 2400}]}]}
+  """
+
 test "the top floor isn't left cold when every room could be comfortable" with scenarios {
-  source = """
-    \{"name": "Elm House", "pump": \{"head_m": 2, "max_litres_per_hour": 150},
-    "pipes": [
-      \{"from": "boiler", "to": "a", "length_m": 8, "bore_mm": 16},
-      \{"from": "a", "to": "b", "length_m": 3, "bore_mm": 10},
-      \{"from": "b", "to": "c", "length_m": 20, "bore_mm": 16}],
-    "rooms": [
-      \{"name": "Low", "floor": 0, "area_m2": 25, "radiators": [\{"at": "a", "watts": 2000}]},
-      \{"name": "Mid", "floor": 1, "area_m2": 20, "radiators": [\{"at": "b", "watts": 2000}]},
-      \{"name": "Top", "floor": 2, "area_m2": 20, "radiators": [\{"at": "c", "watts": 2400}]}]}
-    """
-  expect_report(source, """
+  expect_report(elm_json, """
     Elm House: -5 °C outside. Rooms start at 16 °C and are comfortable at 20 °C.
 
     Room  Floor  Comfortable after       °C at 180 min
@@ -314,19 +315,9 @@ test "floors that have their own pipes are balanced" with scenarios {
 }
 
 test "a fixed valve stays as it is, however greedy" with scenarios {
-  source = """
-    \{"name": "Elm House", "pump": \{"head_m": 2, "max_litres_per_hour": 150},
-    "pipes": [
-      \{"from": "boiler", "to": "a", "length_m": 8, "bore_mm": 16},
-      \{"from": "a", "to": "b", "length_m": 3, "bore_mm": 10},
-      \{"from": "b", "to": "c", "length_m": 20, "bore_mm": 16}],
-    "rooms": [
-      \{"name": "Low", "floor": 0, "area_m2": 25, "radiators": [
-        \{"at": "a", "watts": 2000, "fixed": true}]},
-      \{"name": "Mid", "floor": 1, "area_m2": 20, "radiators": [
-        \{"at": "b", "watts": 2000, "fixed": false}]},
-      \{"name": "Top", "floor": 2, "area_m2": 20, "radiators": [\{"at": "c", "watts": 2400}]}]}
-    """
+  source = elm_json
+    .replace(`"at": "a"`, `"at": "a", "fixed": true`)
+    .replace(`"at": "b"`, `"at": "b", "fixed": false`)
   expect_report(source, """
     Elm House: -5 °C outside. Rooms start at 16 °C and are comfortable at 20 °C.
 
@@ -493,6 +484,8 @@ test "a valve that's too tight today is opened" with scenarios {
     """)
 }
 
+const seized_mill_json: Text = mill_json.replace(`"watts"`, `"fixed": true, "watts"`)
+
 const seized_mill_report = """
   Mill House: -5 °C outside. Rooms start at 16 °C and are comfortable at 20 °C.
 
@@ -510,17 +503,23 @@ const seized_mill_report = """
   """
 
 test "a fixed valve isn't opened, however cold its room" with scenarios {
-  expect_report(mill_json.replace(`"watts"`, `"fixed": true, "watts"`), seized_mill_report)
+  expect_report(seized_mill_json, seized_mill_report)
 }
 
-// Without --round, the report has to lack just the table, and the picture has to be the same.
-fn expect_round(source: Str, stdout: Str) {
+// Expects this report with --round and the other options. Without --round, the report has to lack
+// just the table, and the picture has to be the same. Returns that picture.
+fn expect_round(source: Str, stdout: Str, options: Str = "") -> Text {
+  var svg = ""
   with_tool(() => {
     write_file("building.json", source)
-    expect run_command("building.json morning.svg --round") == CommandResult { stdout }
-    expect run_command("building.json plain.svg").stdout == stdout.cut_text("\nVisit  ").0
-    expect read_file("morning.svg") == read_file("plain.svg")
+    expect run_command("building.json listed.svg {options} --round") == CommandResult { stdout }
+    expect run_command("building.json plain.svg {options}")
+      == CommandResult { stdout: stdout.cut_text("\nVisit  ").0 }
+    svg = read_file("listed.svg") else panic("no picture")
+    expect read_file("plain.svg") == svg
   })
+
+  svg
 }
 
 const fir_json = """
@@ -561,7 +560,7 @@ const fir_round = """
 
   """
 
-test "the round takes the best visit first" with scenarios { expect_round(fir_json, fir_round) }
+test "the round takes the best visit first" with scenarios { _ = expect_round(fir_json, fir_round) }
 
 const hazel_json = """
   \{"name": "Hazel House", "pump": \{"head_m": 4, "max_litres_per_hour": 150},
@@ -580,7 +579,7 @@ const hazel_json = """
   """
 
 test "a visit lists all of its room's notches" with scenarios {
-  expect_round(hazel_json, """
+  _ = expect_round(hazel_json, """
     Hazel House: -5 °C outside. Rooms start at 16 °C and are comfortable at 20 °C.
 
     Room  Floor  Comfortable after       °C at 180 min
@@ -622,7 +621,7 @@ const larch_json = """
   """
 
 test "he may not stop while a room is left cold" with scenarios {
-  expect_round(larch_json, """
+  _ = expect_round(larch_json, """
     Larch House: -5 °C outside. Rooms start at 16 °C and are comfortable at 20 °C.
 
     Room  Floor  Comfortable after      °C at 180 min
@@ -647,7 +646,7 @@ test "he may not stop while a room is left cold" with scenarios {
 }
 
 test "he may not stop while the morning is worse than today's" with scenarios {
-  expect_round(maple_json, """
+  _ = expect_round(maple_json, """
     Maple House: -5 °C outside. Rooms start at 16 °C and are comfortable at 20 °C.
 
     Room    Floor  Comfortable after  °C at 180 min
@@ -673,85 +672,70 @@ test "he may not stop while the morning is worse than today's" with scenarios {
 }
 
 test "with nothing to turn, there's no round" with scenarios {
-  expect_round(mill_json.replace(`"watts"`, `"fixed": true, "watts"`), seized_mill_report)
-}
-
-// Without --round, the report has to lack just the table, and the picture has to be the same.
-fn expect_visits(source: Str, most: Int, heading: Str, stdout: Str) {
-  with_tool(() => {
-    write_file("building.json", source)
-    plain = run_command("building.json plain.svg --visits {most}")
-    listed = run_command("building.json listed.svg --visits {most} --round")
-    expect (if stdout.contains("\nVisit  ") { listed } else { plain }) == CommandResult { stdout }
-    expect plain.stdout == listed.stdout.cut_text("\nVisit  ").0
-    expect read_file("plain.svg") == read_file("listed.svg")
-    expect read_file("plain.svg")?.contains(">{heading}<") == true
-  })
+  _ = expect_round(seized_mill_json, seized_mill_report)
 }
 
 test "one visit is shown, and compared with the whole round" with scenarios {
-  expect_visits(
-    fir_json,
-    1,
-    "After tightening 1 valve",
+  stdout = """
+    Fir House: -5 °C outside. Rooms start at 16 °C and are comfortable at 20 °C.
+
+    Room  Floor  Comfortable after          °C at 180 min
+    Low       0  39 min → 80 min            29.1 → 24.0
+    Mid       1  100 min → 53 min           22.3 → 26.0
+    Top       2  only 6.2 °C → only 9.4 °C  6.2 → 9.4
+
+    Radiator  Notch  Litres an hour  Water arrives (min:s)
+    Low       3 → 1  82.7 → 26.8     1:09 → 1:12
+    Mid       3      32.0 → 77.6     2:40 → 1:50
+    Top       1      3.9 → 9.4       37:35 → 16:13
+
+    Slowest room today: Top, only 6.2 °C.
+    Slowest room once balanced: Top, only 9.4 °C.
+    Recommended: tighten 1 valve, as shown under Notch.
+    That's 1 of 3 visits. Slowest room after all 3: Top, only 19.4 °C.
+
+    Visit  Room  Notch  Slowest room then  May stop
+        1  Low   3 → 1  Top, only 9.4 °C   yes
+
     """
-      Fir House: -5 °C outside. Rooms start at 16 °C and are comfortable at 20 °C.
-
-      Room  Floor  Comfortable after          °C at 180 min
-      Low       0  39 min → 80 min            29.1 → 24.0
-      Mid       1  100 min → 53 min           22.3 → 26.0
-      Top       2  only 6.2 °C → only 9.4 °C  6.2 → 9.4
-
-      Radiator  Notch  Litres an hour  Water arrives (min:s)
-      Low       3 → 1  82.7 → 26.8     1:09 → 1:12
-      Mid       3      32.0 → 77.6     2:40 → 1:50
-      Top       1      3.9 → 9.4       37:35 → 16:13
-
-      Slowest room today: Top, only 6.2 °C.
-      Slowest room once balanced: Top, only 9.4 °C.
-      Recommended: tighten 1 valve, as shown under Notch.
-      That's 1 of 3 visits. Slowest room after all 3: Top, only 19.4 °C.
-
-      """,
-  )
+  svg = expect_round(fir_json, stdout, "--visits 1")
+  expect svg.contains(">After tightening 1 valve<")
 }
 
 test "only the shorter advice's visits are listed" with scenarios {
-  expect_visits(
-    hazel_json,
-    2,
-    "After turning 3 valves",
+  stdout = """
+    Hazel House: -5 °C outside. Rooms start at 16 °C and are comfortable at 20 °C.
+
+    Room  Floor  Comfortable after           °C at 180 min
+    Low       0  37 min → 62 min             29.5 → 25.9
+    Mid       1  only 17.9 °C → 103 min      17.9 → 21.9
+    Top       2  only 6.5 °C → only 17.2 °C  6.5 → 17.2
+
+    Radiator         Notch      Litres an hour  Water arrives (min:s)
+    Low, radiator 1  2 → 1      60.2 → 26.4     0:40 → 0:41
+    Low, radiator 2  2 → 1      60.2 → 26.4     0:40 → 0:41
+    Mid, radiator 1  1 (fixed)  2.9 → 7.9       1:12 → 0:51
+    Mid, radiator 2  2          21.7 → 59.0     1:12 → 0:51
+    Top              1 → 2      2.8 → 25.1      20:44 → 3:01
+
+    Slowest room today: Top, only 6.5 °C.
+    Slowest room once balanced: Top, only 17.2 °C.
+    Recommended: tighten 2 valves and open 1 valve, as shown under Notch.
+    That's 2 of 3 visits. Slowest room after all 3: Mid, 105 min.
+
+    Visit  Room  Notch         Slowest room then  May stop
+        1  Low   2 → 1, 2 → 1  Top, only 10.5 °C  yes
+        2  Top   1 → 2         Top, only 17.2 °C  yes
+
     """
-      Hazel House: -5 °C outside. Rooms start at 16 °C and are comfortable at 20 °C.
-
-      Room  Floor  Comfortable after           °C at 180 min
-      Low       0  37 min → 62 min             29.5 → 25.9
-      Mid       1  only 17.9 °C → 103 min      17.9 → 21.9
-      Top       2  only 6.5 °C → only 17.2 °C  6.5 → 17.2
-
-      Radiator         Notch      Litres an hour  Water arrives (min:s)
-      Low, radiator 1  2 → 1      60.2 → 26.4     0:40 → 0:41
-      Low, radiator 2  2 → 1      60.2 → 26.4     0:40 → 0:41
-      Mid, radiator 1  1 (fixed)  2.9 → 7.9       1:12 → 0:51
-      Mid, radiator 2  2          21.7 → 59.0     1:12 → 0:51
-      Top              1 → 2      2.8 → 25.1      20:44 → 3:01
-
-      Slowest room today: Top, only 6.5 °C.
-      Slowest room once balanced: Top, only 17.2 °C.
-      Recommended: tighten 2 valves and open 1 valve, as shown under Notch.
-      That's 2 of 3 visits. Slowest room after all 3: Mid, 105 min.
-
-      Visit  Room  Notch         Slowest room then  May stop
-          1  Low   2 → 1, 2 → 1  Top, only 10.5 °C  yes
-          2  Top   1 → 2         Top, only 17.2 °C  yes
-
-      """,
-  )
+  svg = expect_round(hazel_json, stdout, "--visits 2")
+  expect svg.contains(">After turning 3 valves<")
 }
 
 test "a fourth visit that gains nothing isn't recommended" with scenarios {
+  set_time_limit(120s)
   source = """
-    \{"name": "Ash House", "morning": \{"outside_c": -2, "start_c": 15, "minutes": 180},
+    \{"name": "Beech House", "morning": \{"outside_c": -2, "start_c": 15, "minutes": 180},
     "pump": \{"head_m": 4, "max_litres_per_hour": 360}, "boiler": \{"flow_c": 70, "power_kw": 15.0},
     "pipes": [
       \{"from": "c0", "to": "c1", "length_m": 5, "bore_mm": 20},
@@ -776,41 +760,38 @@ test "a fourth visit that gains nothing isn't recommended" with scenarios {
       \{"name": "Flat 2B", "floor": 2, "area_m2": 18, "radiators": [
         \{"at": "r1f2", "watts": 1501}]}]}
     """
-  expect_visits(
-    source,
-    4,
-    "After tightening 3 valves",
+  stdout = """
+    Beech House: -2 °C outside. Rooms start at 15 °C and are comfortable at 20 °C.
+
+    Room     Floor  Comfortable after      °C at 180 min
+    Flat 0A      0  77 min → 101 min       25.6 → 23.5
+    Flat 1A      1  157 min → 102 min      20.5 → 22.8
+    Flat 2A      2  only 17.0 °C → 87 min  17.0 → 24.6
+    Flat 0B      0  49 min → 86 min        28.0 → 24.1
+    Flat 1B      1  124 min → 81 min       21.8 → 24.9
+    Flat 2B      2  121 min → 87 min       21.8 → 23.9
+
+    Radiator  Notch  Litres an hour  Water arrives (min:s)
+    Flat 0A   8 → 6  74.4 → 57.2     0:26 → 0:25
+    Flat 1A   8 → 7  37.2 → 59.5     0:51 → 0:39
+    Flat 2A   6      12.3 → 32.8     2:31 → 1:17
+    Flat 0B   8 → 4  133.4 → 33.5    1:05 → 1:12
+    Flat 1B   8      49.1 → 84.0     1:18 → 1:20
+    Flat 2B   8      46.1 → 79.0     2:32 → 2:03
+
+    Slowest room today: Flat 2A, only 17.0 °C.
+    Slowest room once balanced: Flat 1A, 102 min.
+    Recommended: tighten 3 valves, as shown under Notch.
+    That's 3 of 5 visits. Slowest room after all 5: Flat 1A, 95 min.
+
+    Visit  Room     Notch  Slowest room then  May stop
+        1  Flat 0A  8 → 6  Flat 2A, 172 min   yes
+        2  Flat 0B  8 → 4  Flat 2A, 116 min   yes
+        3  Flat 1A  8 → 7  Flat 1A, 102 min   yes
+
     """
-      Ash House: -2 °C outside. Rooms start at 15 °C and are comfortable at 20 °C.
-
-      Room     Floor  Comfortable after      °C at 180 min
-      Flat 0A      0  77 min → 101 min       25.6 → 23.5
-      Flat 1A      1  157 min → 102 min      20.5 → 22.8
-      Flat 2A      2  only 17.0 °C → 87 min  17.0 → 24.6
-      Flat 0B      0  49 min → 86 min        28.0 → 24.1
-      Flat 1B      1  124 min → 81 min       21.8 → 24.9
-      Flat 2B      2  121 min → 87 min       21.8 → 23.9
-
-      Radiator  Notch  Litres an hour  Water arrives (min:s)
-      Flat 0A   8 → 6  74.4 → 57.2     0:26 → 0:25
-      Flat 1A   8 → 7  37.2 → 59.5     0:51 → 0:39
-      Flat 2A   6      12.3 → 32.8     2:31 → 1:17
-      Flat 0B   8 → 4  133.4 → 33.5    1:05 → 1:12
-      Flat 1B   8      49.1 → 84.0     1:18 → 1:20
-      Flat 2B   8      46.1 → 79.0     2:32 → 2:03
-
-      Slowest room today: Flat 2A, only 17.0 °C.
-      Slowest room once balanced: Flat 1A, 102 min.
-      Recommended: tighten 3 valves, as shown under Notch.
-      That's 3 of 5 visits. Slowest room after all 5: Flat 1A, 95 min.
-
-      Visit  Room     Notch  Slowest room then  May stop
-          1  Flat 0A  8 → 6  Flat 2A, 172 min   yes
-          2  Flat 0B  8 → 4  Flat 2A, 116 min   yes
-          3  Flat 1A  8 → 7  Flat 1A, 102 min   yes
-
-      """,
-  )
+  svg = expect_round(source, stdout, "--visits 4")
+  expect svg.contains(">After tightening 3 valves<")
 }
 
 test "visits count rooms, and not valves" with scenarios {
@@ -833,61 +814,59 @@ test "visits count rooms, and not valves" with scenarios {
       \{"name": "Flat 3A", "floor": 3, "area_m2": 12, "radiators": [
         \{"at": "r0f3", "watts": 1413}]}]}
     """
-  expect_visits(
-    source,
-    3,
-    "After tightening 4 valves",
+  stdout = """
+    Yew House: 3 °C outside. Rooms start at 16 °C and are comfortable at 20 °C.
+
+    Room     Floor  Comfortable after      °C at 120 min
+    Flat 0A      0  32 min → 43 min        28.6 → 26.4
+    Flat 1A      1  36 min → 47 min        27.3 → 25.5
+    Flat 2A      2  84 min → 45 min        21.5 → 24.7
+    Flat 3A      3  only 19.9 °C → 35 min  19.9 → 28.3
+
+    Radiator             Notch  Litres an hour  Water arrives (min:s)
+    Flat 0A, radiator 1  8 → 4  117.5 → 46.7    0:18 → 0:19
+    Flat 0A, radiator 2  8 → 5  117.5 → 72.2    0:18 → 0:19
+    Flat 1A, radiator 1  8 → 4  59.4 → 40.2     0:32 → 0:28
+    Flat 1A, radiator 2  8 → 3  59.4 → 25.6     0:32 → 0:28
+    Flat 2A              8      25.6 → 118.0    1:02 → 0:35
+    Flat 3A              8      15.6 → 71.9     2:21 → 0:52
+
+    Slowest room today: Flat 3A, only 19.9 °C.
+    Slowest room once balanced: Flat 1A, 47 min.
+    Recommended: tighten 4 valves, as shown under Notch.
+    That's 2 of 4 visits. Slowest room after all 4: Flat 1A, 45 min.
+
+    Visit  Room     Notch         Slowest room then  May stop
+        1  Flat 0A  8 → 4, 8 → 5  Flat 3A, 61 min    yes
+        2  Flat 1A  8 → 4, 8 → 3  Flat 1A, 47 min    yes
+
     """
-      Yew House: 3 °C outside. Rooms start at 16 °C and are comfortable at 20 °C.
-
-      Room     Floor  Comfortable after      °C at 120 min
-      Flat 0A      0  32 min → 43 min        28.6 → 26.4
-      Flat 1A      1  36 min → 47 min        27.3 → 25.5
-      Flat 2A      2  84 min → 45 min        21.5 → 24.7
-      Flat 3A      3  only 19.9 °C → 35 min  19.9 → 28.3
-
-      Radiator             Notch  Litres an hour  Water arrives (min:s)
-      Flat 0A, radiator 1  8 → 4  117.5 → 46.7    0:18 → 0:19
-      Flat 0A, radiator 2  8 → 5  117.5 → 72.2    0:18 → 0:19
-      Flat 1A, radiator 1  8 → 4  59.4 → 40.2     0:32 → 0:28
-      Flat 1A, radiator 2  8 → 3  59.4 → 25.6     0:32 → 0:28
-      Flat 2A              8      25.6 → 118.0    1:02 → 0:35
-      Flat 3A              8      15.6 → 71.9     2:21 → 0:52
-
-      Slowest room today: Flat 3A, only 19.9 °C.
-      Slowest room once balanced: Flat 1A, 47 min.
-      Recommended: tighten 4 valves, as shown under Notch.
-      That's 2 of 4 visits. Slowest room after all 4: Flat 1A, 45 min.
-
-      """,
-  )
+  svg = expect_round(source, stdout, "--visits 3")
+  expect svg.contains(">After tightening 4 valves<")
 }
 
 test "a visit that helps the slowest room isn't recommended if it leaves another cold"
     with scenarios {
-  expect_visits(
-    larch_json,
-    1,
-    "Too few visits to help, but all 2 would",
+  stdout = """
+    Larch House: -5 °C outside. Rooms start at 16 °C and are comfortable at 20 °C.
+
+    Room  Floor  Comfortable after  °C at 180 min
+    Low       0  59 min             25.5
+    Mid       1  108 min            21.7
+    Top       2  only 7.7 °C        7.7
+
+    Radiator  Notch  Litres an hour  Water arrives (min:s)
+    Low       3      85.1            0:07
+    Mid       3      32.3            0:30
+    Top       3      6.0             16:16
+
+    Slowest room today: Top, only 7.7 °C.
+    Leave the valves as they are. No better setting was found in so few visits.
+    That's 0 of 2 visits. Slowest room after all 2: Top, 151 min.
+
     """
-      Larch House: -5 °C outside. Rooms start at 16 °C and are comfortable at 20 °C.
-
-      Room  Floor  Comfortable after  °C at 180 min
-      Low       0  59 min             25.5
-      Mid       1  108 min            21.7
-      Top       2  only 7.7 °C        7.7
-
-      Radiator  Notch  Litres an hour  Water arrives (min:s)
-      Low       3      85.1            0:07
-      Mid       3      32.3            0:30
-      Top       3      6.0             16:16
-
-      Slowest room today: Top, only 7.7 °C.
-      Leave the valves as they are. No better setting was found in so few visits.
-      That's 0 of 2 visits. Slowest room after all 2: Top, 151 min.
-
-      """,
-  )
+  svg = expect_round(larch_json, stdout, "--visits 1")
+  expect svg.contains(">Too few visits to help, but all 2 would<")
 }
 
 test "visits that make the morning worse aren't recommended, or listed" with scenarios {
@@ -903,29 +882,26 @@ test "visits that make the morning worse aren't recommended, or listed" with sce
 }
 
 test "the picture says that the whole round would help, where a few visits can't" with scenarios {
-  expect_visits(
-    maple_json,
-    2,
-    "Too few visits to help, but all 3 would",
+  stdout = """
+    Maple House: -5 °C outside. Rooms start at 16 °C and are comfortable at 20 °C.
+
+    Room    Floor  Comfortable after  °C at 180 min
+    Shop        0  56 min             25.9
+    Office      0  56 min             25.9
+    Top         1  107 min            21.8
+
+    Radiator  Notch  Litres an hour  Water arrives (min:s)
+    Shop      2      77.8            0:31
+    Office    2      77.8            0:31
+    Top       2      34.0            0:56
+
+    Slowest room today: Top, 107 min.
+    Leave the valves as they are. No better setting was found in so few visits.
+    That's 0 of 3 visits. Slowest room after all 3: Top, 80 min.
+
     """
-      Maple House: -5 °C outside. Rooms start at 16 °C and are comfortable at 20 °C.
-
-      Room    Floor  Comfortable after  °C at 180 min
-      Shop        0  56 min             25.9
-      Office      0  56 min             25.9
-      Top         1  107 min            21.8
-
-      Radiator  Notch  Litres an hour  Water arrives (min:s)
-      Shop      2      77.8            0:31
-      Office    2      77.8            0:31
-      Top       2      34.0            0:56
-
-      Slowest room today: Top, 107 min.
-      Leave the valves as they are. No better setting was found in so few visits.
-      That's 0 of 3 visits. Slowest room after all 3: Top, 80 min.
-
-      """,
-  )
+  svg = expect_round(maple_json, stdout, "--visits 2")
+  expect svg.contains(">Too few visits to help, but all 3 would<")
 }
 
 test "however few the visits, the picture says that no change is recommended only if none is" (
@@ -946,22 +922,16 @@ test "however few the visits, the picture says that no change is recommended onl
   })
 }
 
-fn expect_no_cut(source: Str, most: Str, stdout: Str) {
-  with_tool(() => {
-    write_file("building.json", source)
-    expect run_command("building.json out.svg --visits {most} --round") == CommandResult { stdout }
-    expect run_command("building.json out.svg --visits {most}")
-      == run_command("building.json whole.svg")
-    expect read_file("out.svg") == read_file("whole.svg")
-  })
-}
-
 test "a limit that the whole round keeps changes nothing, however large" with scenarios {
-  expect_no_cut(fir_json, each("3", "4", "100000000000000000000"), fir_round)
+  set_time_limit(120s)
+  most = each("3", "4", "100000000000000000000")
+  limited = expect_round(fir_json, fir_round, "--visits {most}")
+  expect limited == expect_round(fir_json, fir_round)
 }
 
 test "with nothing to turn, a limit changes nothing" with scenarios {
-  expect_no_cut(mill_json.replace(`"watts"`, `"fixed": true, "watts"`), "2", seized_mill_report)
+  limited = expect_round(seized_mill_json, seized_mill_report, "--visits 2")
+  expect limited == expect_round(seized_mill_json, seized_mill_report)
 }
 
 test "a limit that isn't a whole number from 1 up is a wrong command" with scenarios {
