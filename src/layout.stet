@@ -5,7 +5,8 @@
 // origin is the top left of the walls.
 import ./building { Building }
 import ./crossings
-import ./routing { Leg, Pipework }
+import ./geometry { Leg, Point }
+import ./routing { Pipework, Site }
 
 pub const room_height = 80
 
@@ -15,13 +16,11 @@ const slab = 16
 const cellar = 70
 
 // Where the supply pipe runs in the first wall, and how far a valve is above the one in its slab.
-pub const first_wall_x = wall / 2 - 3
-pub const valve_height = 21
+const first_wall_x = wall / 2 - 3
+const valve_height = 21
 
 // The space for one radiator and its valve.
 const radiator_slot = 76
-
-pub data Point { x: Int, y: Int }
 
 // A radiator stretches from its valve to the right if `direction` is 1, and to the left if it's -1.
 pub data Mount { valve: Point, direction: Int }
@@ -75,7 +74,8 @@ pub fn Layout.new(block: Building) -> Layout {
 
   columns = filled.max() else panic("a building has a room")
   radiators = mount_radiators(block, rooms, room_width, junctions)
-  pipework = Pipework.new(block, junctions, radiators.map(mount => mount.valve))
+  valves = radiators.map(mount => mount.valve)
+  pipework = Pipework.new(block, Site { junctions, valves, first_wall_x, valve_height })
   widening = pipework.widening
   corner = widening.move(Point { x: wall + columns * pitch, y: height })
   Layout {

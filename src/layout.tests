@@ -36,7 +36,10 @@ test "where pipes share nothing, no wall or slab is widened, and there are no ma
   plan = Layout.new(block)
   expect (plan.width, plan.height, plan.cellar_height) == (724, 592, 70)
   expect plan.legs.size == block.pipes.size + block.radiators.size
-  expect plan.legs.all(leg => plan.junctions[leg.from] == leg.start and leg.level == leg.start.y)
+  for leg in plan.legs {
+    (from, _) = leg.junctions()
+    expect plan.junctions[from] == leg.start and leg.level == leg.start.y
+  }
 }
 
 test "only the wall that three pipes share is widened" {

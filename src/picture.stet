@@ -3,9 +3,9 @@ import colors { Color }
 import markup
 import unicode
 import ./animation { Timeline, Value }
+import ./breaks
 import ./building { Building }
 import ./chart { Scale }
-import ./crossings
 import ./cutaway { Scene, boiler_room, roof_height }
 import ./job { Job }
 import ./layout { Layout }
@@ -88,7 +88,7 @@ fn draw_page(block: Building, plan: Layout, timeline: Timeline, left: Html, righ
   """
     <svg xmlns="http://www.w3.org/2000/svg" viewBox="0 0 {width} {height}">
     <title>{title}</title>
-    {style}{chart.clip(timeline, panel_width(plan))}{crossings.clips(plan)}
+    {style}{chart.clip(timeline, panel_width(plan))}{breaks.clips(plan)}
     <rect width="{width}" height="{height}" fill="#121a30"/>
     <text class="title" x="{margin}" y="56">{title}</text>
     <text class="soft" x="{margin}" y="82">{report.weather(block)}</text>

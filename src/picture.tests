@@ -1,6 +1,7 @@
 import random
 import ./balance
 import ./description
+import ./geometry { Point }
 import ./job { Request }
 import ./morning { Snapshot }
 import ./outcome
@@ -205,14 +206,18 @@ fn Side.check_radiators(self) {
 
 // A stretch of supply pipe. A radiator's branch starts and ends at the same junction, and so does
 // an arm of a manifold.
-data Leg { from: Int, to: Int, flow: Int, end: layout.Point, radiator: Int? = none }
+data Leg { from: Int, to: Int, flow: Int, end: Point, radiator: Int? = none }
 
 // The legs in the order that they're drawn, which leaves out those that lead to no radiator.
 fn Side.legs(self, plan: Layout) -> List<Leg> {
   flows = @trial.morning.flows
-  var legs = plan.legs
-    .filter(leg => leg.from == leg.to and leg.radiator is none)
-    .map(arm => Leg { from: arm.from, to: arm.to, flow: flows.junctions[arm.to], end: arm.end })
+  var legs = List<Leg>()
+  for leg in plan.legs {
+    if leg.role is :arm(at) {
+      legs.push(Leg { from: at, to: at, flow: flows.junctions[at], end: leg.end })
+    }
+  }
+
   for r, radiator in @block.radiators {
     (at, end) = (radiator.junction, plan.radiators[r].valve)
     legs.push(Leg { from: at, to: at, flow: flows.radiators[r], end, radiator: r })
@@ -786,6 +791,6 @@ test "a long name loses its start in the slowest room's line, and more if its le
 
 test "the branch of a radiator at the boiler starts beyond the pump, under the walls" {
   plan = Layout.new(building.parse(each(samples.west_json, samples.east_json)))
-  branch = plan.legs.first_where(leg => leg.radiator == 0) else panic("no branch")
+  branch = plan.legs.first_where(leg => leg.role is :branch(_, 0)) else panic("no branch")
   expect branch.start.x > 0
 }

@@ -1,12 +1,12 @@
 // Draws the boiler, pipes and radiators over a cutaway, with the hot water spreading through them.
 import markup
 import ./animation { Keyframe, Value, final_value, tint }
-import ./crossings
+import ./breaks
 import ./cutaway { Scene }
+import ./geometry { Leg }
 import ./morning { Snapshot }
 import ./palette
 import ./radiator { section_count }
-import ./routing { Leg }
 import ./temperature { Temperature }
 
 // A return pipe is drawn this far below and to the right of its supply pipe.
@@ -21,20 +21,24 @@ pub fn draw(scene: Scene) -> Html {
   var returns = List<Html>(), supplies = List<Supply>(), fittings = List<Html>()
   flows = scene.trial.morning.flows
   for leg in scene.plan.legs {
-    if leg.radiator is some(r) {
-      supplies.push(draw_supply(scene, leg, flows.radiators[r]))
-      var back = leg
-      back.end.x += scene.plan.radiators[r].direction * section_x(section_count - 1) - return_offset
-      returns.push(draw_return(scene, back, section_heat(scene, r, section_count - 1)))
-      fittings.push(draw_radiator(scene, r))
-    } else {
-      supplies.push(draw_supply(scene, leg, flows.junctions[leg.to]))
-      returns.push(draw_return(scene, leg, water(scene, leg.to, now => now.returning[leg.to])))
+    match leg.role {
+      :branch(_, r) => {
+        supplies.push(draw_supply(scene, leg, flows.radiators[r]))
+        last = section_count - 1
+        var back = leg
+        back.end.x += scene.plan.radiators[r].direction * section_x(last) - return_offset
+        returns.push(draw_return(scene, back, section_heat(scene, r, last)))
+        fittings.push(draw_radiator(scene, r))
+      }
+      :pipe(_, fed) | :arm(fed) => {
+        supplies.push(draw_supply(scene, leg, flows.junctions[fed]))
+        returns.push(draw_return(scene, leg, water(scene, fed, now => now.returning[fed])))
+      }
     }
   }
 
-  cold = List.filled_by(supplies.size, l => crossings.cut(scene.plan, l, supplies[l].cold))
-  hot = List.filled_by(supplies.size, l => crossings.cut(scene.plan, l, supplies[l].hot))
+  cold = List.filled_by(supplies.size, l => breaks.cut(scene.plan, l, supplies[l].cold))
+  hot = List.filled_by(supplies.size, l => breaks.cut(scene.plan, l, supplies[l].hot))
   """
     <g fill="none" stroke-linejoin="round">{returns}{cold}{hot}</g>{fittings}{draw_boiler(scene)}
     """
@@ -42,7 +46,7 @@ pub fn draw(scene: Scene) -> Html {
 
 fn path_of(leg: Leg) -> Text {
   Leg { start, level, end, .. } = leg
-  to_level = if leg.radiator is none and level == start.y { "" } else { "V{level}" }
+  to_level = if leg.role is not :branch(_, _) and level == start.y { "" } else { "V{level}" }
   "M{start.x} {start.y}{to_level}H{end.x}V{end.y}"
 }
 
@@ -73,7 +77,8 @@ fn section_heat(scene: Scene, r: Int, section: Int) -> List<Keyframe> {
 
 // A pipe with more flow is drawn thicker, and its parcels move faster.
 fn draw_supply(scene: Scene, leg: Leg, carried: Int) -> Supply {
-  (route, from, to) = (path_of(leg), leg.from, leg.to)
+  route = path_of(leg)
+  (from, to) = leg.junctions()
   strength = if carried == 0 { 0.0 } else { (F64(carried) / F64(scene.widest_flow)).cbrt() }
   width = (1.5 + 6.5 * strength).to_fixed(1)
   night = Value.color(palette.night).svg()

@@ -31,7 +31,7 @@ test "in a short morning, the hot water stops partway up the last pipe" {
 test "pipes that carry nothing show no hot water" {
   with_scene(tower_with(`"bore_mm": 16`, `"bore_mm": 1`), scene => {
     expect scene.trial.morning.flows.radiators[2] == 0
-    top = scene.plan.legs.first_where(leg => leg.from == 2 and leg.to == 3) else panic("no pipe")
+    top = scene.plan.legs.first_where(leg => leg.role == :pipe(2, 3)) else panic("no pipe")
     dry = draw_supply(scene, top, 0)
     expect dry.hot.text() == "" and not dry.cold.text().contains("<animate")
     expect not draw(scene).text().lower_ascii().contains("nan")

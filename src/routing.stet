@@ -5,15 +5,21 @@
 // pipes need several lanes of its wall becomes a manifold, which lies across those lanes.
 import ./building { Building }
 import ./crossings
+import ./geometry { Leg, Point, distance }
 import ./lanes { Channel, Stretch }
-import ./layout { Point, first_wall_x, valve_height }
 
 // A lane has room for the thickest supply pipe, its return pipe, and a gap after each.
 const lane_width = 18
 
-// A pipe, a radiator's branch or an arm of a manifold. The last two stay within one junction. A leg
-// goes up or down from `start` to `level`, along that, and then up or down to `end`.
-pub data Leg { from: Int, to: Int, radiator: Int? = none, start: Point, level: Int, end: Point }
+// What the pipes have to join, on the plan as it is before it's widened.
+pub data Site {
+  junctions: List<Point?>,  // A junction that leads to no radiator has no place.
+  valves: List<Point>,
+  first_wall_x: Int,
+  valve_height: Int,  // This is how far a valve is above the pipes in its slab.
+}
+
+fn Site.boiler(self) -> Point { @junctions[0] else panic("the boiler has a place") }
 
 pub type Pipework {
   pub readonly legs: List<Leg>,
@@ -28,8 +34,8 @@ pub type Widening { extra: Map<Channel, Int> }
 data Sketch {
   stretches: List<Stretch> = [],
   junctions: Map<Int, Junction> = Map(),
-  branches: List<Course> = [],
-  pipes: List<Course> = [],
+  branches: List<Course> = [],  // There's one for each radiator.
+  feeds: List<Feed> = [],
 }
 
 type Heading = up | down | left | right
@@ -38,81 +44,109 @@ type Heading = up | down | left | right
 data Junction { place: Point, level: Int, uprights: List<Int>, taken: List<Heading> }
 
 // The stretches that a leg follows. Without an upright, it meets the near end of that junction.
-// Pipes that are only joined end to end share one course, and `joints` has the junctions between.
-data Course {
-  from: Int,
-  to: Int,
-  first: Int?,
-  level: Int,
-  last: Int? = none,
-  joints: List<Int> = [],
+data Course { first: Int?, level: Int, last: Int? = none }
+
+// The way from one junction to the next. Pipes that are only joined end to end share one feed, and
+// `joints` has the junctions between them.
+data Feed { from: Int, to: Int, course: Course, joints: List<Int> = [] }
+
+pub fn Pipework.new(block: Building, site: Site) -> Pipework {
+  sketch = Sketch.new(block, site)
+  (widening, lines) = spread(sketch.stretches)
+  boiler = Point { ..site.boiler(), y: lines[sketch.junctions[0].level] }
+
+  branches = branch_legs(block, site, sketch, lines, widening)
+  feeds = sketch.feeds.map(feed => feed_leg(sketch, lines, feed))
+  arms = arm_legs(sketch, lines, find_inlets(site, boiler, feeds))
+  pipes = divide_feeds(sketch.feeds, feeds, others: arms + branches + feeds)
+  Pipework { legs: arms + branches + pipes, inlets: find_inlets(site, boiler, pipes), widening }
 }
 
-// The junctions' `places` and the `valves` are on the plan as it is before it's widened.
-pub fn Pipework.new(block: Building, places: [Point?], valves: [Point]) -> Pipework {
-  boiler = places[0] else panic("the boiler has a place")
-  sketch = Sketch.new(block, boiler, places, valves)
-  (widening, lines) = spread(sketch.stretches)
+fn branch_legs(
+  block: Building,
+  site: Site,
+  sketch: Sketch,
+  lines: [Int],
+  widening: Widening,
+) -> List<Leg> {
+  List.filled_by(sketch.branches.size, r => {
+    (at, course, valve) = (block.radiators[r].junction, sketch.branches[r], site.valves[r])
+    Leg {
+      role: :branch(at, r),
+      start: sketch.junctions[at].port(lines, course.first, valve),
+      level: lines[course.level],
+      end: widening.move(valve),
+    }
+  })
+}
 
-  var branches = List<Leg>(), pipes = List<Leg>(), arms = List<Leg>()
-  for r, course in sketch.branches {
-    Course { from, to, first, level, .. } = course
-    start = sketch.junctions[from].port(lines, first, valves[r])
-    end = widening.move(valves[r])
-    branches.push(Leg { from, to, radiator: r, start, level: lines[level], end })
+// A whole feed as one leg, before it's divided at its joints.
+fn feed_leg(sketch: Sketch, lines: [Int], feed: Feed) -> Leg {
+  (near, far) = (sketch.junctions[feed.from], sketch.junctions[feed.to])
+  Leg {
+    role: :pipe(feed.from, feed.to),
+    start: near.port(lines, feed.course.first, far.place),
+    level: lines[feed.course.level],
+    end: far.port(lines, feed.course.last, near.place),
   }
+}
 
-  var inlets = List<Point?>.filled(places.size, none)
-  inlets[0] = Point { x: boiler.x, y: lines[sketch.junctions[0].level] }
-  for course in sketch.pipes {
-    Course { from, to, first, level, last, .. } = course
-    start = sketch.junctions[from].port(lines, first, sketch.junctions[to].place)
-    end = sketch.junctions[to].port(lines, last, sketch.junctions[from].place)
-    pipes.push(Leg { from, to, start, level: lines[level], end })
-    inlets[to] = end
-  }
-
+// A manifold reaches from its inlet to the outermost lane on each side.
+fn arm_legs(sketch: Sketch, lines: [Int], inlets: [Point?]) -> List<Leg> {
+  var arms = List<Leg>()
   for at, junction in sketch.junctions {
     start = inlets[at] else panic("water enters every junction")
-    arm = Leg { from: at, to: at, start, level: start.y, end: start }
+    arm = Leg { role: :arm(at), start, level: start.y, end: start }
     (left, right) = junction.ends(lines)
     if left.x < start.x { arms.push(Leg { ..arm, end: left }) }
     if right.x > start.x { arms.push(Leg { ..arm, end: right }) }
   }
 
-  undivided = arms + branches + pipes
-  var pieces = List<Leg>()
-  for c, course in sketch.pipes { pieces.append(pipes[c].divide(course.joints, undivided)) }
-  for piece in pieces { inlets[piece.to] = piece.end }
-  Pipework { legs: arms + branches + pieces.sorted_by(piece => piece.to), inlets, widening }
+  arms
 }
 
-// Spaces the joints out along the end of a leg, beyond its last bend and clear of any crossing.
-fn Leg.divide(self, joints: [Int], others: [Leg]) -> List<Leg> {
-  if joints.is_empty() { return [self] }
-  bend = Point { x: if @level == @end.y { @start.x } else { @end.x }, y: @level }
-  var clear = distance(bend, @end)
-  for point in crossings.along(self, others) { clear = min(clear, distance(point, @end)) }
+// The water enters each junction at the end of the pipe that leads there.
+fn find_inlets(site: Site, boiler: Point, pipes: [Leg]) -> List<Point?> {
+  var inlets = List<Point?>.filled(site.junctions.size, none)
+  inlets[0] = boiler
+  for pipe in pipes { inlets[pipe.junctions().1] = pipe.end }
+  inlets
+}
+
+// Returns a leg for each pipe, in the building's order. `legs` has each feed's undivided leg.
+fn divide_feeds(feeds: [Feed], legs: [Leg], others: [Leg]) -> List<Leg> {
+  var pipes = List<Leg>()
+  for f, feed in feeds { pipes.append(divide(feed, legs[f], others)) }
+  pipes.sorted_by(pipe => pipe.junctions().1)
+}
+
+// Spaces the joints out along the end of a feed's leg, beyond its last bend and clear of any
+// crossing.
+fn divide(feed: Feed, leg: Leg, others: [Leg]) -> List<Leg> {
+  joints = feed.joints
+  if joints.is_empty() { return [leg] }
+  bend = Point { x: if leg.level == leg.end.y { leg.start.x } else { leg.end.x }, y: leg.level }
+  var clear = distance(bend, leg.end)
+  for point in crossings.along(leg, others) { clear = min(clear, distance(point, leg.end)) }
   span = min(clear * joints.size / (joints.size + 1), clear - crossings.break_size / 2 - 1)
 
-  var pieces = List<Leg>(), rest = self
+  var pieces = List<Leg>(), rest = leg
   for done, joint in joints {
     back = span * (joints.size - done) / joints.size
     cut = Point {
-      x: @end.x + back * (bend.x - @end.x).sign(),
-      y: @end.y + back * (bend.y - @end.y).sign(),
+      x: leg.end.x + back * (bend.x - leg.end.x).sign(),
+      y: leg.end.y + back * (bend.y - leg.end.y).sign(),
     }
 
-    pieces.push(Leg { ..rest, to: joint, end: cut })
-    rest = Leg { ..rest, from: joint, start: cut, level: cut.y }
+    pieces.push(Leg { ..rest, role: :pipe(rest.junctions().0, joint), end: cut })
+    rest = Leg { role: :pipe(joint, feed.to), start: cut, level: cut.y, end: leg.end }
   }
 
   pieces + [rest]
 }
 
-fn distance(a: Point, b: Point) -> Int { (a.x - b.x).abs() + (a.y - b.y).abs() }
-
-fn Sketch.new(block: Building, boiler: Point, places: [Point?], valves: [Point]) -> Sketch {
+fn Sketch.new(block: Building, site: Site) -> Sketch {
+  (places, boiler) = (site.junctions, site.boiler())
   var pipes_from = List.filled(places.size, 0), branches_from = List.filled(places.size, 0)
   for p, pipe in block.pipes { pipes_from[pipe.from] += Int(places[p + 1] is not none) }
   for radiator in block.radiators { branches_from[radiator.junction] += 1 }
@@ -120,7 +154,7 @@ fn Sketch.new(block: Building, boiler: Point, places: [Point?], valves: [Point])
   // A lone pipe runs along the cellar, through the pump. Anything else would turn off before it, so
   // it starts from a manifold under the first wall.
   needs_manifold = pipes_from[0] > 1 or branches_from[0] > 0
-  outlet = if needs_manifold { Point { ..boiler, x: first_wall_x } } else { boiler }
+  outlet = if needs_manifold { Point { ..boiler, x: site.first_wall_x } } else { boiler }
   var sketch = Sketch {}
   sketch.add_junction(0, outlet, [:left])
 
@@ -133,8 +167,9 @@ fn Sketch.new(block: Building, boiler: Point, places: [Point?], valves: [Point])
     }
   }
 
-  for r, valve in valves {
-    branch = sketch.leave(block.radiators[r].junction, Point { ..valve, y: valve.y + valve_height })
+  for r, valve in site.valves {
+    foot = Point { ..valve, y: valve.y + site.valve_height }
+    branch = sketch.leave(block.radiators[r].junction, foot)
     sketch.branches.push(branch)
   }
 
@@ -146,25 +181,26 @@ fn Sketch.add_pipe(edit self, from: Int, to: Int, end: Point) {
   start = @junctions[from].place
   if start.x == end.x {
     upright = @leave_by_wall(from, end.y)
-    @pipes.push(Course { from, to, first: upright, level: @junctions[from].level, last: upright })
+    course = Course { first: upright, level: @junctions[from].level, last: upright }
+    @feeds.push(Feed { from, to, course })
     @add_junction(to, end, headings(end, start), upright: upright)
   } else if start.y == end.y {
     course = @leave(from, end)
-    @pipes.push(Course { ..course, to })
+    @feeds.push(Feed { from, to, course })
     @add_junction(to, end, headings(end, start), level: course.level)
   } else {
     course = @leave(from, Point { x: end.x, y: start.y })
     upright = @add_stretch(:wall(end.x), start.y, end.y)
-    @pipes.push(Course { ..course, to, last: upright })
+    @feeds.push(Feed { from, to, course: Course { ..course, last: upright } })
     @add_junction(to, end, headings(end, start), upright: upright)
   }
 }
 
-// The pipe from a joint takes the last part of the course that led there.
+// The pipe from a joint takes the last part of the feed that led there.
 fn Sketch.lengthen_feed(edit self, joint: Int, to: Int) {
   junction = @junctions.swap_remove(joint) else panic("a pipe comes after its feed")
   @junctions[to] = junction
-  edit feed = @pipes.first_where(course => course.to == joint) else panic("a joint has a feed")
+  edit feed = @feeds.first_where(each => each.to == joint) else panic("a joint has a feed")
   feed.joints.push(joint)
   feed.to = to
 }
@@ -192,12 +228,12 @@ fn Sketch.leave(edit self, at: Int, goal: Point) -> Course {
   Junction { place, level, .. } = @junctions[at]
   if goal.y == place.y and @junctions[at].reserve(goal) {
     @stretches[level].extend_to(goal.x)
-    return Course { from: at, to: at, first: none, level }
+    return Course { first: none, level }
   }
 
   first = @leave_by_wall(at, goal.y)
   @stretches[first].turns_left = goal.x < place.x
-  Course { from: at, to: at, first, level: @add_stretch(:slab(goal.y), place.x, goal.x) }
+  Course { first, level: @add_stretch(:slab(goal.y), place.x, goal.x) }
 }
 
 // Returns an upright from a junction to the slab at y, which may be another lane of its own slab.
