@@ -6,7 +6,8 @@
 import ./building { Building }
 import ./crossings
 import ./geometry { Leg, Point }
-import ./routing { Pipework, Site }
+import ./routing { Pipework }
+import ./sketch { Site }
 
 pub const room_height = 80
 
