@@ -8,7 +8,7 @@ import ./outcome
 import ./samples { Branches, grown, mews, tower, tower_with }
 import ./temperature { Temperature }
 import ./trial { Trial }
-import ./viewer { Element, number }
+import ./viewer { Element, number, the_only }
 
 fn drawn(block: Building) -> Text { draw(block, Job.new(block, balance.advise(block))) }
 
@@ -61,13 +61,85 @@ data Side { block: Building, trial: Trial, panel: Frozen<Element> }
 fn sides(block: Building, visits: Size? = none) -> List<Side> {
   job = Job.new(block, balance.advise(block), Request { most_visits: visits })
   advice = job.advice
-  panels = viewer.open(draw(block, job))
-    .find(group => group.children.any(child => child.still("class") == "heading"))
+  panels = viewer.open(draw(block, job)).parents_of(child => child.still("class") == "heading")
   expect panels.size == 2 and panels[0].offset().0 < panels[1].offset().0
   [
     Side { block, trial: advice.today, panel: panels[0] },
     Side { block, trial: advice.balanced else advice.today, panel: panels[1] },
   ]
+}
+
+// `group` holds the other parts, and the resident. `hover` has the room's whole name.
+data DrawnRoom {
+  group: Frozen<Element>,
+  hover: Frozen<Element>,
+  air: Frozen<Element>,
+  label: Frozen<Element>,
+  thermometer: Frozen<Element>,
+}
+
+// `group` holds the other parts, and the scales and the lines. `plot` is the area behind the lines.
+data DrawnChart { group: Frozen<Element>, plot: Frozen<Element>, comfort_line: Frozen<Element> }
+
+fn Side.heading(self) -> Text { the_only(@panel.of_class("heading")).words }
+
+fn Side.slowest_line(self) -> Frozen<Element> {
+  @panel.child_where(child => child.words.starts_with("Slowest room"))
+}
+
+fn Side.rooms(self) -> List<DrawnRoom> {
+  @panel.of_class("room").map(group => DrawnRoom {
+    group,
+    hover: group.child_with_tag("title"),
+    air: group.child_with_tag("rect"),
+    label: group.child_with_tag("text"),
+    thermometer: the_only(group.of_class("reading end")),
+  })
+}
+
+fn Side.floor_labels(self) -> List<Frozen<Element>> {
+  @panel.parents_of(child => child.words.ends_with("of water"))
+}
+
+// The two rectangles that make up the building.
+fn Side.cellar_and_walls(self) -> (Frozen<Element>, Frozen<Element>) {
+  house = the_only(@panel.parents_of(child => child.still("class") == "room"))
+  [cellar, walls] = house.children.filter(part => part.tag.name == "rect") else {
+    panic("a building has a cellar and walls")
+  }
+
+  (cellar, walls)
+}
+
+fn Side.radiators(self) -> List<Frozen<Element>> {
+  @panel.parents_of(child => child.still("class") == "section")
+}
+
+fn Side.boiler(self) -> Frozen<Element> {
+  the_only(@panel.parents_of(child => child.words == "Pump"))
+}
+
+fn Side.pipework(self) -> Frozen<Element> {
+  the_only(@panel.find(group => group.tag.name == "g" and group.still("fill") == "none"))
+}
+
+// The pipes' paths, in the order that they're painted. Each is a return pipe, the standing water in
+// a supply pipe, the hot front that slides along one, or the parcels that drift in it.
+fn Side.pipe_paths(self) -> List<Frozen<Element>> {
+  @pipework().find(part => part.tag.name == "path")
+}
+
+fn is_return(path: Element) -> Bool { path.still("transform") != "" }
+fn is_front(path: Element) -> Bool { path.still("pathlength") == "1" }
+fn is_parcels(path: Element) -> Bool { path.still("class") == "parcels" }
+
+fn Side.chart(self) -> DrawnChart {
+  group = the_only(@panel.parents_of(child => child.still("clip-path") == "url(#so-far)"))
+  DrawnChart {
+    group,
+    plot: group.child_with_tag("rect"),
+    comfort_line: the_only(group.parents_of(child => child.words.starts_with("Comfortable"))),
+  }
 }
 
 // The point of the loop at which a second of the morning is shown, rounded as the file rounds it.
@@ -83,7 +155,7 @@ fn ends_of(block: Building, minute: Int) -> [F64; 2] {
 
 test "the clock says each minute for as long as it lasts" {
   block = mews()
-  clock = viewer.open(drawn(block)).of_class("title end")[0]
+  clock = the_only(viewer.open(drawn(block)).of_class("title end"))
   for minute in 0..=90 {
     for point in ends_of(block, minute) { expect clock.visible_words(point) == ["Minute {minute}"] }
   }
@@ -93,7 +165,8 @@ test "the clock says each minute for as long as it lasts" {
 
 test "the charts' lines grow in step with the clock" {
   block = mews()
-  window = viewer.open(drawn(block)).find(element => element.still("id") == "so-far")[0].children[0]
+  clip = the_only(viewer.open(drawn(block)).find(element => element.still("id") == "so-far"))
+  window = clip.child_with_tag("rect")
   for minute in 0..=90 {
     shown = number(window.between("width", point_of(block, minute * 60)).0.value)
     expect shown.is_near(number(window.still("width")) * F64(minute) / 90.0, 0.0501)
@@ -137,34 +210,38 @@ fn is_smiling(room: Element, point: F64?) -> Bool {
 
 fn Side.check_rooms(self) {
   (day, minutes) = (@block.conditions, @trial.morning.minutes)
-  rooms = @panel.of_class("room")
-  expect rooms.map(room => room.children[0].words) == @block.rooms.map(room => room.name)
+  rooms = @rooms()
+  expect rooms.map(room => room.hover.words) == @block.rooms.map(room => room.name)
 
   worst = outcome.slowest(@trial.outcomes)
-  expect @panel.children[1].words
+  expect @slowest_line().words
     == "Slowest room: {@block.rooms[worst].name}, {@trial.outcomes[worst].label()}"
   for index, room in rooms {
     readings = minutes.map(snapshot => snapshot.rooms_c[index])
-    @check_color(room.children[1], "fill", minute => palette.air(@block, readings[minute]))
-    expect room.find(shape => shape.still("stroke") == "#c2102f").size == Int(index == worst)
+    expect room.group.has_backdrop(room.air)
+    @check_color(room.air, "fill", minute => palette.air(@block, readings[minute]))
+    expect room.group.find(shape => shape.still("stroke") == "#c2102f").size == Int(index == worst)
 
     for minute, degrees in readings {
       is_warm = readings[minute..].all(later => later >= day.comfortable_c)
       has_badge = is_warm or minute == day.minutes
       for point in ends_of(@block, minute) {
-        words = room.visible_words(point)
-        expect is_smiling(room, point) == is_warm
-        expect room.visible(point).any(shape => shape.still("fill") == badge_green) == is_warm
-        expect words[2..] == if has_badge { [@trial.outcomes[index].label()] } else { [] }
+        expect is_smiling(room.group, point) == is_warm
+        expect room.group.visible(point).any(shape => shape.still("fill") == badge_green) == is_warm
 
-        thermometer = number(words[1].trim_suffix("°"))
+        [reading] = room.thermometer.visible_words(point) else { panic("a room has one reading") }
+        badge: List<Text> = if has_badge { [@trial.outcomes[index].label()] } else { [] }
+        expect room.group.visible_words(point) == [room.label.words, reading] + badge
+
+        thermometer = number(reading.trim_suffix("°"))
         expect thermometer - 0.5 <= degrees < thermometer + 1.0
         expect degrees >= day.comfortable_c or thermometer < day.comfortable_c
       }
     }
 
-    expect room.visible_words(none) == room.visible_words(point_of(@block, day.minutes * 60))
-    expect is_smiling(room, none) == (readings[day.minutes] >= day.comfortable_c)
+    at_the_end = point_of(@block, day.minutes * 60)
+    expect room.group.visible_words(none) == room.group.visible_words(at_the_end)
+    expect is_smiling(room.group, none) == (readings[day.minutes] >= day.comfortable_c)
   }
 }
 
@@ -181,19 +258,19 @@ fn Side.water_at(self, minute: Int, probe: fn(Snapshot) -> Temperature) -> Color
 }
 
 fn Side.check_radiators(self) {
-  rooms = @panel.of_class("room")
-  drawings = @panel.find(group => group.children.any(child => child.still("class") == "section"))
+  rooms = @rooms()
+  drawings = @radiators()
   expect drawings.size == @block.radiators.size
   for r, radiator in @block.radiators {
     (drawing, room) = (drawings[r], rooms[radiator.room])
-    walls = room.children[1]
-    expect 0.0 < drawing.offset().0 - room.offset().0 < number(walls.still("width"))
-    expect 0.0 < drawing.offset().1 - room.offset().1 < number(walls.still("height"))
+    expect 0.0 < drawing.offset().0 - room.group.offset().0 < number(room.air.still("width"))
+    expect 0.0 < drawing.offset().1 - room.group.offset().1 < number(room.air.still("height"))
 
     expect drawing.visible_words(none) == ["{@trial.notches[r]}"]
-    is_yellow = drawing.of_class("face")[0].still("fill") == "#ffe600"
+    valve = the_only(drawing.of_class("face"))
+    is_yellow = valve.still("fill") == "#ffe600"
     expect is_yellow == (@trial.notches[r] != @block.notches[r])
-    expect drawing.of_class("face")[0].tag.name == if radiator.is_fixed { "rect" } else { "circle" }
+    expect valve.tag.name == if radiator.is_fixed { "rect" } else { "circle" }
 
     sections = drawing.of_class("section").sorted_by(part => (number(part.still("x")) + 5.0).abs())
     expect sections.size == 4
@@ -204,45 +281,36 @@ fn Side.check_radiators(self) {
   }
 }
 
-// A stretch of supply pipe. A radiator's branch starts and ends at the same junction, and so does
-// an arm of a manifold.
-data Leg { from: Int, to: Int, flow: Int, end: Point, radiator: Int? = none }
+// What the tests expect of a piece of supply pipe. A radiator's branch starts and ends at the same
+// junction, and so does an arm of a manifold.
+data ExpectedLeg { from: Int, to: Int, flow: Int, end: Point, radiator: Int? = none }
 
 // The legs in the order that they're drawn, which leaves out those that lead to no radiator.
-fn Side.legs(self, plan: Layout) -> List<Leg> {
+fn Side.expected_legs(self, plan: Layout) -> List<ExpectedLeg> {
   flows = @trial.morning.flows
-  var legs = List<Leg>()
+  var legs = List<ExpectedLeg>()
   for leg in plan.legs {
     if leg.role is :arm(at) {
-      legs.push(Leg { from: at, to: at, flow: flows.junctions[at], end: leg.end })
+      legs.push(ExpectedLeg { from: at, to: at, flow: flows.junctions[at], end: leg.end })
     }
   }
 
   for r, radiator in @block.radiators {
     (at, end) = (radiator.junction, plan.radiators[r].valve)
-    legs.push(Leg { from: at, to: at, flow: flows.radiators[r], end, radiator: r })
+    legs.push(ExpectedLeg { from: at, to: at, flow: flows.radiators[r], end, radiator: r })
   }
 
   for p, pipe in @block.pipes {
     end = plan.junctions[p + 1] else continue
-    legs.push(Leg { from: pipe.from, to: p + 1, flow: flows.junctions[p + 1], end })
+    legs.push(ExpectedLeg { from: pipe.from, to: p + 1, flow: flows.junctions[p + 1], end })
   }
 
   legs
 }
 
-fn Side.pipework(self) -> Frozen<Element> {
-  @panel.find(group => group.tag.name == "g" and group.still("fill") == "none")[0]
-}
-
-// The pipes' paths, in the order that they're painted.
-fn Side.pipe_paths(self) -> List<Frozen<Element>> {
-  @pipework().find(part => part.tag.name == "path")
-}
-
 fn Side.check_pipes(self) {
   plan = Layout.new(@block)
-  legs = @legs(plan)
+  legs = @expected_legs(plan)
   paths = @pipe_paths()
   for l, leg in legs {
     back = paths[l]
@@ -253,7 +321,7 @@ fn Side.check_pipes(self) {
   }
 
   standing = paths[legs.size..].filter(path => path.tracks.is_empty() and path.still("class") == "")
-  fronts = paths.filter(path => path.still("pathlength") == "1")
+  fronts = paths.filter(path => is_front(path))
   check_joins(plan, legs, standing)
   var next = 0, widths = List<(Int, F64)>()
   for l, leg in legs {
@@ -275,7 +343,7 @@ fn Side.check_pipes(self) {
 
 // Each leg starts where the water enters its junction, or on a manifold that does. Legs touch only
 // at a junction that they share, or where they cross.
-fn check_joins(plan: Layout, legs: [Leg], paths: [Frozen<Element>]) {
+fn check_joins(plan: Layout, legs: [ExpectedLeg], paths: [Frozen<Element>]) {
   var junction_at = Map<(Int, Int), Int>()
   for junction, inlet in plan.junctions {
     place = inlet else continue
@@ -307,12 +375,12 @@ fn check_joins(plan: Layout, legs: [Leg], paths: [Frozen<Element>]) {
 }
 
 // Whether all that leaves a junction is one pipe.
-fn is_joint(legs: [Leg], junction: Int) -> Bool {
+fn is_joint(legs: [ExpectedLeg], junction: Int) -> Bool {
   junction > 0 and legs.filter(leg => leg.from == junction) is [onward] and onward.to != junction
 }
 
 // The dash's offset is the share of the pipe that the hot water has yet to fill.
-fn Side.check_front(self, leg: Leg, hot: Element) {
+fn Side.check_front(self, leg: ExpectedLeg, hot: Element) {
   due = @trial.morning.arrivals[leg.to] else panic("moving water arrives")
   end = @block.conditions.minutes * 60
   stops = point_of(@block, min(due, end))
@@ -345,8 +413,8 @@ fn Side.check_front(self, leg: Leg, hot: Element) {
 fn Side.looks_hot(self, point: F64) -> Map<(Int, Int), Bool> {
   var on_top = Map<(Int, Int), Bool>()
   for path in @pipe_paths() {
-    if path.still("transform") != "" or path.still("class") == "parcels" { continue }
-    (is_hot, course) = (path.still("pathlength") == "1", path.course())
+    if is_return(path) or is_parcels(path) { continue }
+    (is_hot, course) = (is_front(path), path.course())
     painted = if is_hot { 1.0 - path.amount("stroke-dashoffset", point) } else { 1.0 }
     for step, place in course {
       if F64(step) < painted * F64(course.size) { on_top[place] = is_hot }
@@ -363,8 +431,8 @@ data Stroke { is_upright: Bool, across: F64, low: F64, high: F64, width: F64 }
 fn Side.strokes(self) -> List<Stroke> {
   var strokes = List<Stroke>()
   for pipe in @pipe_paths() {
-    if pipe.still("pathlength") == "1" or pipe.still("class") == "parcels" { continue }
-    (right, down) = if pipe.still("transform") == "" { (0.0, 0.0) } else { pipe.offset() }
+    if is_front(pipe) or is_parcels(pipe) { continue }
+    (right, down) = if is_return(pipe) { pipe.offset() } else { (0.0, 0.0) }
     corners = pipe.corners().map(((x, y)) => (F64(x) + right, F64(y) + down))
     for c in 1..corners.size {
       ((x, y), (next_x, next_y)) = (corners[c - 1], corners[c])
@@ -392,9 +460,10 @@ fn Side.check_pipes_are_apart(self) {
 // The only pipes in a room are the two that come up through its floor to each radiator.
 fn Side.check_rooms_are_clear(self) {
   strokes = @strokes()
-  for index, room in @panel.of_class("room") {
-    ((left, top), walls) = (room.offset(), room.children[1])
-    (right, floor) = (left + number(walls.still("width")), top + number(walls.still("height")))
+  for index, room in @rooms() {
+    (left, top) = room.group.offset()
+    (right, floor) =
+      (left + number(room.air.still("width")), top + number(room.air.still("height")))
     inside = strokes.filter(stroke => {
       (sideways, lengthways) = if stroke.is_upright {
         ((left, right), (top, floor))
@@ -413,9 +482,7 @@ fn Side.check_rooms_are_clear(self) {
 }
 
 fn Side.supply_places(self) -> Set<(Int, Int)> {
-  Set.of(
-    @pipe_paths().filter(path => path.still("transform") == "").flat_map(path => path.course())
-  )
+  Set.of(@pipe_paths().filter(path => not is_return(path)).flat_map(path => path.course()))
 }
 
 // The places that water can get to from `source`, if it keeps to `pipes`.
@@ -432,12 +499,10 @@ fn reached(source: (Int, Int), pipes: Set<(Int, Int)>) -> Set<(Int, Int)> {
 
 // The supply pipes join the boiler to every valve, and to none once they're cut at the pump.
 fn Side.check_pump_feeds_all(self) {
-  boiler = @panel.find(group => group.children.any(child => child.words == "Pump"))[0]
+  boiler = @boiler()
   (x, y) = boiler.place()
-  pump_x = x + viewer.whole(boiler.find(part => part.tag.name == "circle")[0].still("cx"))
-  valves = @panel
-    .find(group => group.children.any(child => child.still("class") == "section"))
-    .map(radiator => radiator.place())
+  pump_x = x + viewer.whole(boiler.child_with_tag("circle").still("cx"))
+  valves = @radiators().map(radiator => radiator.place())
   var pipes = @supply_places()
   expect reached((x, y), pipes).has_all(Set.of(valves))
   pipes.retain(place => place != (pump_x, y))
@@ -445,18 +510,13 @@ fn Side.check_pump_feeds_all(self) {
 }
 
 fn Side.check_pipes_are_indoors(self) {
-  [cellar, walls] = @panel.children[2].children.filter(part => part.tag.name == "rect") else {
-    panic("a building has a cellar and walls")
-  }
-
+  (cellar, walls) = @cellar_and_walls()
   for place in @supply_places() { expect cellar.covers(place) or walls.covers(place) }
 }
 
 fn Side.check_floors(self) {
   flows = @trial.morning.flows.radiators
-  for label in @panel.find(
-    group => group.children.any(child => child.words.ends_with("of water"))
-  ) {
+  for label in @floor_labels() {
     [floor, share] = label.visible_words(none) else { panic("a floor's label has two lines") }
     taken = List.filled_by(flows.size, r => {
       if floor == "Floor {@block.rooms[@block.radiators[r].room].floor}" { flows[r] } else { 0 }
@@ -469,26 +529,29 @@ fn Side.check_floors(self) {
 
 // Reads each line off the chart, by the degrees that are written beside it.
 fn Side.check_chart(self) {
-  plot = @panel.children[3].children[0]
-  [high, low] = plot.of_class("soft end").map(label => number(label.words.trim_suffix("°"))) else {
+  DrawnChart { group, plot, comfort_line } = @chart()
+  expect group.has_backdrop(plot)
+  scale = group.of_class("soft end")
+  [high, low] = scale.map(label => number(label.words.trim_suffix("°"))) else {
     panic("a chart's scale has two ends")
   }
 
-  (width, height) = (plot.children[0].still("width"), plot.children[0].still("height"))
-  for tick in plot.of_class("soft middle") {
+  (width, height) = (plot.still("width"), plot.still("height"))
+  for tick in group.of_class("soft middle") {
     share = number(tick.words.trim_suffix(" min")) / F64(@block.conditions.minutes)
     expect number(tick.still("x")).is_near(number(width) * share, 1.0)
   }
 
-  comfort = plot.children[2]
-  degrees = number(comfort.children[1].words.trim_prefix("Comfortable, ").trim_suffix("°"))
+  caption = comfort_line.child_with_tag("text").words
+  degrees = number(caption.trim_prefix("Comfortable, ").trim_suffix("°"))
   expect degrees == @block.conditions.comfortable_c
-  expect comfort.offset().1.is_near(number(height) * (high - degrees) / (high - low), 0.0501)
+  expect comfort_line.offset().1.is_near(number(height) * (high - degrees) / (high - low), 0.0501)
 
-  lines = plot.find(line => line.tag.name == "polyline")
+  lines = group.find(line => line.tag.name == "polyline")
   expect lines.size == @block.rooms.size
   for index, room in @block.rooms {
-    line = lines.first_where(each => each.children[0].words == room.name) else panic("no line")
+    line = lines.first_where(each => each.child_with_tag("title").words == room.name)
+      else panic("no line")
     expect (line.still("class") == "slowest-line") == (index == outcome.slowest(@trial.outcomes))
 
     points = line.still("points").split(' ').list()
@@ -560,7 +623,7 @@ fn long_tower() -> Building {
 
 // Which leg is the pipe that feeds a junction.
 fn Side.pipe_to(self, junction: Int) -> Int {
-  @legs(Layout.new(@block)).find_where(leg => leg.from != junction and leg.to == junction)
+  @expected_legs(Layout.new(@block)).find_where(leg => leg.from != junction and leg.to == junction)
     else panic("no pipe")
 }
 
@@ -584,7 +647,7 @@ test "the picture is right when the water takes many minutes to get round" (
 test "two minutes in, the hot water is only a little way along a slow pipe" {
   side = sides(long_tower())[0]
   expect side.trial.morning.arrivals[1..3] == [24, 1211]
-  fronts = side.pipe_paths().filter(path => path.still("pathlength") == "1")
+  fronts = side.pipe_paths().filter(path => is_front(path))
   unfilled = fronts[side.pipe_to(2)].amount("stroke-dashoffset", point_of(side.block, 120))
   expect (1.0 - unfilled).is_near(0.08, 0.01)
 }
@@ -623,7 +686,7 @@ fn check_crossings(block: Building) -> Int {
   )
   var supplies = List<(Frozen<Element>, Text)>()
   for part in sides(block)[1].pipework().children {
-    if part.tag.name == "path" and part.still("transform") == "" { supplies.push((part, "")) }
+    if part.tag.name == "path" and not is_return(part) { supplies.push((part, "")) }
     for path in part.children { supplies.push((path, part.still("clip-path"))) }
   }
 
@@ -687,7 +750,7 @@ test "the heading speaks of turning if any valve is opened" {
 test "the second side shows the morning after a few visits" {
   second = sides(tower(), visits: 1)[1]
   expect second.trial.notches == [8, 5, 8]
-  expect second.panel.children[0].words == "After tightening 1 valve"
+  expect second.heading() == "After tightening 1 valve"
   check_picture(tower(), visits: 1)
 }
 
@@ -695,11 +758,11 @@ test "with too few visits to help, the second side shows today's morning" {
   block = building.parse(samples.maple_json)
   second = sides(block, visits: 2)[1]
   expect second.trial.notches == block.notches
-  expect second.panel.children[0].words == "Too few visits to help, but all 3 would"
+  expect second.heading() == "Too few visits to help, but all 3 would"
   check_picture(block, visits: 2)
 }
 
-fn Side.labels(self) -> List<Text> { @panel.of_class("room").map(room => room.children[2].words) }
+fn Side.labels(self) -> List<Text> { @rooms().map(room => room.label.words) }
 
 test "a name in capitals is cut short of the temperature" {
   for side in sides(building.parse(samples.west_json)) { expect side.labels() == ["MAIN B…M WEST"] }
@@ -746,9 +809,8 @@ fn bedsit(name: Str, start_c: F64 = 16.0) -> Building {
 test "any label stops short of every temperature, and keeps what it can of both ends" (seed: u64) {
   name = drawn_name(seed)
   for side in sides(bedsit(name, start_c: each(16.0, 2.0, 9.4, -9.6, -40.0))) {
-    room = side.panel.of_class("room")[0]
-    (hover, label) = (room.children[0], room.children[2])
-    edges = room.children[3]
+    DrawnRoom { hover, label, thermometer, .. } = side.rooms()[0]
+    edges = thermometer
       .find(part => part.tag.name == "text")
       .map(reading => number(reading.still("x")) - reading.text_width(15))
     space = (edges.min() else panic("no temperature")) - number(label.still("x"))
@@ -770,8 +832,7 @@ test "any label stops short of every temperature, and keeps what it can of both 
 
 test "however wide its name, the slowest room's line stays on its own side" {
   both = sides(bedsit(each("W", "M", "e").repeat(each(10, 45, 80))))
-  expect both[0].panel.children[1].text_width(14)
-    < both[1].panel.offset().0 - both[0].panel.offset().0
+  expect both[0].slowest_line().text_width(14) < both[1].panel.offset().0 - both[0].panel.offset().0
 }
 
 test "a long name loses its end in the title" {

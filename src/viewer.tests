@@ -95,6 +95,30 @@ pub fn Element.of_class(self, class: Str) -> List<Frozen<Element>> {
   @find(element => element.still("class") == class)
 }
 
+// The elements in this one that directly hold one that passes a test.
+pub fn Element.parents_of(self, is_wanted: fn(Element) -> Bool) -> List<Frozen<Element>> {
+  @find(group => group.children.any(child => is_wanted(child)))
+}
+
+// The only child that passes a test.
+pub fn Element.child_where(self, is_wanted: fn(Element) -> Bool) -> Frozen<Element> {
+  the_only(@children.filter(child => is_wanted(child)))
+}
+
+pub fn Element.child_with_tag(self, name: Str) -> Frozen<Element> {
+  @child_where(child => child.tag.name == name)
+}
+
+pub fn the_only(found: [Frozen<Element>]) -> Frozen<Element> {
+  [one] = found else { panic("expected one such element, but found {found.size}") }
+  one
+}
+
+// Whether this child is painted before any other, so that it hides none. A title isn't painted.
+pub fn Element.has_backdrop(self, backdrop: Element) -> Bool {
+  @children.first_where(child => child.tag.name != "title")?.tag == backdrop.tag
+}
+
 // The elements in this one that aren't hidden at this point, or with no point, in a still.
 pub fn Element.visible(self, point: F64?) -> List<Frozen<Element>> {
   @children.flat_map(child => {
