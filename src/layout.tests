@@ -47,3 +47,9 @@ test "only the wall that three pipes share is widened" {
   expect (three.width, three.height, three.cellar_height) == (one.width + 36, one.height, 70)
   expect three.rooms == one.rooms.map(room => Point { ..room, x: room.x + 36 })
 }
+
+test "the branch of a radiator at the boiler starts beyond the pump, under the walls" {
+  plan = Layout.new(building.parse(each(samples.west_json, samples.east_json)))
+  branch = plan.legs.first_where(leg => leg.role is :branch(_, 0)) else panic("no branch")
+  expect branch.start.x > 0
+}
