@@ -13,10 +13,6 @@ pub const roof_height = 34
 // The cellar reaches this far to the left of the walls, to hold the boiler.
 pub const boiler_room = 110
 
-// These are the sizes that style.html gives a room's name and its temperature.
-const name_size = 13
-const reading_size = 15
-
 // A room's name starts this far in, and leaves a gap before the temperature.
 const name_x = 8
 const name_gap = 4
@@ -96,10 +92,9 @@ fn draw_room(scene: Scene, room: Int) -> Html {
   reading_x = width - 7
   thermometer = scene.timeline.caption(reading_x, 18, captions)
 
-  // The temperature is in bold, which makes none of its characters any wider.
-  widest = captions.map(caption => lettering.width(caption, reading_size)).max()
+  widest = captions.map(caption => lettering.reading_width(caption)).max()
     else panic("a morning has a minute")
-  label = lettering.fit(name, name_x, 17, name_size, space: reading_x - widest - name_gap - name_x)
+  label = lettering.room_label(name, name_x, 17, space: reading_x - widest - name_gap - name_x)
   """
 
     <g class="room" transform="translate({corner.x} {corner.y})"><title>{name}</title>

@@ -1,97 +1,42 @@
-// Fits text into a width. An SVG can't measure its own text, so this goes by Arial's letters.
+// Shortens the three texts in the picture that hold a name, so that each keeps to its space.
 import markup
 import unicode
+import ./arial { letter_width, listed_width, width }
+import ./style
 
 const ellipsis = "…"
 
-// Arial's Latin, Greek and Cyrillic, by their width in hundredths of the font's size, rounded up.
-const letters_by_width: List<(Int, Text)> = [
-  (17, "\u{2044}"),
-  (19, "′"),
-  (20, "'"),
-  (23, "ijlįĵĺļłſΐίιϊіј‘’‚‛"),
-  (26, "|¦"),
-  (28, " !,./:;I[\\]ft\u{a0}·ÌÍÎÏìíîïĨĩĪīĬĭĮİıţŧțΙΪІЇї"),
-  (30, "ľ"),
-  (33, "ℓ"),
-  (34, "()-`r\{}¡¨²³´¸¹ŀŕŗřˆˇˉ˘˙˚˛˜\u{02dd}΄΅‐‑“”„‹›‾"),
-  (36, "\"•\u{2033}"),
-  (37, "ºгѓⁿ"),
-  (38, "ªť"),
-  (39, "*Ί"),
-  (40, "°τ"),
-  (42, "ґ"),
-  (44, "кќ"),
-  (45, "ĳέεζξ"),
-  (46, "зт"),
-  (47, "^"),
-  (49, "ςҐ"),
-  (50, "JcksvxyzçýÿćĉċčĴķĸśŝşšŷźżžșγκλνЈсухѕўỳ‼"),
-  (52, "эє"),
-  (53, "χчь"),
-  (54, "¶в"),
-  (55, "±÷ΰυϋύЃГпя"),
-  (56, "#$0123456789?L_abdeghnopqu¢£¤¥§«¯»àáâãäåèéêëðñòóôõöùúûüþāăąđēĕėęěĝğġģĥħĹĻĽĿŁńņňŋ"),
-  (56, "ōŏőũūŭůűųƒǻΓήδηθοόаеийнорѐёђћѝџѳ–‗†‡₣₤€"),
-  (57, "ρ"),
-  (58, "µάαβμбц"),
-  (59, "+<=>~¬×ЌКдл"),
-  (61, "ŉЗ℮"),
-  (62, "FTZ¿ßøďŢŤŦŹŻŽǿȚΖΣΤσТ"),
-  (63, "ъ"),
-  (64, "ЎУ"),
-  (65, "Ξφ"),
-  (66, "БЛЬ"),
-  (67, "&ABEKPSVXYÀÁÂÃÄÅÈÉÊËÝÞĀĂĄĒĔĖĘĚĶŚŜŞŠŶŸǺȘΆΑΒΔΕΚΛΡΥΧΫЀЁЅАВЕРХЧжỲ"),
-  (68, "Д"),
-  (69, "πм"),
-  (72, "ψЄЏИЙПЭы"),
-  (73, "CDHNRUwÇÐÑÙÚÛÜĆĈĊČĎĐĤĦŃŅŇŊŔŖŘŨŪŬŮŰŲŵΗΝΠЍНСЯẁẃẅ"),
-  (74, "©®ĲЦ"),
-  (75, "Ωю"),
-  (76, "Ώ"),
-  (77, "Ф"),
-  (78, "GOQÒÓÔÕÖØĜĞĠĢŌŎŐǾΌΘΟОѲ"),
-  (79, "Έωώ"),
-  (80, "ΦЪ"),
-  (81, "ш"),
-  (82, "њ"),
-  (83, "фщ"),
-  (84, "Mm¼½¾ΉΜΨМ⅛⅜⅝⅞"),
-  (86, "ΎЋ"),
-  (87, "Ђ"),
-  (89, "%æǽЫ℅"),
-  (91, "љ"),
-  (92, "Ш"),
-  (93, "Ж"),
-  (94, "Щ"),
-  (95, "WœŴẀẂẄ"),
-  (100, "ÆŒǼ—―…‰™"),
-  (102, "@ЊЮ"),
-  (106, "Љ"),
-  (108, "№"),
-  (110, "₧"),
-]
+// On the narrowest page, about this many ordinary capitals fit between the title's first words and
+// the clock. The title isn't measured, so a name that's mostly W and M could still reach the clock.
+const title_columns = 36
 
-// Any other letter is taken to be this wide for each column that it has in a terminal.
-const column_width = 50
+// About this many ordinary letters fit in the narrowest panel, after the line's first words. A
+// wider panel shows no more.
+const slowest_columns = 60
 
-fn listed_width(letter: Str) -> Int? {
-  [composed] = unicode.nfc(letter).char_list() else return none
-  letters_by_width.first_where(((_, letters)) => letters.chars.has(composed)).map(row => row.0)
+// A long name loses its end.
+pub fn title(building_name: Str) -> Text {
+  "Heat climbs {unicode.truncate(building_name, title_columns)}"
 }
 
-fn letter_width(letter: Str) -> Int {
-  listed_width(letter) else (column_width * unicode.display_width(letter))
+// A long name loses its start, so that the result after it still shows. It loses more if the line
+// would fill `space`.
+pub fn slowest_line(name_and_result: Str, space: Int) -> Text {
+  var columns = slowest_columns
+  loop {
+    line = "Slowest room: {unicode.truncate_start(name_and_result, columns)}"
+    if width(line, style.soft_size) < space { return line }
+    columns -= 1
+  }
 }
 
-pub fn width(text: Str, size: Int) -> Int {
-  (unicode.graphemes(text).list().sum(letter_width) * size).ceil_div(100)
-}
+// A temperature is in bold, which makes none of its characters any wider.
+pub fn reading_width(reading: Str) -> Int { width(reading, style.reading_size) }
 
-// Draws a line that's at most `space` wide. `size` is the size that the stylesheet gives its font.
-pub fn fit(text: Str, x: Int, y: Int, size: Int, space: Int) -> Html {
-  shown = shorten(text, size, space)
+// Draws a room's name at most `space` wide. A long name loses its middle.
+pub fn room_label(name: Str, x: Int, y: Int, space: Int) -> Html {
+  size = style.plain_size
+  shown = shorten(name, size, space)
   if unicode.graphemes(shown).all(letter => listed_width(letter) is not none) {
     return "<text x=\"{x}\" y=\"{y}\">{shown}</text>"
   }

@@ -1,7 +1,6 @@
 // Puts both mornings side by side in one SVG, under one clock.
 import colors { Color }
 import markup
-import unicode
 import ./animation { Timeline, Value }
 import ./breaks
 import ./building { Building }
@@ -13,18 +12,14 @@ import ./lettering
 import ./palette
 import ./plumbing
 import ./report
+import ./style
 import ./temperature { from_celsius }
 import ./trial { Trial }
-
-const style: Html = embed "style.html"
 
 const margin = 40
 const header_height = 130
 const heading_height = 48
 const narrowest_panel = 560
-
-// This is the size that style.html gives soft text.
-const soft_size = 14
 
 fn panel_width(plan: Layout) -> Int { max(boiler_room + plan.width, narrowest_panel) }
 
@@ -79,7 +74,7 @@ fn draw_page(block: Building, plan: Layout, timeline: Timeline, left: Html, righ
   width = 2 * panel_width(plan) + 3 * margin
   legend_y = header_height + chart_top(plan) + chart.height + margin
   height = legend_y + legend_height(block)
-  title = "Heat climbs {unicode.truncate(block.name, 36)}"
+  title = lettering.title(block.name)
   clock = timeline.caption(
     width - margin,
     56,
@@ -88,7 +83,7 @@ fn draw_page(block: Building, plan: Layout, timeline: Timeline, left: Html, righ
   """
     <svg xmlns="http://www.w3.org/2000/svg" viewBox="0 0 {width} {height}">
     <title>{title}</title>
-    {style}{chart.clip(timeline, panel_width(plan))}{breaks.clips(plan)}
+    {style.sheet}{chart.clip(timeline, panel_width(plan))}{breaks.clips(plan)}
     <rect width="{width}" height="{height}" fill="#121a30"/>
     <text class="title" x="{margin}" y="56">{title}</text>
     <text class="soft" x="{margin}" y="82">{report.weather(block)}</text>
@@ -104,23 +99,14 @@ fn draw_page(block: Building, plan: Layout, timeline: Timeline, left: Html, righ
 
 fn draw_panel(scene: Scene, scale: Scale, heading: Str) -> Html {
   walls_x = (panel_width(scene.plan) + boiler_room - scene.plan.width) / 2
+  slowest = report.slowest_room(scene.block, scene.trial.outcomes)
+  slowest_line = lettering.slowest_line(slowest, space: panel_width(scene.plan) + margin)
   """
     <text class="heading">{heading}</text>
-    <text class="soft" y="24">{slowest_line(scene)}</text>
+    <text class="soft" y="24">{slowest_line}</text>
     <g transform="translate({walls_x} {heading_height + roof_height})">{cutaway.draw(scene)}{plumbing.draw(scene)}</g>
     <g transform="translate(0 {chart_top(scene.plan)})">{chart.draw(scene, scale, panel_width(scene.plan))}</g>
     """
-}
-
-// A long name loses its start, and loses more if its letters would reach the other side.
-fn slowest_line(scene: Scene) -> Text {
-  slowest = report.slowest_room(scene.block, scene.trial.outcomes)
-  var columns = 60
-  loop {
-    line = "Slowest room: {unicode.truncate_start(slowest, columns)}"
-    if lettering.width(line, soft_size) < panel_width(scene.plan) + margin { return line }
-    columns -= 1
-  }
 }
 
 fn draw_legend(block: Building) -> Html {
