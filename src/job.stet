@@ -7,6 +7,7 @@ import ./outcome { Outcome, worst_of }
 import ./round { Visit, are_notches_after, harms_nobody }
 import ./trial { Trial }
 
+// What the command line asks for, beyond the whole advice.
 pub data Request { wants_round: Bool = false, most_visits: Size? = none }
 
 fn Request.needs_itinerary(self) -> Bool { @wants_round or @most_visits is not none }
@@ -16,7 +17,8 @@ pub type Job {
   pub readonly itinerary: Itinerary?,  // Planning one is slow, so it's none if nobody asked.
 }
 
-// The visits that carry out the job's advice. It has a cut if they're only the start of the round.
+// The visits that carry out the job's advice. It has a cut if they're only the start of the round,
+// and `is_listed` says whether the report has a table of them.
 pub data Itinerary { visits: List<Visit>, cut: Cut?, is_listed: Bool }
 
 // How many visits the whole round has, and how the rooms would do after all of them.
@@ -24,7 +26,7 @@ pub data Cut { total: Int, final_outcomes: List<Outcome> }
 
 pub type Conclusion =
   | turn_valves(balanced: read Trial)
-  | too_few_visits(total: Int)  // The whole round would help, but no start of it that's allowed.
+  | too_few_visits(total: Int)  // All of the visits would help, but not as few as he can make.
   | nothing_to_gain
 
 // Stopping after this visit helps the slowest room, and leaves nobody cold.
@@ -47,7 +49,7 @@ spec fn is_best_stop(today: [Outcome], visits: [Visit], count: Int) -> Bool {
   }
 }
 
-// Limits the advice to the best start of its round that has no more visits than the request allows.
+// If the round has more visits than the request allows, this limits the advice to its best start.
 pub fn Job.new(block: Building, whole: Advice, request: Request = Request {}) -> Job {
   proved require identical(whole.today.block, block)
   claim identical(result.advice.today, whole.today)

@@ -10,8 +10,8 @@ const ellipsis = "…"
 // the clock. The title isn't measured, so a name that's mostly W and M could still reach the clock.
 const title_columns = 36
 
-// About this many ordinary letters fit in the narrowest panel, after the line's first words. A
-// wider panel shows no more.
+// About this many letters fit in the narrowest panel after the line's first words, even if most are
+// capitals. A wider panel shows no more.
 const slowest_columns = 60
 
 // A long name loses its end.
